@@ -1,0 +1,24 @@
+// The code on a flipper tag, in the one spelling by which tags are compared.
+
+// A code needs a digit other than 0. Otherwise "none" or "0", typed for a bare flipper, would be a
+// tag that every untagged turtle shares.
+pub type Tag = Text where is_code(it), "must be capitals and digits, with a digit from 1 to 9"
+
+fn is_code(text: Str) -> Bool {
+  text.bytes.all(byte => byte is 'A'..='Z' | '0'..='9')
+    and text.bytes.any(byte => byte is '1'..='9')
+}
+
+pub data NotATag { typed: Text }
+
+// Reads tags that are separated by commas. Case, spaces and hyphens make no difference.
+pub fn parse_list(typed: Str) -> List<Tag> {
+  var tags = List<Tag>()
+  for part in typed.split(',') {
+    if part.is_blank() { continue }
+    code = part.upper_ascii().replace(" ", "").replace("-", "")
+    tags.push(Tag.of(code) else fail NotATag { typed: part.trim() })
+  }
+
+  tags
+}
