@@ -7,6 +7,7 @@ import screen_io { ScreenIo }
 import terminal
 import extra/term_ui as ui
 import ./app { App }
+import ./sighting
 import ./view
 
 // Records turtle encounters.
@@ -19,6 +20,7 @@ const time_to_stop = 5s
 fn run_on_screen(edit app: App) -> ui.Ending {
   (ending, received) = terminal.full_screen(time_to_stop, screen => with ScreenIo = screen.io() {
     ui.run(edit app, (edit draft, edit provider) => with ui.View = edit provider {
+      draft.latest_night = sighting.latest_night(Clock.now())
       view.show(edit draft)
     })
   })
@@ -30,7 +32,7 @@ fn run_on_screen(edit app: App) -> ui.Ending {
 
 fn main() -> u8 {
   _ = cli.read<Options>("turtles") catch e { return cli.report(e) }
-  var app = App.new()
+  var app = App.new(sighting.latest_night(Clock.now()))
   ending = run_on_screen(edit app) catch e {
     return io.report(1, "turtles: can't use the terminal: {e}")
   }

@@ -13,10 +13,10 @@ with Env = FakeEnv.new(),
 test "Ctrl-Q quits, and the terminal is put back" {
   // If the key were lost, the program would rightly keep running.
   run_as_written()
-  Stdin.after(1s, "va1")
+  Stdin.after(1s, "g")
   Stdin.after(2s, "\x11")
   expect main() == 0 and Terminal.mode is :normal
-  expect Stdout.out.contains("VA1")
+  expect Stdout.out.contains("New encounter")
 }
 
 test "Ctrl-C isn't a success" {

@@ -29,9 +29,9 @@ fn main() {
   :started(child) = exec.start(program, options) else panic("it didn't start")
   terminal = Exec.stream(child, :input) else panic("it has no terminal")
   var screen = tui.Pane.new(80, 24, 0)
-  wait_for(terminal, edit screen, "Tags found")
-  terminal.add("va1".bytes)
-  wait_for(terminal, edit screen, "VA1")
+  wait_for(terminal, edit screen, "New encounter")
+  terminal.add("g".bytes)
+  wait_for(terminal, edit screen, "(green)")
   terminal.add("\x11".bytes)
 
   // Read to the end, since it can't end while the terminal's buffer is full.

@@ -1,0 +1,29 @@
+import ./driver { Driver }
+import ./samples { seen }
+import ./sighting { Sighting }
+
+test "Enter goes through the form, and the night is kept for the next turtle" {
+  var user = Driver.new()
+  screen = user.press("g\rva1\r\r\r\rvb2\r \r104.5\ry")
+  expect screen.contains("(green)") and screen.contains("(yes)")
+  expect user.press("\r\r").contains("Entered encounter 1.")
+  expect user.app.sightings == [Sighting { ..seen(100, "VA1/+VB2", 104.5, :yes), scars: [:right] }]
+  expect user.app.draft == Draft { night: "2026-10-09" }
+  expect user.session.focused_name() == "species"
+}
+
+test "the arrows move between fields, and choose an option" {
+  var user = Driver.new()
+  expect user.press("\x1b[C\x1b[C").contains("(leatherback)")
+  expect user.press("\x1b[D\x1b[D").contains("(loggerhead)")
+  _ = user.press("\x1b[B\x1b[A\x1b[A")
+  expect user.session.focused_name() == "night"
+}
+
+test "saving goes to the first mistake, and keeps what was typed" {
+  var user = Driver.new()
+  expect user.press("g\rva1\r\r\rva1\x13").contains("VA1 is entered twice.")
+  expect user.session.focused_name() == "right found" and user.app.sightings.is_empty()
+  expect not user.press("2").contains("twice")
+  expect user.app.draft.right.found == "va12"
+}

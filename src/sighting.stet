@@ -1,0 +1,34 @@
+// What a patroller saw of one turtle on one night, before anyone knows which turtle she is.
+import time { Date }
+import ./species { Species }
+import ./tag { Tag }
+
+// A night is named for the evening on which its patrol began.
+pub type Night = Date where 1900 <= it.year <= 9000
+
+pub type Centimeters = Decimal(1)
+
+// The curved length of the shell. No turtle has been measured at 3 meters.
+pub type ShellLength = Centimeters where 0 < it <= 300
+
+pub type Side = left | right
+pub type Nesting = yes | no | unsure
+
+// A tag that she arrived with, or a new one that the patroller put on.
+pub data Reading { tag: Tag, side: Side, is_new: Bool = false }
+
+pub data Sighting {
+  night: Night,
+  species: Species,
+  readings: List<Reading> = [],
+  scars: List<Side> = [],
+  shell: ShellLength? = none,
+  nested: Nesting,
+}
+
+// Costa Rica keeps this offset all year.
+const behind_utc = 6h
+const patrols_begin = 18h
+
+// The latest night whose patrol has begun. That's last night until 6 p.m. on the beach.
+pub fn latest_night(now: Moment) -> Date { time.date(now - behind_utc - patrols_begin) }

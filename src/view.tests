@@ -1,14 +1,0 @@
-// A Session runs the view with no terminal.
-
-// Returns the text on the screen after these keys are typed.
-fn screen_after(keys: Str) -> Text {
-  var app = App.new(), session = ui.Session.new((40, 10))
-  session.send_keys(keys)
-  frame = session.render((edit provider) => with ui.View = edit provider { show(edit app) })
-  frame.text()
-}
-
-test "tags are shown as they'll be recorded" {
-  expect screen_after("va 12, b-7").contains("VA12, B7")
-  expect screen_after("none").contains("none isn't a tag.")
-}
