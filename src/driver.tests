@@ -1,14 +1,15 @@
 // Lets a test type into the program's screens, and read them.
 import extra/term_ui as ui
 import ./app { App }
-import ./samples { night }
+import ./samples { night, register_of }
+import ./sighting { Sighting }
 import ./view
 
 pub data Driver { app: App, session: ui.Session }
 
 // The latest night is 2026-10-09.
-pub fn Driver.new() -> Driver {
-  Driver { app: App.new(night(100)), session: ui.Session.new((80, 24)) }
+pub fn Driver.new(sightings: [Sighting] = []) -> Driver {
+  Driver { app: App.new(register_of(sightings), night(100)), session: ui.Session.new((80, 24)) }
 }
 
 // Returns the text on the screen after these keys.
@@ -16,4 +17,8 @@ pub fn Driver.press(edit self, keys: Str) -> Text {
   @session.send_keys(keys, uses_alt: false)
   edit app = @app
   @session.render((edit provider) => with ui.View = edit provider { view.show(edit app) }).text()
+}
+
+pub fn Driver.sightings(self) -> List<Sighting> {
+  @app.register.encounters.map(encounter => encounter.sighting)
 }

@@ -2,6 +2,7 @@
 import extra/term_ui as ui
 import extra/tui { Style }
 import ./app { App, Notice }
+import ./assessment_view
 import ./draft { Draft, Field }
 import ./sighting { Nesting, Side }
 import ./species { Species }
@@ -36,12 +37,18 @@ fn control_name(field: Field) -> Text {
 
 pub fn show(edit app: App) {
   ui.panel("New encounter", padding: (1, 0), () => {
-    fields(edit app.draft)
+    var form = copy app.draft
+    fields(edit form)
+    if form != app.draft { app.set_draft(form) }
     labeled("", () => if ui.button("save", "Save") { submit(edit app) })
     ui.autofocus("species")
   })
 
-  ui.spacer()
+  ui.panel("Who she is", height: :fill, padding: (1, 0), () => match app.feedback {
+    :assessed(assessment) => assessment_view.identity(assessment)
+    :mistaken(mistake) => ui.text(mistake.message, style: ui.theme().muted)
+  })
+
   if ui.is_pressed(:char('s'), mods: :ctrl, help: "save") { submit(edit app) }
   if ui.is_pressed(:enter, help: "next field") or ui.is_pressed(:down) { move_focus(1) }
   if ui.is_pressed(:up) { move_focus(-1) }

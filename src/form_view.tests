@@ -6,8 +6,8 @@ test "Enter goes through the form, and the night is kept for the next turtle" {
   var user = Driver.new()
   screen = user.press("g\rva1\r\r\r\rvb2\r \r104.5\ry")
   expect screen.contains("(green)") and screen.contains("(yes)")
-  expect user.press("\r\r").contains("Entered encounter 1.")
-  expect user.app.sightings == [Sighting { ..seen(100, "VA1/+VB2", 104.5, :yes), scars: [:right] }]
+  expect user.press("\r\r").contains("Saved under Turtle 1.")
+  expect user.sightings() == [Sighting { ..seen(100, "VA1/+VB2", 104.5, :yes), scars: [:right] }]
   expect user.app.draft == Draft { night: "2026-10-09" }
   expect user.session.focused_name() == "species"
 }
@@ -23,7 +23,16 @@ test "the arrows move between fields, and choose an option" {
 test "saving goes to the first mistake, and keeps what was typed" {
   var user = Driver.new()
   expect user.press("g\rva1\r\r\rva1\x13").contains("VA1 is entered twice.")
-  expect user.session.focused_name() == "right found" and user.app.sightings.is_empty()
+  expect user.session.focused_name() == "right found" and user.sightings().is_empty()
   expect not user.press("2").contains("twice")
   expect user.app.draft.right.found == "va12"
+}
+
+test "she's recognized as her tag is typed" {
+  var user = Driver.new([seen(0, "+A1"), seen(12, "A1/+B12"), seen(0, "C3")])
+  expect user.press("g\r").contains("With no tag found, she'll be a new turtle.")
+  expect user.press("b1").contains("No record has her tags")
+  expect user.press("2").contains("Turtle 1, seen 2 times, last on 2026-07-13.")
+  screen = user.press(",c3")
+  expect screen.contains("This needs review.") and screen.contains("B12: Turtle 1   C3: Turtle 2")
 }

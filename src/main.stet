@@ -7,6 +7,7 @@ import screen_io { ScreenIo }
 import terminal
 import extra/term_ui as ui
 import ./app { App }
+import ./register { Register }
 import ./sighting
 import ./view
 
@@ -32,7 +33,7 @@ fn run_on_screen(edit app: App) -> ui.Ending {
 
 fn main() -> u8 {
   _ = cli.read<Options>("turtles") catch e { return cli.report(e) }
-  var app = App.new(sighting.latest_night(Clock.now()))
+  var app = App.new(Register.new(), sighting.latest_night(Clock.now()))
   ending = run_on_screen(edit app) catch e {
     return io.report(1, "turtles: can't use the terminal: {e}")
   }

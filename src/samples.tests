@@ -1,5 +1,6 @@
 // Short ways for tests to write sightings.
 import time { Date }
+import ./register { Register, TurtleId }
 import ./sighting { Nesting, Night, Reading, ShellLength, Sighting }
 import ./species { Species }
 import ./tag { Tag }
@@ -34,4 +35,12 @@ pub fn seen(
   species: Species = :green,
 ) -> Sighting {
   Sighting { night: night(day), species, readings: readings(tags), shell, nested }
+}
+
+pub fn turtle(number: Int) -> TurtleId { TurtleId(number) }
+
+pub fn register_of(sightings: [Sighting]) -> Register {
+  var register = Register.new()
+  for sighting in sightings { _ = register.record(sighting) }
+  register
 }

@@ -26,6 +26,8 @@ pub data Sighting {
   nested: Nesting,
 }
 
+pub fn Sighting.has_tag(self, tag: Tag) -> Bool { @readings.any(reading => reading.tag == tag) }
+
 // Costa Rica keeps this offset all year.
 const behind_utc = 6h
 const patrols_begin = 18h

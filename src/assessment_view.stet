@@ -1,0 +1,43 @@
+// Says who a turtle is, and how the records know.
+import extra/term_ui as ui
+import extra/tui { Style }
+import ./assessment { Assessment }
+import ./register { Doubt }
+
+table explanation(doubt: Doubt) -> Str {
+  :several_turtles => "Her tags belong to different turtles."
+  :new_tag_in_use  => "A tag that's entered as new already belongs to a turtle."
+  :tag_in_review   => "Her tag is on an encounter that's in review."
+}
+
+pub fn identity(assessment: Assessment) {
+  match assessment.identity {
+    :known(turtle) => {
+      times = assessment.history.size.with_noun("time", "times")
+      since = if assessment.history.last() is some(last) { ", last on {last.night}" } else { "" }
+      ui.text("{turtle}, seen {times}{since}.", style: Style { color: :green, bold: true })
+    }
+    :new => ui.text(
+      if assessment.tags.any(((reading, _)) => not reading.is_new) {
+        "No record has her tags, so she'll be a new turtle."
+      } else {
+        "With no tag found, she'll be a new turtle. Scars and size don't identify her."
+      }
+    )
+    :doubtful(doubt) => {
+      style = Style { color: :yellow, bold: true }
+      ui.text("{explanation(doubt)} This needs review.", style: style)
+    }
+  }
+
+  if not assessment.tags.is_empty() { tag_owners(assessment) }
+}
+
+fn tag_owners(assessment: Assessment) {
+  parts = assessment.tags.map(((reading, owner)) => match owner {
+    some(turtle) => "{reading.tag}: {turtle}"
+    none => if reading.is_new { "{reading.tag}: new" } else { "{reading.tag}: unknown" }
+  })
+
+  ui.text(parts.join("   "), style: ui.theme().muted)
+}
