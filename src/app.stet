@@ -2,6 +2,7 @@
 import time { Date }
 import ./assessment { Assessment, assess }
 import ./draft { Draft, Mistake }
+import ./records { Records }
 import ./register { Register }
 
 // A line about the last thing that the user did.
@@ -12,18 +13,19 @@ pub type Feedback = assessed(Assessment) | mistaken(Mistake)
 pub type App {
   pub latest_night: Date,
   pub notice: Notice? = none,
-  // The whole App is copied at each key, so what grows is shared.
-  pub readonly register: Frozen<Register>,
+  records: Records,
   pub readonly draft: Draft,
   // This takes a search of the register, so it's only worked out when that or the draft changes.
   pub readonly feedback: Feedback,
 }
 
-pub fn App.new(take register: Register, latest_night: Date) -> App {
+pub fn App.new(take records: Records, latest_night: Date) -> App {
   draft = Draft { night: "{latest_night}" }
-  feedback = feedback_on(register, draft)
-  App { latest_night, register: Frozen.of(register), draft, feedback }
+  feedback = feedback_on(records.register, draft)
+  App { latest_night, records, draft, feedback }
 }
+
+pub fn App.register(self) -> read Register { @records.register.value }
 
 fn feedback_on(register: Register, draft: Draft) -> Feedback {
   :assessed(assess(register, draft) catch mistake { return :mistaken(mistake) })
@@ -31,13 +33,13 @@ fn feedback_on(register: Register, draft: Draft) -> Feedback {
 
 pub fn App.set_draft(edit self, take draft: Draft) {
   @draft = draft
-  @feedback = feedback_on(@register, @draft)
+  @feedback = feedback_on(@register(), @draft)
 }
 
 // Fails if the form has a mistake.
 pub fn App.submit(edit self) {
   sighting = @draft.sighting(@latest_night)
-  status = @register.edit_value(register => register.record(sighting))
+  status = @save((edit register) => register.record(sighting)) else return
   @notice = Notice {
     text: match status {
       :filed(turtle) => "Saved under {turtle}."
@@ -46,4 +48,20 @@ pub fn App.submit(edit self) {
   }
 
   @set_draft(Draft { night: @draft.night })
+}
+
+// Changes the register and saves it. If that fails, it tells the user and returns none.
+fn App.save<R: Owned>(edit self, action: fn(edit Register) -> R) -> R? {
+  outcome = @records.change(action) catch not_saved {
+    text = match not_saved {
+      :reloaded => "Not saved: the file was changed elsewhere. Check again, and then save."
+      :failed(reason) => "Not saved: {reason}"
+    }
+
+    @notice = Notice { text, is_problem: true }
+    @set_draft(@draft)
+    return none
+  }
+
+  outcome
 }

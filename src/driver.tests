@@ -1,6 +1,9 @@
 // Lets a test type into the program's screens, and read them.
+import io
+import json
 import extra/term_ui as ui
 import ./app { App }
+import ./records { Records }
 import ./samples { night, register_of }
 import ./sighting { Sighting }
 import ./view
@@ -9,7 +12,8 @@ pub data Driver { app: App, session: ui.Session }
 
 // The latest night is 2026-10-09.
 pub fn Driver.new(sightings: [Sighting] = []) -> Driver {
-  Driver { app: App.new(register_of(sightings), night(100)), session: ui.Session.new((80, 24)) }
+  io.save("t.json", json.encode(register_of(sightings).to_saved()))
+  Driver { app: App.new(Records.open("t.json"), night(100)), session: ui.Session.new((80, 24)) }
 }
 
 // Returns the text on the screen after these keys.
@@ -20,5 +24,5 @@ pub fn Driver.press(edit self, keys: Str) -> Text {
 }
 
 pub fn Driver.sightings(self) -> List<Sighting> {
-  @app.register.encounters.map(encounter => encounter.sighting)
+  @app.register().encounters.map(encounter => encounter.sighting)
 }

@@ -1,6 +1,9 @@
+import system { FakeDisk }
 import ./driver { Driver }
 import ./samples { seen }
 import ./sighting { Sighting }
+
+with Fs, Disk, FileInfo, FileControl = FakeDisk.new()
 
 test "Enter goes through the form, and the night is kept for the next turtle" {
   var user = Driver.new()
@@ -35,4 +38,13 @@ test "she's recognized as her tag is typed" {
   expect user.press("2").contains("Turtle 1, seen 2 times, last on 2026-07-13.")
   screen = user.press(",c3")
   expect screen.contains("This needs review.") and screen.contains("B12: Turtle 1   C3: Turtle 2")
+}
+
+test "a full disk keeps the form, so that it can be saved later" {
+  var user = Driver.new()
+  Fs.free_bytes = 0
+  expect user.press("g\ra1\r\r\r\r\r\r\rn\x13").contains("Not saved: ")
+  expect user.sightings().is_empty()
+  Fs.free_bytes = 1 << 20
+  expect user.press("\x13").contains("Saved under Turtle 1.")
 }

@@ -1,18 +1,21 @@
-// turtles
+// turtles FILE
 //
 // A full-screen form for the turtles that a beach patrol met.
 import cli
 import io
 import screen_io { ScreenIo }
+import system
 import terminal
 import extra/term_ui as ui
 import ./app { App }
-import ./register { Register }
+import ./records { Records }
 import ./sighting
 import ./view
 
-// Records turtle encounters.
-data Options is cli.Cli {}
+// Records turtle encounters in FILE, which is made at the first save.
+data Options { file: cli.File }
+
+Options is cli.Cli { file as "FILE" }
 
 // How long the program has to finish after a signal such as SIGTERM.
 const time_to_stop = 5s
@@ -32,8 +35,12 @@ fn run_on_screen(edit app: App) -> ui.Ending {
 }
 
 fn main() -> u8 {
-  _ = cli.read<Options>("turtles") catch e { return cli.report(e) }
-  var app = App.new(Register.new(), sighting.latest_night(Clock.now()))
+  options = cli.read<Options>("turtles") catch e { return cli.report(e) }
+  records = Records.open(options.file.path()) catch e {
+    return io.report(1, "turtles: can't read the records: {system.unquoted_line(e.reason)}")
+  }
+
+  var app = App.new(records, sighting.latest_night(Clock.now()))
   ending = run_on_screen(edit app) catch e {
     return io.report(1, "turtles: can't use the terminal: {e}")
   }

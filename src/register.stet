@@ -1,6 +1,7 @@
 // Every encounter, and which turtle it's filed under. A turtle is nothing but her encounters, and a
 // tag is hers if it's on one of them. So a chain of old and replacement tags needs no links of its
 // own: the encounter that has both tags is the link.
+import json { Json }
 import ./sighting { Reading, Sighting }
 import ./tag { Tag }
 
@@ -183,4 +184,64 @@ pub fn Register.history(self, turtle: TurtleId) -> List<Sighting> {
     .filter(encounter => encounter.status == :filed(turtle))
     .map(encounter => encounter.sighting)
     .sorted_by(sighting => sighting.night)
+}
+
+// The register as it's written in a file, where it may have been edited by hand.
+pub data Saved { last_turtle: Size, encounters: List<Encounter> }
+pub Saved is Json { is_saved = true }
+
+pub type Damage = shared_tag(Tag) | number_not_issued
+
+pub Damage is Shown {
+  fn text(self) -> Text {
+    match self {
+      :shared_tag(tag) => "{tag} belongs to two turtles"
+      :number_not_issued => "a turtle's number is above last_turtle"
+    }
+  }
+}
+
+pub fn Register.to_saved(self) -> Saved {
+  Saved { last_turtle: @last_turtle, encounters: @encounters }
+}
+
+pub fn Register.restore(take saved: Saved) -> Register {
+  claim if succeeds { result.encounters == saved.encounters }
+
+  check_encounters(saved.encounters, saved.last_turtle)
+  Register { encounters: saved.encounters, last_turtle: saved.last_turtle }
+}
+
+fn check_encounters(encounters: [Encounter], last_turtle: Int) {
+  claim if succeeds {
+    every a in encounters {
+      is_numbered_within(a, last_turtle) and every b in encounters { agree(a, b) }
+    }
+  }
+
+  var owners = Map<Tag, TurtleId>()
+  for at, encounter in encounters {
+    invariant every done in encounters[..at] {
+      is_numbered_within(done, last_turtle)
+        and if done.status is :filed(turtle) {
+          every reading in done.sighting.readings { owners.get(reading.tag) == turtle }
+        }
+    }
+
+    :filed(turtle) = encounter.status else continue
+    if Int(turtle) > last_turtle { fail Damage.number_not_issued }
+    note_owner(edit owners, encounter.sighting.readings, turtle)
+  }
+}
+
+// Fails if one of the tags has another owner already.
+fn note_owner(edit owners: Map<Tag, TurtleId>, readings: [Reading], turtle: TurtleId) {
+  claim every tag, owner in old owners { owners.get(tag) == owner }
+  claim if succeeds {
+    every reading in readings { owners.get(reading.tag) == turtle }
+  }
+
+  for reading in readings {
+    if owners.get_or_insert(reading.tag, turtle) != turtle { fail Damage.shared_tag(reading.tag) }
+  }
 }

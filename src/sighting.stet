@@ -1,4 +1,5 @@
 // What a patroller saw of one turtle on one night, before anyone knows which turtle she is.
+import json { Json }
 import time { Date }
 import ./species { Species }
 import ./tag { Tag }
@@ -25,6 +26,8 @@ pub data Sighting {
   shell: ShellLength? = none,
   nested: Nesting,
 }
+
+pub Sighting is Json
 
 pub fn Sighting.has_tag(self, tag: Tag) -> Bool { @readings.any(reading => reading.tag == tag) }
 

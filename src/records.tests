@@ -1,0 +1,61 @@
+import system { FakeDisk }
+import ./samples { register_of, seen }
+import ./sighting { Sighting }
+
+with Fs, Disk, FileInfo, FileControl = FakeDisk.new()
+
+fn Records.add(edit self, sighting: Sighting) { _ = @change((edit r) => r.record(sighting)) }
+fn Records.sightings(self) -> List<Sighting> { @register.encounters.map(each => each.sighting) }
+
+test "what's saved reads back" {
+  sightings = [seen(0, "+A1", 101.5, :yes), seen(0, "/B1"), seen(9, "A1/B1"), seen(9, "")]
+  var records = Records.open("t.json")
+  for sighting in sightings { records.add(sighting) }
+  expect Records.open("t.json").register.to_saved() == register_of(sightings).to_saved()
+}
+
+test "a save that fails changes nothing, and trying again saves it once" {
+  var records = Records.open("t.json")
+  records.add(seen(0, ""))
+  Fs.failing_changes = [each(0..12)]
+  records.add(seen(1, "")) catch _ {
+    expect records.sightings() == [seen(0, "")]
+    records.add(seen(1, ""))
+  }
+
+  expect Records.open("t.json").sightings() == [seen(0, ""), seen(1, "")]
+}
+
+test "one copy doesn't save over what another has saved" {
+  var first = Records.open("t.json"), second = Records.open("t.json")
+  first.add(seen(0, ""))
+  expect second.add(seen(0, "")) fails :reloaded
+  second.add(seen(0, ""))
+  expect Records.open("t.json").sightings().size == 2
+}
+
+test "a file that was removed is made again, with all that it had" {
+  var records = Records.open("t.json")
+  records.add(seen(0, "A1"))
+  io.remove("t.json")
+  records.add(seen(1, "B1"))
+  expect Records.open("t.json").sightings().size == 2
+}
+
+test "a damaged file is refused, and never saved over" {
+  var records = Records.open("t.json")
+  records.add(seen(0, "A1"))
+  records.add(seen(0, "B1"))
+  (good, bad) = each(
+    ("B1", "A1"),
+    ("B1", "b 1"),
+    (`"last_turtle":2`, `"last_turtle":1`),
+    (`"last_turtle"`, `"from_a_later_version":1,"last_turtle"`),
+    ("]", ""),
+  )
+  damaged = io.read_text("t.json").replace(good, bad)
+  io.save("t.json", damaged)
+  expect Records.open("t.json") fails Unreadable { .. }
+  expect records.add(seen(1, "")) fails :failed(_)
+  expect io.read_text("t.json") == damaged
+}
