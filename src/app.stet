@@ -3,16 +3,19 @@ import time { Date }
 import ./assessment { Assessment, assess }
 import ./draft { Draft, Mistake }
 import ./records { Records }
-import ./register { Register }
+import ./register { Register, Status }
 
 // A line about the last thing that the user did.
 pub data Notice { text: Text, is_problem: Bool = false }
 
 pub type Feedback = assessed(Assessment) | mistaken(Mistake)
 
+pub type Dialog = confirm_save(Assessment)
+
 pub type App {
   pub latest_night: Date,
   pub notice: Notice? = none,
+  pub dialog: Dialog? = none,
   records: Records,
   pub readonly draft: Draft,
   // This takes a search of the register, so it's only worked out when that or the draft changes.
@@ -21,25 +24,39 @@ pub type App {
 
 pub fn App.new(take records: Records, latest_night: Date) -> App {
   draft = Draft { night: "{latest_night}" }
-  feedback = feedback_on(records.register, draft)
+  feedback = feedback_on(records.register, draft, latest_night)
   App { latest_night, records, draft, feedback }
 }
 
 pub fn App.register(self) -> read Register { @records.register.value }
 
-fn feedback_on(register: Register, draft: Draft) -> Feedback {
-  :assessed(assess(register, draft) catch mistake { return :mistaken(mistake) })
+fn feedback_on(register: Register, draft: Draft, latest_night: Date) -> Feedback {
+  :assessed(assess(register, draft, latest_night) catch mistake { return :mistaken(mistake) })
 }
 
 pub fn App.set_draft(edit self, take draft: Draft) {
   @draft = draft
-  @feedback = feedback_on(@register(), @draft)
+  @feedback = feedback_on(@register(), @draft, @latest_night)
 }
 
-// Fails if the form has a mistake.
+// Saves the form, unless there's something to ask first. Fails if it has a mistake.
 pub fn App.submit(edit self) {
+  _ = @draft.sighting(@latest_night)
+  assessment = assess(@register(), @draft, @latest_night)
+  if assessment.needs_confirming() { @dialog = :confirm_save(assessment) } else { @save_draft() }
+}
+
+// `is_held` leaves the encounter for review, whatever her tags say. Fails if the form has a
+// mistake.
+pub fn App.save_draft(edit self, is_held: Bool = false) {
+  @dialog = none
   sighting = @draft.sighting(@latest_night)
-  status = @save((edit register) => register.record(sighting)) else return
+  status: Status = @save((edit register) => {
+    if not is_held { return register.record(sighting) }
+    register.hold(sighting)
+    Status.in_review
+  }) else return
+
   @notice = Notice {
     text: match status {
       :filed(turtle) => "Saved under {turtle}."

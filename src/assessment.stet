@@ -1,5 +1,7 @@
 // What the records have to say about the form, as it's typed.
+import time { Date }
 import ./draft { Draft }
+import ./questions { questions }
 import ./register { Identity, Register, TurtleId }
 import ./sighting { Reading, Sighting }
 
@@ -9,15 +11,25 @@ pub data Assessment {
   identity: Identity,
   // Her other sightings, if she's known.
   history: List<Sighting>,
+  // These are only asked once the form is complete.
+  questions: List<Text> = [],
+}
+
+pub fn Assessment.needs_confirming(self) -> Bool {
+  @identity is :doubtful(_) or not @questions.is_empty()
 }
 
 // Fails if a tag is mistyped. The rest of the form may still be blank.
-pub fn assess(register: Register, draft: Draft) -> Assessment {
+pub fn assess(register: Register, draft: Draft, latest_night: Date) -> Assessment {
   readings = draft.readings()
   identity = register.identify(readings)
-  Assessment {
+  var assessment = Assessment {
     tags: readings.map(reading => (reading, register.owner(reading.tag))),
     identity,
     history: if identity is :known(turtle) { register.history(turtle) } else { [] },
   }
+
+  sighting = draft.sighting(latest_night) catch _ { return assessment }
+  assessment.questions = questions(assessment.history, sighting).map(each => each.wording(sighting))
+  assessment
 }

@@ -1,4 +1,4 @@
-// Says who a turtle is, and how the records know.
+// Says who a turtle is, how the records know, and what doesn't fit.
 import extra/term_ui as ui
 import extra/tui { Style }
 import ./assessment { Assessment }
@@ -10,7 +10,19 @@ table explanation(doubt: Doubt) -> Str {
   :tag_in_review   => "Her tag is on an encounter that's in review."
 }
 
-pub fn identity(assessment: Assessment) {
+pub fn show(assessment: Assessment) {
+  identity(assessment)
+  for question in assessment.questions { bullet("?", question, :yellow) }
+}
+
+fn bullet(mark: Str, text: Str, color: tui.Color) {
+  ui.row(gap: 1, style: Style { color }, () => {
+    ui.label(mark, style: Style { bold: true }, width: :fixed(1))
+    ui.text(text, width: :fill)
+  })
+}
+
+fn identity(assessment: Assessment) {
   match assessment.identity {
     :known(turtle) => {
       times = assessment.history.size.with_noun("time", "times")

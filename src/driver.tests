@@ -4,6 +4,7 @@ import json
 import extra/term_ui as ui
 import ./app { App }
 import ./records { Records }
+import ./register { Status }
 import ./samples { night, register_of }
 import ./sighting { Sighting }
 import ./view
@@ -25,4 +26,13 @@ pub fn Driver.press(edit self, keys: Str) -> Text {
 
 pub fn Driver.sightings(self) -> List<Sighting> {
   @app.register().encounters.map(encounter => encounter.sighting)
+}
+
+// The keys that fill in a blank form for a green turtle with these tags on her left, and save it.
+pub fn entry(tags: Str, shell: Str = "", nested: Str = "n") -> Text {
+  "g\r{tags}\r\r\r\r\r\r{shell}\r{nested}\x13"
+}
+
+pub fn Driver.statuses(self) -> List<Status> {
+  @app.register().encounters.map(encounter => encounter.status)
 }

@@ -2,8 +2,9 @@
 import extra/term_ui as ui
 import extra/tui { Style }
 import ./app { App, Notice }
+import ./assessment { Assessment }
 import ./assessment_view
-import ./draft { Draft, Field }
+import ./draft { Draft, Field, Mistake }
 import ./sighting { Nesting, Side }
 import ./species { Species }
 
@@ -45,22 +46,44 @@ pub fn show(edit app: App) {
   })
 
   ui.panel("Who she is", height: :fill, padding: (1, 0), () => match app.feedback {
-    :assessed(assessment) => assessment_view.identity(assessment)
+    :assessed(assessment) => assessment_view.show(assessment)
     :mistaken(mistake) => ui.text(mistake.message, style: ui.theme().muted)
   })
 
   if ui.is_pressed(:char('s'), mods: :ctrl, help: "save") { submit(edit app) }
   if ui.is_pressed(:enter, help: "next field") or ui.is_pressed(:down) { move_focus(1) }
   if ui.is_pressed(:up) { move_focus(-1) }
+  if app.dialog is some(:confirm_save(assessment)) { confirm_dialog(edit app, assessment) }
 }
 
-fn submit(edit app: App) {
-  app.submit() catch mistake {
+fn submit(edit app: App) { attempt(edit app, (edit state) => state.submit()) }
+
+// Puts the cursor on the mistake that stopped the action, or at the top of a fresh form.
+fn attempt(edit app: App, action: fn(edit App) fails Mistake) {
+  action(edit app) catch mistake {
     app.notice = Notice { text: mistake.message, is_problem: true }
     return ui.focus(control_name(mistake.field))
   }
 
-  ui.focus("species")
+  if app.draft.is_blank() { ui.focus("species") }
+}
+
+// Enter does nothing here, since it's pressed all the way down the form.
+fn confirm_dialog(edit app: App, assessment: Assessment) {
+  ui.dialog("confirm", "Check before saving", width: :fixed(78), gap: 1, () => {
+    ui.column(() => assessment_view.show(assessment))
+    if assessment.identity is not :doubtful(_)
+        and ui.is_pressed(:char('s'), help: "save as it is") {
+      attempt(edit app, (edit state) => state.save_draft())
+    }
+
+    if ui.is_pressed(:char('r'), help: "save for review") {
+      attempt(edit app, (edit state) => state.save_draft(is_held: true))
+    }
+
+    if ui.is_pressed(:escape, help: "back to the form") { app.dialog = none }
+    ui.key_help()
+  })
 }
 
 fn move_focus(step: Int) {

@@ -1,6 +1,7 @@
 import system { FakeDisk }
-import ./driver { Driver }
-import ./samples { seen }
+import ./driver { Driver, entry }
+import ./register
+import ./samples { seen, turtle }
 import ./sighting { Sighting }
 
 with Fs, Disk, FileInfo, FileControl = FakeDisk.new()
@@ -43,8 +44,28 @@ test "she's recognized as her tag is typed" {
 test "a full disk keeps the form, so that it can be saved later" {
   var user = Driver.new()
   Fs.free_bytes = 0
-  expect user.press("g\ra1\r\r\r\r\r\r\rn\x13").contains("Not saved: ")
+  expect user.press(entry("a1")).contains("Not saved: ")
   expect user.sightings().is_empty()
   Fs.free_bytes = 1 << 20
   expect user.press("\x13").contains("Saved under Turtle 1.")
+}
+
+test "a questioned sighting isn't saved until the patroller answers" {
+  var user = Driver.new([seen(97, "A1", 104.0, :yes)])
+  screen = user.press(entry("a1", "96", "y") + "\r\r\x13")
+  expect screen.contains("Check before saving") and user.sightings().size == 1
+  expect screen.contains("Shell shrank") and screen.contains("Nests 3 days apart")
+  expect not user.press("\x1b").contains("Check before saving") and user.app.draft.shell == "96"
+
+  (key, status) = each(("s", register.Status.filed(turtle(1))), ("r", :in_review))
+  _ = user.press("\x13{key}")
+  expect user.statuses() == [:filed(turtle(1)), status] and user.app.draft.is_blank()
+  expect user.session.focused_name() == "species"
+}
+
+test "tags of two turtles can only be saved for review" {
+  var user = Driver.new([seen(0, "A1"), seen(0, "B2")])
+  expect user.press(entry("a1,b2") + "s").contains("Check before saving")
+  expect user.press("r").contains("Saved for review.")
+  expect user.statuses() == [:filed(turtle(1)), :filed(turtle(2)), :in_review]
 }

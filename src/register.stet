@@ -148,6 +148,13 @@ pub fn Register.record(edit self, sighting: Sighting) -> Status {
   status
 }
 
+// Adds an encounter that the patroller has doubts about, and leaves it for review.
+pub fn Register.hold(edit self, sighting: Sighting) {
+  claim @encounters == old @encounters + [Encounter { sighting, status: :in_review }]
+
+  @encounters.push(Encounter { sighting })
+}
+
 spec fn is_filed_by_tags(others: [Encounter], readings: [Reading], status: Status) -> Bool {
   if is_stranger(others, readings) {
     status is :filed(_) and every other in others { other.status != status }

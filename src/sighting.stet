@@ -31,6 +31,10 @@ pub Sighting is Json
 
 pub fn Sighting.has_tag(self, tag: Tag) -> Bool { @readings.any(reading => reading.tag == tag) }
 
+pub fn Sighting.shell_text(self) -> Text {
+  if @shell is some(length) { "{length} cm" } else { "" }
+}
+
 // Costa Rica keeps this offset all year.
 const behind_utc = 6h
 const patrols_begin = 18h

@@ -1,0 +1,124 @@
+// What to ask about a sighting that doesn't fit a turtle's history. A question never refuses a
+// sighting, since it may be the history that's wrong.
+import time
+import ./sighting { Centimeters, Night, Reading, ShellLength, Side, Sighting }
+import ./species { Species }
+
+// Two tapes over one shell can differ by this much.
+pub const measuring_error: Centimeters = 2.0
+
+// A reason to doubt that two sightings are both right, and of one animal.
+pub type Conflict = species_changed | shell_shrank | nested_too_soon | same_night
+
+// The two may be in either order, since an old night's sheet can be entered late.
+pub fn Conflict.is_between(self, a: Sighting, b: Sighting) -> Bool {
+  match self {
+    :species_changed => a.species != b.species
+    :shell_shrank => has_shrunk(a, b) or has_shrunk(b, a)
+    :nested_too_soon => a.nested is :yes
+      and b.nested is :yes
+      and days_apart(a, b) < max(a.species.min_gap, b.species.min_gap)
+    :same_night => a.night == b.night
+  }
+}
+
+fn has_shrunk(earlier: Sighting, later: Sighting) -> Bool {
+  earlier.night <= later.night
+    and earlier.shell is some(before)
+    and later.shell is some(after)
+    and before - after > measuring_error
+}
+
+pub fn days_apart(a: Sighting, b: Sighting) -> Int { time.days_between(a.night, b.night).abs() }
+
+pub type Question =
+  // Holds the other sighting.
+  | conflict(Conflict, Sighting)
+  // A flipper that had this tag on that night now has neither a tag nor a scar.
+  | no_trace_of(Reading, Night)
+  // One wrong length in a first record would put every later one in doubt.
+  | unusual_length(ShellLength)
+
+// `history` is in order of night.
+pub fn questions(history: [Sighting], sighting: Sighting) -> List<Question> {
+  claim every other in history {
+    if is_implausible(other, sighting) { not result.is_empty() }
+  }
+
+  var asked = List<Question>()
+  for conflict in Conflict.all {
+    if nearest_in_conflict(conflict, history, sighting) is some(other) {
+      asked.push(:conflict(conflict, other))
+    }
+  }
+
+  if history.last_where(other => other.night < sighting.night) is some(previous) {
+    for side in Side.all {
+      if previous.readings.last_where(reading => reading.side == side) is some(worn)
+          and not shows_tagging(sighting, side) {
+        asked.push(:no_trace_of(worn, previous.night))
+      }
+    }
+  }
+
+  if sighting.shell is some(length) and not is_usual(length, sighting.species) {
+    asked.push(:unusual_length(length))
+  }
+
+  asked
+}
+
+// What must never get into a history unasked, in the README's words.
+spec fn is_implausible(a: Sighting, b: Sighting) -> Bool {
+  days = b.night.day_number() - a.night.day_number()
+  a.species != b.species
+    or (a.nested is :yes and b.nested is :yes and -b.species.min_gap < days < b.species.min_gap)
+    or (a.shell is some(x)
+      and b.shell is some(y)
+      and ((days >= 0 and x - y > 2.0) or (days <= 0 and y - x > 2.0)))
+}
+
+// Every sighting is compared, and not just the last, so that a shell can't shrink by small steps.
+fn nearest_in_conflict(conflict: Conflict, history: [Sighting], sighting: Sighting) -> Sighting? {
+  claim (result is none) == every other in history { not conflict.is_between(other, sighting) }
+
+  history
+    .filter(other => conflict.is_between(other, sighting))
+    .min_by(other => days_apart(other, sighting))
+}
+
+fn shows_tagging(sighting: Sighting, side: Side) -> Bool {
+  sighting.scars.has(side)
+    or sighting.readings.any(reading => reading.side == side and not reading.is_new)
+}
+
+pub fn is_usual(length: ShellLength, kind: Species) -> Bool {
+  (shortest, longest) = kind.lengths
+  shortest * 10 <= length.units <= longest * 10
+}
+
+pub fn Question.wording(self, sighting: Sighting) -> Text {
+  match self {
+    :conflict(conflict, other) => conflict.wording(other, sighting)
+    :no_trace_of(worn, night) =>
+      "Her {worn.side.name} flipper had {worn.tag} on {night}. Is there no tag or scar now?"
+    :unusual_length(length) => {
+      (shortest, longest) = sighting.species.lengths
+      "Is {length} cm right? Nesting {sighting.species.title}s are {shortest} to {longest} cm."
+    }
+  }
+}
+
+fn Conflict.wording(self, a: Sighting, b: Sighting) -> Text {
+  (first, second) = if a.night <= b.night { (a, b) } else { (b, a) }
+  match self {
+    :species_changed => "Species changed: {first.species.title} on {first.night}, {second.species.title} on {second.night}."
+    :shell_shrank => "Shell shrank: {first.shell_text()} on {first.night}, {second.shell_text()} on {second.night}."
+    :nested_too_soon => {
+      gap = days_apart(a, b).with_noun("day", "days")
+      needed = max(a.species.min_gap, b.species.min_gap)
+      "Nests {gap} apart, on {first.night} and {second.night}. She needs {needed} or more."
+    }
+    :same_night => "She's already entered for {a.night}. Did she come ashore twice?"
+  }
+}

@@ -1,0 +1,70 @@
+import ./samples { night, readings, seen }
+
+fn asked(history: [Sighting], sighting: Sighting) -> List<Text> {
+  questions(history, sighting).map(question => question.wording(sighting))
+}
+
+test "an ordinary return raises no question" {
+  history = [seen(0, "+A1", 100.0, :yes), seen(11, "A1")]
+  expect asked(history, seen(12, "A1", each(98.0, 100.0, 104.0), :yes)).is_empty()
+  expect asked([], seen(0, "")).is_empty()
+}
+
+test "a changed species is questioned" {
+  expect asked([seen(0, "A1"), seen(12, "A1")], seen(24, "A1", species: :hawksbill))
+    == ["Species changed: green on 2026-07-13, hawksbill on 2026-07-25."]
+}
+
+test "a shell that shrinks is questioned, even by small steps or past a night with no length" {
+  history = [seen(0, "A1", 100.0), seen(12, "A1", 98.5), seen(24, "A1")]
+  expect asked(history, seen(36, "A1", 97.9))
+    == ["Shell shrank: 100.0 cm on 2026-07-01, 97.9 cm on 2026-08-06."]
+}
+
+test "a night that's entered late is compared with later ones" {
+  history = [seen(12, "A1", 100.0, :yes)]
+  expect asked(history, seen(0, "A1", 90.0, :yes)).is_empty()
+  expect asked(history, seen(11, "A1", 102.1, :yes)) == [
+    "Shell shrank: 102.1 cm on 2026-07-12, 100.0 cm on 2026-07-13.",
+    "Nests 1 day apart, on 2026-07-12 and 2026-07-13. She needs 9 or more.",
+  ]
+}
+
+test "each species needs its own time between nests" {
+  for (kind, days) in [
+    (Species.green, 9),
+    (:leatherback, 7),
+    (:olive_ridley, 12),
+    (:hawksbill, 11),
+    (:loggerhead, 10),
+  ] {
+    history = [seen(0, "A1", none, :yes, kind)]
+    expect asked(history, seen(days, "A1", none, :yes, kind)).is_empty()
+    expect asked(history, seen(days - 1, "A1", none, :yes, kind)).size == 1
+  }
+}
+
+test "only two certain nests are too close" {
+  other = each(sighting.Nesting.no, :unsure)
+  expect asked([seen(0, "A1", nested: other)], seen(1, "A1", nested: :yes)).is_empty()
+  expect asked([seen(0, "A1", nested: :yes)], seen(1, "A1", nested: other)).is_empty()
+}
+
+test "a second entry for one night is questioned" {
+  expect asked([seen(0, "A1")], seen(0, "A1"))
+    == ["She's already entered for 2026-07-01. Did she come ashore twice?"]
+}
+
+test "a lost tag should leave a scar" {
+  history = [seen(0, "+A1/+B1")]
+  retagged = seen(12, "A1/+B2")
+  expect asked(history, retagged)
+    == ["Her right flipper had B1 on 2026-07-01. Is there no tag or scar now?"]
+  expect asked(history, Sighting { ..retagged, scars: [:right] }).is_empty()
+}
+
+test "a length that's unusual for the species is questioned, even the first time" {
+  expect asked([], seen(0, "", 10.4)) == ["Is 10.4 cm right? Nesting greens are 65 to 130 cm."]
+  expect asked([], seen(0, "", each(65.0, 130.0))).is_empty()
+  expect asked([], seen(0, "", each(64.9, 130.1))).size == 1
+}
