@@ -2,6 +2,7 @@
 import time { Date }
 import ./assessment { Assessment, assess }
 import ./draft { Draft, Mistake }
+import ./misreadings { Suggestion }
 import ./records { Records }
 import ./register { Register, Status }
 
@@ -37,6 +38,13 @@ fn feedback_on(register: Register, draft: Draft, latest_night: Date) -> Feedback
 pub fn App.set_draft(edit self, take draft: Draft) {
   @draft = draft
   @feedback = feedback_on(@register(), @draft, @latest_night)
+}
+
+// Puts a suggestion on the form, where it can be checked before it's saved.
+pub fn App.use_suggestion(edit self, suggestion: Suggestion) {
+  @dialog = none
+  @set_draft(Draft.of(suggestion.corrected))
+  @notice = Notice { text: "The form is changed, and isn't saved yet." }
 }
 
 // Saves the form, unless there's something to ask first. Fails if it has a mistake.

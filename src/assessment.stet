@@ -1,6 +1,7 @@
 // What the records have to say about the form, as it's typed.
 import time { Date }
 import ./draft { Draft }
+import ./misreadings { Suggestion }
 import ./questions { questions }
 import ./register { Identity, Register, TurtleId }
 import ./sighting { Reading, Sighting }
@@ -11,12 +12,13 @@ pub data Assessment {
   identity: Identity,
   // Her other sightings, if she's known.
   history: List<Sighting>,
-  // These are only asked once the form is complete.
+  // These are only worked out once the form is complete.
   questions: List<Text> = [],
+  suggestions: List<Suggestion> = [],
 }
 
 pub fn Assessment.needs_confirming(self) -> Bool {
-  @identity is :doubtful(_) or not @questions.is_empty()
+  @identity is :doubtful(_) or not @questions.is_empty() or not @suggestions.is_empty()
 }
 
 // Fails if a tag is mistyped. The rest of the form may still be blank.
@@ -31,5 +33,6 @@ pub fn assess(register: Register, draft: Draft, latest_night: Date) -> Assessmen
 
   sighting = draft.sighting(latest_night) catch _ { return assessment }
   assessment.questions = questions(assessment.history, sighting).map(each => each.wording(sighting))
+  assessment.suggestions = misreadings.suggest(register, assessment.history, sighting)
   assessment
 }

@@ -13,6 +13,9 @@ table explanation(doubt: Doubt) -> Str {
 pub fn show(assessment: Assessment) {
   identity(assessment)
   for question in assessment.questions { bullet("?", question, :yellow) }
+  for index, suggestion in assessment.suggestions {
+    bullet("{index + 1}", suggestion.wording, :cyan)
+  }
 }
 
 fn bullet(mark: Str, text: Str, color: tui.Color) {

@@ -21,6 +21,27 @@ pub type Field = night | species | found(Side) | added(Side) | shell | nested
 // Why a draft can't be saved, and where to mend it.
 pub data Mistake { field: Field, message: Text }
 
+// The form that would give this sighting.
+pub fn Draft.of(sighting: Sighting) -> Draft {
+  Draft {
+    night: "{sighting.night}",
+    species: sighting.species,
+    left: Flipper.of(sighting, :left),
+    right: Flipper.of(sighting, :right),
+    shell: if sighting.shell is some(length) { "{length}" } else { "" },
+    nested: sighting.nested,
+  }
+}
+
+fn Flipper.of(sighting: Sighting, side: Side) -> Flipper {
+  readings = sighting.readings.filter(reading => reading.side == side)
+  Flipper {
+    found: readings.filter(each => not each.is_new).map(each => each.tag).join(", "),
+    added: readings.filter(each => each.is_new).map(each => each.tag).join(", "),
+    has_scar: sighting.scars.has(side),
+  }
+}
+
 pub fn Draft.flipper(self, side: Side) -> edit Flipper {
   match side {
     :left => @left

@@ -16,6 +16,7 @@ test "a full form becomes a sighting" {
   }
 
   expect draft.sighting(night(0)) == Sighting { ..seen(0, "A1 A2 +B2/+C3", 104.5), scars: [:right] }
+  expect Draft.of(draft.sighting(night(0))).sighting(night(0)) == draft.sighting(night(0))
 }
 
 test "tags and the length may be left out" { expect filled().sighting(night(0)) == seen(0, "") }

@@ -72,6 +72,12 @@ fn attempt(edit app: App, action: fn(edit App) fails Mistake) {
 fn confirm_dialog(edit app: App, assessment: Assessment) {
   ui.dialog("confirm", "Check before saving", width: :fixed(78), gap: 1, () => {
     ui.column(() => assessment_view.show(assessment))
+    for index, suggestion in assessment.suggestions {
+      if ui.is_pressed(:char(Char("{index + 1}"[0])), help: "use") {
+        app.use_suggestion(suggestion)
+      }
+    }
+
     if assessment.identity is not :doubtful(_)
         and ui.is_pressed(:char('s'), help: "save as it is") {
       attempt(edit app, (edit state) => state.save_draft())

@@ -69,3 +69,16 @@ test "tags of two turtles can only be saved for review" {
   expect user.press("r").contains("Saved for review.")
   expect user.statuses() == [:filed(turtle(1)), :filed(turtle(2)), :in_review]
 }
+
+test "a likely misreading is offered before a new turtle is made" {
+  var user = Driver.new([seen(0, "VA1003")])
+  expect user.press(entry("va1008")).contains("1 VA1008 may be VA1003 of Turtle 1")
+  expect user.press("1").contains("Turtle 1, seen 1 time") and user.sightings().size == 1
+  expect user.press("\x13").contains("Saved under Turtle 1.")
+  expect user.sightings().last() == seen(100, "VA1003")
+}
+
+test "a suggestion can be turned down" {
+  var user = Driver.new([seen(0, "VA1003")])
+  expect user.press(entry("va1008") + "s").contains("Saved under Turtle 2.")
+}

@@ -1,0 +1,108 @@
+// Suggests what a patroller may really have seen. Nothing here changes a sighting by itself.
+import ./questions { Conflict, days_apart, is_usual, measuring_error }
+import ./register { Register, TurtleId }
+import ./sighting { Centimeters, ShellLength, Sighting }
+import ./slips { Slip }
+import ./tag { Tag }
+
+// More than a few would be no help.
+const most_tags_suggested = 3
+
+pub data Suggestion { wording: Text, corrected: Sighting }
+
+// `history` is that of the turtle that the sighting would be filed under as it is.
+pub fn suggest(register: Register, history: [Sighting], sighting: Sighting) -> List<Suggestion> {
+  var suggestions = likely_tags(register, history, sighting)
+  if likely_length(history, sighting) is some(length) {
+    suggestions.push(Suggestion {
+      wording: "{sighting.shell_text()} may be {length} cm, which fits her history.",
+      corrected: Sighting { ..sighting, shell: length },
+    })
+  }
+
+  suggestions
+}
+
+fn fits(history: [Sighting], sighting: Sighting) -> Bool {
+  not history.any(other => Conflict.all.any(conflict => conflict.is_between(other, sighting)))
+}
+
+// A tag on record that the reading at `index` could be a slip for.
+data NearTag { index: Size, tag: Tag, turtle: TurtleId, slip: Slip }
+
+// A tag is only suggested if it would make the sighting one turtle's, and fit her history.
+fn likely_tags(register: Register, history: [Sighting], sighting: Sighting) -> List<Suggestion> {
+  owners = register.owners(sighting.readings)
+  is_in_doubt = owners.size > 1 or not fits(history, sighting)
+
+  var candidates = List<NearTag>()
+  for index, reading in sighting.readings {
+    if not reading.is_new and (is_in_doubt or register.owner(reading.tag) is none) {
+      candidates.append(near_tags(register, sighting, index))
+    }
+  }
+
+  // Tags are numbered in series, so most differ from dozens of others by some one character. That's
+  // only worth saying if another of her tags points to the same turtle.
+  candidates.retain(near => near.slip is not :one_wrong or owners.has(near.turtle))
+  candidates.sort_by(near => (not owners.has(near.turtle), Int(near.slip)))
+
+  var suggestions = List<Suggestion>()
+  for near in candidates {
+    if suggestions.size == most_tags_suggested { break }
+    var corrected = copy sighting
+    corrected.readings[near.index].tag = near.tag
+    if register.identify(corrected.readings) == :known(near.turtle)
+        and fits(register.history(near.turtle), corrected) {
+      typed = sighting.readings[near.index].tag
+      wording = "{typed} may be {near.tag} of {near.turtle}: {near.slip.wording}."
+      suggestions.push(Suggestion { wording, corrected })
+    }
+  }
+
+  suggestions
+}
+
+fn near_tags(register: Register, sighting: Sighting, index: Size) -> List<NearTag> {
+  typed = sighting.readings[index].tag
+  var found = List<NearTag>()
+  for encounter in register.encounters {
+    :filed(turtle) = encounter.status else continue
+    for known in encounter.sighting.readings {
+      if slips.between(typed, known.tag) is some(slip) and not sighting.has_tag(known.tag) {
+        found.push_unique(NearTag { index, tag: known.tag, turtle, slip })
+      }
+    }
+  }
+
+  found
+}
+
+// A length that's one telling slip from a doubtful one, and agrees with her nearest measurement.
+fn likely_length(history: [Sighting], sighting: Sighting) -> ShellLength? {
+  typed = try sighting.shell
+  if is_usual(typed, sighting.species) and not has_shrunk(history, sighting) { return none }
+
+  measured = history.filter(other => other.shell is not none)
+  expected = try measured.min_by(other => days_apart(other, sighting))?.shell
+
+  var candidates = List<ShellLength>(), corrected = copy sighting
+  for offset in -measuring_error.units..=measuring_error.units {
+    length = ShellLength.of(Centimeters.units(expected.units + offset)) else continue
+
+    // A small change would only nudge the length past the question.
+    if (length.units - typed.units).abs() <= measuring_error.units { continue }
+    corrected.shell = length
+    if slips.between("{typed.units}", "{length.units}") is some(slip)
+        and slip is not :one_wrong
+        and not has_shrunk(history, corrected) {
+      candidates.push(length)
+    }
+  }
+
+  candidates.min_by(length => (length.units - expected.units).abs())
+}
+
+fn has_shrunk(history: [Sighting], sighting: Sighting) -> Bool {
+  history.any(other => Conflict.shell_shrank.is_between(other, sighting))
+}

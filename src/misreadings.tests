@@ -1,0 +1,69 @@
+import ./samples { register_of, seen }
+
+fn suggested(earlier: [Sighting], sighting: Sighting) -> List<Suggestion> {
+  known = register_of(earlier)
+  history = if known.identify(sighting.readings) is :known(turtle) {
+    known.history(turtle)
+  } else {
+    []
+  }
+
+  suggest(known, history, sighting)
+}
+
+fn corrections(earlier: [Sighting], sighting: Sighting) -> List<Sighting> {
+  suggested(earlier, sighting).map(suggestion => suggestion.corrected)
+}
+
+test "an unknown tag is compared with known ones, and the likeliest three are offered" {
+  earlier = ["VA12345", "VA2134", "VA1284", "VA1235", "VA123"].map(tag => seen(0, tag))
+  expect suggested(earlier, seen(12, "VA1234")).map(suggestion => suggestion.wording) == [
+    "VA1234 may be VA1284 of Turtle 3: the characters look alike.",
+    "VA1234 may be VA2134 of Turtle 2: two characters swapped.",
+    "VA1234 may be VA12345 of Turtle 1: a character dropped or added.",
+  ]
+}
+
+test "the next tag in a series is only suggested if her other tag agrees" {
+  earlier = [seen(0, "A11/B21")]
+  expect corrections(earlier, seen(12, "A12")).is_empty()
+  expect corrections(earlier, seen(12, "A12/B21")) == [seen(12, "A11/B21")]
+}
+
+test "a turtle who doesn't fit isn't suggested" {
+  misfit =
+    each(seen(0, "A13", species: :hawksbill), seen(0, "A13", 110.0), seen(10, "A13", nested: :yes))
+  expect corrections([misfit], seen(12, "A18", 100.0, :yes)).is_empty()
+}
+
+test "a known tag is only doubted when the sighting doesn't fit its turtle" {
+  earlier = [seen(0, "A13", species: :hawksbill), seen(0, "A18")]
+  expect corrections(earlier, seen(12, "A18")).is_empty()
+  expect corrections(earlier, seen(12, "A13")) == [seen(12, "A18")]
+}
+
+test "tags of two turtles may be one turtle's, misread" {
+  earlier = [seen(0, "A13/B40"), seen(0, "A18/C77")]
+  expect corrections(earlier, seen(12, "A18/B40")) == [seen(12, "A13/B40")]
+}
+
+test "a tag that was just put on isn't taken for an old one" {
+  expect corrections([seen(0, "+A13")], seen(12, "+A18")).is_empty()
+}
+
+test "a length with a slip in it is mended from her history" {
+  earlier = [seen(0, "A1", 108.0)]
+  cases: List<(ShellLength, ShellLength)> = [
+    (103.4, 108.4),
+    (10.8, 108.0),
+    (18.5, 108.5),
+    (180.5, 108.5),
+  ]
+  for (typed, meant) in cases {
+    expect corrections(earlier, seen(12, "A1", typed)) == [seen(12, "A1", meant)]
+  }
+}
+
+test "a length isn't nudged to fit" {
+  expect corrections([seen(0, "A1", 100.5)], seen(12, "A1", each(98.3, 92.2, 99.0))).is_empty()
+}
