@@ -3,8 +3,9 @@ import time { Date }
 import ./assessment { Assessment, assess }
 import ./draft { Draft, Mistake }
 import ./misreadings { Suggestion }
+import ./outlook { Outlook, outlook }
 import ./records { Records }
-import ./register { Register, Status }
+import ./register { Register, Status, TurtleId }
 
 // A line about the last thing that the user did.
 pub data Notice { text: Text, is_problem: Bool = false }
@@ -67,12 +68,16 @@ pub fn App.save_draft(edit self, is_held: Bool = false) {
 
   @notice = Notice {
     text: match status {
-      :filed(turtle) => "Saved under {turtle}."
+      :filed(turtle) => "Saved under {turtle}. Next expected: {@outlook(turtle)}."
       :in_review => "Saved for review."
     },
   }
 
   @set_draft(Draft { night: @draft.night })
+}
+
+fn App.outlook(self, turtle: TurtleId) -> Outlook {
+  outlook(@register().history(turtle), @latest_night)
 }
 
 // Changes the register and saves it. If that fails, it tells the user and returns none.

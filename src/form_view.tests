@@ -10,7 +10,8 @@ test "Enter goes through the form, and the night is kept for the next turtle" {
   var user = Driver.new()
   screen = user.press("g\rva1\r\r\r\rvb2\r \r104.5\ry")
   expect screen.contains("(green)") and screen.contains("(yes)")
-  expect user.press("\r\r").contains("Saved under Turtle 1.")
+  expect user.press("\r\r")
+    .contains("Saved under Turtle 1. Next expected: 2026-10-18 to 2026-10-25.")
   expect user.sightings() == [Sighting { ..seen(100, "VA1/+VB2", 104.5, :yes), scars: [:right] }]
   expect user.app.draft == Draft { night: "2026-10-09" }
   expect user.session.focused_name() == "species"
