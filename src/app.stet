@@ -5,6 +5,7 @@ import ./draft { Draft, Mistake }
 import ./misreadings { Suggestion }
 import ./outlook { Outlook, outlook }
 import ./records { Records }
+import ./roster { Profile }
 import ./register { Register, Status, TurtleId }
 
 // A line about the last thing that the user did.
@@ -12,7 +13,12 @@ pub data Notice { text: Text, is_problem: Bool = false }
 
 pub type Feedback = assessed(Assessment) | mistaken(Mistake)
 
-pub type Dialog = confirm_save(Assessment)
+pub type Dialog = confirm_save(Assessment) | confirm_quit
+
+pub table Screen | title: Str  | key: Char {
+  form           | "Encounter" | 'n'
+  turtles        | "Turtles"   | 't'
+}
 
 pub type App {
   pub latest_night: Date,
@@ -22,6 +28,13 @@ pub type App {
   pub readonly draft: Draft,
   // This takes a search of the register, so it's only worked out when that or the draft changes.
   pub readonly feedback: Feedback,
+  pub readonly screen: Screen = :form,
+  pub readonly search: Text = "",
+  // The turtles that the search finds. This is only kept up to date while their screen is open.
+  pub readonly profiles: Frozen<List<Profile>> = Frozen.of([]),
+  // The row of the screen's list, and of the history below it.
+  pub selected: Size = 0,
+  pub selected_visit: Size = 0,
 }
 
 pub fn App.new(take records: Records, latest_night: Date) -> App {
@@ -36,9 +49,27 @@ fn feedback_on(register: Register, draft: Draft, latest_night: Date) -> Feedback
   :assessed(assess(register, draft, latest_night) catch mistake { return :mistaken(mistake) })
 }
 
+// Works out again whatever the open screen shows of the register.
+fn App.refresh(edit self) {
+  match @screen {
+    :form => @feedback = feedback_on(@register(), @draft, @latest_night)
+    :turtles => @profiles = Frozen.of(roster.profiles(@register(), @search, @latest_night))
+  }
+}
+
+pub fn App.open(edit self, screen: Screen) {
+  (@screen, @dialog, @selected, @selected_visit) = (screen, none, 0, 0)
+  @refresh()
+}
+
+pub fn App.set_search(edit self, take search: Text) {
+  @search = search
+  @open(:turtles)
+}
+
 pub fn App.set_draft(edit self, take draft: Draft) {
   @draft = draft
-  @feedback = feedback_on(@register(), @draft, @latest_night)
+  @refresh()
 }
 
 // Puts a suggestion on the form, where it can be checked before it's saved.
@@ -89,7 +120,7 @@ fn App.save<R: Owned>(edit self, action: fn(edit Register) -> R) -> R? {
     }
 
     @notice = Notice { text, is_problem: true }
-    @set_draft(@draft)
+    @refresh()
     return none
   }
 

@@ -34,10 +34,9 @@ pub fn Draft.of(sighting: Sighting) -> Draft {
 }
 
 fn Flipper.of(sighting: Sighting, side: Side) -> Flipper {
-  readings = sighting.readings.filter(reading => reading.side == side)
   Flipper {
-    found: readings.filter(each => not each.is_new).map(each => each.tag).join(", "),
-    added: readings.filter(each => each.is_new).map(each => each.tag).join(", "),
+    found: sighting.tags_on(side, is_new: false).join(", "),
+    added: sighting.tags_on(side, is_new: true).join(", "),
     has_scar: sighting.scars.has(side),
   }
 }

@@ -2,6 +2,7 @@
 import io
 import json
 import extra/term_ui as ui
+import extra/tui
 import ./app { App }
 import ./records { Records }
 import ./register { Status }
@@ -20,8 +21,12 @@ pub fn Driver.new(sightings: [Sighting] = []) -> Driver {
 // Returns the text on the screen after these keys.
 pub fn Driver.press(edit self, keys: Str) -> Text {
   @session.send_keys(keys, uses_alt: false)
+  @frame().text()
+}
+
+pub fn Driver.frame(edit self) -> tui.Frame {
   edit app = @app
-  @session.render((edit provider) => with ui.View = edit provider { view.show(edit app) }).text()
+  @session.render((edit provider) => with ui.View = edit provider { view.show(edit app) })
 }
 
 pub fn Driver.sightings(self) -> List<Sighting> {

@@ -31,6 +31,10 @@ pub Sighting is Json
 
 pub fn Sighting.has_tag(self, tag: Tag) -> Bool { @readings.any(reading => reading.tag == tag) }
 
+pub fn Sighting.tags_on(self, side: Side, is_new: Bool) -> List<Tag> {
+  @readings.filter(each => each.side == side and each.is_new == is_new).map(each => each.tag)
+}
+
 pub fn Sighting.shell_text(self) -> Text {
   if @shell is some(length) { "{length} cm" } else { "" }
 }

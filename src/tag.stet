@@ -11,13 +11,15 @@ fn is_code(text: Str) -> Bool {
 
 pub data NotATag { typed: Text }
 
-// Reads tags that are separated by commas. Case, spaces and hyphens make no difference.
+// Case, spaces and hyphens make no difference to a tag.
+pub fn normalize(typed: Str) -> Text { typed.upper_ascii().replace(" ", "").replace("-", "") }
+
+// Reads tags that are separated by commas.
 pub fn parse_list(typed: Str) -> List<Tag> {
   var tags = List<Tag>()
   for part in typed.split(',') {
     if part.is_blank() { continue }
-    code = part.upper_ascii().replace(" ", "").replace("-", "")
-    tags.push(Tag.of(code) else fail NotATag { typed: part.trim() })
+    tags.push(Tag.of(normalize(part)) else fail NotATag { typed: part.trim() })
   }
 
   tags

@@ -1,8 +1,9 @@
 // What's on every screen, and the keys that work everywhere.
 import extra/term_ui as ui
 import extra/tui { Style }
-import ./app { App }
+import ./app { App, Screen }
 import ./form_view
+import ./turtles_view
 
 pub fn show(edit app: App) {
   // A notice stays until the next key, which goes on to do its usual job.
@@ -11,12 +12,52 @@ pub fn show(edit app: App) {
     false
   })
 
-  form_view.show(edit app)
-  if ui.is_pressed(:char('q'), mods: :ctrl, help: "quit") { ui.quit() }
+  menu(edit app)
+  ui.component(app.screen.name, () => match app.screen {
+    :form => form_view.show(edit app)
+    :turtles => turtles_view.show(edit app)
+  })
+
   if app.notice is some(notice) {
     color: tui.Color = if notice.is_problem { :red } else { :green }
     ui.text(notice.text, style: Style { color, bold: true })
   }
 
-  ui.key_help()
+  if app.dialog is none { ui.key_help() } else { ui.label("") }
+  if app.dialog is some(:confirm_quit) { quit_dialog(edit app) }
+}
+
+// The form needs its letters for typing, so they change screens only once Esc has left it.
+fn menu(edit app: App) {
+  has_keys = app.screen is not :form
+  ui.row(gap: 1, () => {
+    for screen in Screen.all {
+      ui.row(() => {
+        menu_item(screen.key, screen.title, has_keys, is_open: screen == app.screen)
+        if ui.is_clicked() { app.open(screen) }
+      })
+
+      if has_keys and ui.is_pressed(:char(screen.key)) { app.open(screen) }
+    }
+
+    menu_item('q', "Quit", has_keys, is_open: false)
+  })
+
+  if not has_keys and ui.is_pressed(:escape, help: "other screens") { app.open(:turtles) }
+  if ui.is_pressed(:char('q'), mods: :ctrl) or (has_keys and ui.is_pressed(:char('q'))) {
+    if app.draft.is_blank() { ui.quit() } else { app.dialog = :confirm_quit }
+  }
+}
+
+fn menu_item(key: Char, title: Str, has_keys: Bool, is_open: Bool) {
+  style = Style { reverse: is_open, bold: is_open, dim: not has_keys and not is_open }
+  ui.label(" {if has_keys { key } else { ' ' }} {title} ", style: style)
+}
+
+fn quit_dialog(edit app: App) {
+  ui.dialog("quit", "The form isn't saved", () => {
+    if ui.is_pressed(:char('y'), help: "quit anyway") { ui.quit() }
+    if ui.is_pressed(:escape, help: "back to the form") { app.open(:form) }
+    ui.key_help()
+  })
 }

@@ -1,0 +1,74 @@
+// The known turtles, and the history of the one that's selected.
+import extra/term_ui as ui
+import extra/tui { Style }
+import ./app { App }
+import ./roster { Profile }
+import ./sighting_table
+
+const columns = [
+  ui.TableColumn { title: "Turtle", width: :fixed(6) },
+  ui.TableColumn { title: "Species", width: :fixed(12) },
+  ui.TableColumn { title: "Tags, newest first" },
+  ui.TableColumn { title: "Seen", width: :fixed(4) },
+  ui.TableColumn { title: "Next expected", width: :fixed(25) },
+]
+
+pub fn show(edit app: App) {
+  profiles = copy app.profiles
+  ui.panel("Turtles", height: :fill, padding: (1, 0), () => {
+    search_field(edit app)
+    app.selected = ui.table_list("turtles", columns, profiles.size, app.selected, (row, column) => {
+      profile = profiles[row]
+      style = Style { color: if profile.outlook is :this_season(_) { :green } else { :usual } }
+      ui.label(cell(profile, column), style: style)
+    })
+
+    ui.autofocus("turtles")
+  })
+
+  if profiles.get(app.selected) is some(profile) {
+    ui.component("{profile.turtle}", () => history_panel(edit app, profile))
+    if ui.is_pressed(:enter, help: "history") { ui.focus("history") }
+  }
+
+  if ui.is_pressed(:char('/'), help: "search") { ui.focus("search") }
+  if ui.is_pressed(:escape) { ui.focus("turtles") }
+}
+
+fn search_field(edit app: App) {
+  ui.row(gap: 1, () => {
+    ui.label("Search", style: Style { bold: true })
+    var search = copy app.search
+    if ui.text_input("search", edit search, placeholder: "part of a tag, or #number") {
+      ui.focus("turtles")
+    }
+
+    if search != app.search { app.set_search(search) }
+  })
+}
+
+fn cell(profile: Profile, column: Size) -> Text {
+  match column {
+    0 => "{Int(profile.turtle)}"
+    1 => profile.species.title
+    2 => if profile.tags.is_empty() { "untagged" } else { profile.tags.join(" ") }
+    3 => "{profile.encounters.size}"
+    else => "{profile.outlook}"
+  }
+}
+
+fn history_panel(edit app: App, profile: Profile) {
+  history = profile.encounters.map(index => app.register().encounters[index].sighting)
+  ui.panel("{profile.turtle}", height: :fill, padding: (1, 0), () => {
+    ui.text("Left:  {roster.tag_chain(history, :left)}")
+    ui.text("Right: {roster.tag_chain(history, :right)}")
+    newest_first = history.reversed()
+    app.selected_visit = ui.table_list(
+      "history",
+      sighting_table.columns,
+      newest_first.size,
+      app.selected_visit,
+      (row, column) => ui.label(sighting_table.cell(newest_first[row], column)),
+    )
+  })
+}
