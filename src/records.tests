@@ -14,6 +14,22 @@ test "what's saved reads back" {
   expect Records.open("t.json").register.to_saved() == register_of(sightings).to_saved()
 }
 
+test "a merge can be undone after the file is opened again" {
+  var records = Records.open("t.json")
+  for tags in ["A1", "B1", "A1/B1"] { records.add(seen(0, tags)) }
+  before = copy records.register.encounters
+  _ = records.change((edit r) => r.merge(2))
+
+  merged = io.read_text("t.json")
+  (good, bad) = each(("B1", "A1"), (`"evidence":2`, `"evidence":3`), ("[[0,2]]", "[[1,2]]"))
+  io.save("bad.json", merged.replace(good, bad))
+  expect Records.open("bad.json") fails Unreadable { .. }
+
+  records = Records.open("t.json")
+  records.change((edit r) => r.undo_merge(0))
+  expect Records.open("t.json").register.encounters == before
+}
+
 test "a save that fails changes nothing, and trying again saves it once" {
   var records = Records.open("t.json")
   records.add(seen(0, ""))

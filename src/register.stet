@@ -1,6 +1,8 @@
 // Every encounter, and which turtle it's filed under. A turtle is nothing but her encounters, and a
 // tag is hers if it's on one of them. So a chain of old and replacement tags needs no links of its
 // own: the encounter that has both tags is the link.
+part register_file
+
 import json { Json }
 import ./sighting { Reading, Sighting }
 import ./tag { Tag }
@@ -14,14 +16,26 @@ pub TurtleId is Shown {
 // An encounter in review is saved, but isn't in any turtle's history.
 pub type Status = filed(TurtleId) | in_review
 
-pub data Encounter { sighting: Sighting, status: Status = :in_review }
+pub data Encounter {
+  sighting: Sighting,
+  status: Status = :in_review,
+  // For each merge that it has been through, by position, the turtle that it was under before.
+  before_merge: Map<Size, TurtleId> = Map(),
+}
 
-pub type Register { pub readonly encounters: List<Encounter> = [], last_turtle: Size = 0 }
-  // A tag belongs to one turtle only.
+// `evidence` is the position of the encounter whose tags pointed to all of these turtles.
+pub data Merge { kept: TurtleId, absorbed: List<TurtleId>, evidence: Size, is_undone: Bool = false }
+
+pub type Register {
+  pub readonly encounters: List<Encounter> = [],
+  pub readonly merges: List<Merge> = [],
+  last_turtle: Size = 0,
+}
+  // A tag belongs to one turtle only, and still would if a merge were undone.
   claim every a in @encounters {
     every b in @encounters { agree(a, b) }
   }
-  claim every encounter in @encounters { is_numbered_within(encounter, @last_turtle) }
+  claim every encounter in @encounters { is_numbered_within(encounter, @last_turtle, @merges.size) }
 
 spec fn share_a_tag(a: [Reading], b: [Reading]) -> Bool {
   any x in a {
@@ -31,12 +45,16 @@ spec fn share_a_tag(a: [Reading], b: [Reading]) -> Bool {
 
 spec fn agree(a: Encounter, b: Encounter) -> Bool {
   if share_a_tag(a.sighting.readings, b.sighting.readings) {
-    if a.status is :filed(first) and b.status is :filed(second) { first == second }
+    (if a.status is :filed(first) and b.status is :filed(second) { first == second })
+      and every merge, first in a.before_merge {
+        if b.before_merge.get(merge) is some(second) { first == second }
+      }
   }
 }
 
-spec fn is_numbered_within(encounter: Encounter, last: Int) -> Bool {
-  if encounter.status is :filed(turtle) { Int(turtle) <= last }
+spec fn is_numbered_within(encounter: Encounter, last: Int, merges: Int) -> Bool {
+  (if encounter.status is :filed(turtle) { Int(turtle) <= last })
+    and every merge, turtle in encounter.before_merge { merge < merges and Int(turtle) <= last }
 }
 
 spec fn has_worn(encounters: [Encounter], turtle: TurtleId, tag: Tag) -> Bool {
@@ -91,6 +109,12 @@ pub fn Register.owners(self, readings: [Reading]) -> List<TurtleId> {
     every j in 0..i { result[i] != result[j] }
   }
 
+  claim every encounter in @encounters {
+    if encounter.status is :filed(turtle) and share_a_tag(encounter.sighting.readings, readings) {
+      points_to(@encounters, readings, turtle) and result.has(turtle)
+    }
+  }
+
   var turtles = List<TurtleId>()
   for reading in readings {
     if @owner(reading.tag) is some(turtle) { turtles.push_unique(turtle) }
@@ -118,12 +142,6 @@ pub fn Register.identify(self, readings: [Reading]) -> Identity {
   claim (result is :new) == is_stranger(@encounters, readings)
 
   turtles = @owners(readings)
-  prove every encounter in @encounters {
-    if encounter.status is :filed(other) and share_a_tag(encounter.sighting.readings, readings) {
-      points_to(@encounters, readings, other) and turtles.has(other)
-    }
-  }
-
   if turtles.size > 1 { return :doubtful(:several_turtles) }
   if turtles.first() is some(turtle) {
     arrived_tagged = readings.any(reading => not reading.is_new and @owner(reading.tag) == turtle)
@@ -185,70 +203,133 @@ fn Register.new_turtle(edit self) -> TurtleId {
   TurtleId(@last_turtle)
 }
 
+pub fn Register.is_in_review(self, index: Size) -> Bool {
+  index < @encounters.size and @encounters[index].status is :in_review
+}
+
+// Files a reviewed encounter under the one turtle that its tags point to, or else as a new one.
+pub fn Register.accept(edit self, index: Size) -> TurtleId {
+  require @is_in_review(index)
+
+  claim is_same_except(old @encounters, @encounters, index) and @merges == old @merges
+  claim @encounters[index] == Encounter { ..(old @encounters)[index], status: :filed(result) }
+
+  turtles = @owners(@encounters[index].sighting.readings)
+  if turtles.size > 1 { panic("only a merge can file the tags of several turtles") }
+  turtle = turtles.first() else @new_turtle()
+  prove can_join(@encounters, @encounters[index].sighting.readings, turtle)
+  @encounters[index].status = :filed(turtle)
+  turtle
+}
+
+spec fn is_same_except(before: [Encounter], after: [Encounter], index: Int) -> Bool {
+  after.size == before.size and every i in 0..before.size { i == index or after[i] == before[i] }
+}
+
+// Makes one turtle of all those that a reviewed encounter's tags point to, and files it under her.
+// She keeps the earliest of their numbers.
+pub fn Register.merge(edit self, index: Size) -> TurtleId {
+  require @is_in_review(index)
+
+  claim has_same_sightings(old @encounters, @encounters)
+  claim @encounters[index].status == :filed(result)
+  claim every i, was in old @encounters {
+    readings = (old @encounters)[index].sighting.readings
+    if was.status is :filed(turtle) and points_to(old @encounters, readings, turtle) {
+      @encounters[i].status == :filed(result)
+        and @encounters[i].before_merge.get(old @merges.size) == turtle
+    } else {
+      i == index or @encounters[i] == was
+    }
+  }
+
+  turtles = @owners(@encounters[index].sighting.readings)
+  kept = turtles.min_by(turtle => Int(turtle)) else panic("a merge needs turtles")
+  merge = @merges.size
+  @merges.push(Merge { kept, absorbed: turtles.filter(turtle => turtle != kept), evidence: index })
+  @encounters = @encounters.map(encounter => encounter.merged(merge, turtles, kept))
+  @accept(index)
+}
+
+spec fn has_same_sightings(before: [Encounter], after: [Encounter]) -> Bool {
+  after.size == before.size
+    and every i in 0..before.size { after[i].sighting == before[i].sighting }
+}
+
+fn Encounter.merged(self, merge: Size, turtles: [TurtleId], kept: TurtleId) -> Encounter {
+  var moved = copy self
+  if @status is :filed(turtle) and turtles.has(turtle) {
+    moved.status = :filed(kept)
+    moved.before_merge[merge] = turtle
+  }
+
+  moved
+}
+
+// The latest merge that builds on this one, and so has to be undone first.
+pub fn Register.merge_in_the_way(self, merge: Size) -> Size? {
+  kept = @merges[merge].kept
+  latest = try @merges.find_last_where(other => {
+    not other.is_undone and (other.kept == kept or other.absorbed.has(kept))
+  })
+
+  if latest > merge { latest } else { none }
+}
+
+pub fn Register.can_undo(self, merge: Size) -> Bool {
+  merge < @merges.size and not @merges[merge].is_undone and @merge_in_the_way(merge) is none
+}
+
+// Gives each turtle back the history that she had. What was filed under the merged turtle since,
+// including the evidence, can't be shared out without guessing, so it goes back to review.
+pub fn Register.undo_merge(edit self, merge: Size) {
+  require @can_undo(merge)
+
+  claim has_same_sightings(old @encounters, @encounters)
+  claim every i, was in old @encounters {
+    if was.status != :filed(@merges[merge].kept) {
+      @encounters[i] == was
+    } else if was.before_merge.get(merge) is some(turtle) {
+      @encounters[i].status == :filed(turtle)
+    } else {
+      @encounters[i].status is :in_review
+    }
+  }
+
+  kept = @merges[merge].kept
+  @encounters = @encounters.map(encounter => encounter.unmerged(merge, kept))
+  @merges[merge].is_undone = true
+}
+
+fn Encounter.unmerged(self, merge: Size, kept: TurtleId) -> Encounter {
+  var moved = copy self
+  if @status == :filed(kept) {
+    moved.status = if moved.before_merge.swap_remove(merge) is some(turtle) {
+      :filed(turtle)
+    } else {
+      :in_review
+    }
+  }
+
+  moved
+}
+
+// Undoing a merge leaves every encounter exactly as it was before.
+pub fn merge_is_reversible(before: Register, index: Size) -> Bool {
+  require before.is_in_review(index)
+
+  claim result
+
+  var register = copy before
+  _ = register.merge(index)
+  register.undo_merge(before.merges.size)
+  register.encounters == before.encounters
+}
+
 // Her sightings, from the earliest night to the latest.
 pub fn Register.history(self, turtle: TurtleId) -> List<Sighting> {
   @encounters
     .filter(encounter => encounter.status == :filed(turtle))
     .map(encounter => encounter.sighting)
     .sorted_by(sighting => sighting.night)
-}
-
-// The register as it's written in a file, where it may have been edited by hand.
-pub data Saved { last_turtle: Size, encounters: List<Encounter> }
-pub Saved is Json { is_saved = true }
-
-pub type Damage = shared_tag(Tag) | number_not_issued
-
-pub Damage is Shown {
-  fn text(self) -> Text {
-    match self {
-      :shared_tag(tag) => "{tag} belongs to two turtles"
-      :number_not_issued => "a turtle's number is above last_turtle"
-    }
-  }
-}
-
-pub fn Register.to_saved(self) -> Saved {
-  Saved { last_turtle: @last_turtle, encounters: @encounters }
-}
-
-pub fn Register.restore(take saved: Saved) -> Register {
-  claim if succeeds { result.encounters == saved.encounters }
-
-  check_encounters(saved.encounters, saved.last_turtle)
-  Register { encounters: saved.encounters, last_turtle: saved.last_turtle }
-}
-
-fn check_encounters(encounters: [Encounter], last_turtle: Int) {
-  claim if succeeds {
-    every a in encounters {
-      is_numbered_within(a, last_turtle) and every b in encounters { agree(a, b) }
-    }
-  }
-
-  var owners = Map<Tag, TurtleId>()
-  for at, encounter in encounters {
-    invariant every done in encounters[..at] {
-      is_numbered_within(done, last_turtle)
-        and if done.status is :filed(turtle) {
-          every reading in done.sighting.readings { owners.get(reading.tag) == turtle }
-        }
-    }
-
-    :filed(turtle) = encounter.status else continue
-    if Int(turtle) > last_turtle { fail Damage.number_not_issued }
-    note_owner(edit owners, encounter.sighting.readings, turtle)
-  }
-}
-
-// Fails if one of the tags has another owner already.
-fn note_owner(edit owners: Map<Tag, TurtleId>, readings: [Reading], turtle: TurtleId) {
-  claim every tag, owner in old owners { owners.get(tag) == owner }
-  claim if succeeds {
-    every reading in readings { owners.get(reading.tag) == turtle }
-  }
-
-  for reading in readings {
-    if owners.get_or_insert(reading.tag, turtle) != turtle { fail Damage.shared_tag(reading.tag) }
-  }
 }

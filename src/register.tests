@@ -33,3 +33,39 @@ test "a history is in order of night, whatever order it was entered in" {
   register = register_of([seen(9, "A1"), seen(2, "A1")])
   expect register.history(turtle(1)) == [seen(2, "A1"), seen(9, "A1")]
 }
+
+test "a reviewed encounter is filed by whatever its tags point to by then" {
+  var register = register_of([seen(12, "A1"), seen(0, "+A1/+B1"), seen(24, "/B1")])
+  register.hold(seen(5, ""))
+  expect register.accept(1) == turtle(1) and register.accept(2) == turtle(1)
+  expect register.accept(3) == turtle(2)
+}
+
+test "a merge joins every turtle that the evidence points to, and no other" {
+  var register = register_of([seen(0, "A1"), seen(1, "B1"), seen(2, "C1"), seen(3, "D1")])
+  _ = register.record(seen(12, "D1 C1/A1"))
+  expect merge_is_reversible(register, 4)
+  expect register.merge(4) == turtle(1)
+  expect register.history(turtle(1)).size == 4 and register.history(turtle(2)) == [seen(1, "B1")]
+  expect register.identify(readings("C1")) == :known(turtle(1))
+}
+
+test "undoing a merge restores both histories, and what came since goes to review" {
+  var register = register_of([seen(0, "A1"), seen(0, "B1"), seen(12, "A1/B1 +C1")])
+  _ = register.merge(2)
+  expect register.record(seen(24, "C1")) == :filed(turtle(1))
+  register.undo_merge(0)
+  expect register.history(turtle(1)) == [seen(0, "A1")]
+  expect register.history(turtle(2)) == [seen(0, "B1")]
+  expect register.is_in_review(2) and register.is_in_review(3) and not register.can_undo(0)
+}
+
+test "a merge that builds on another is undone first, and an unrelated one needn't be" {
+  tags = ["A1", "B1", "C1", "D1", "E1", "B1/C1", "A1/C1", "D1/E1"]
+  before = register_of(tags.map(each => seen(0, each)))
+  var register = copy before
+  for index in 5..8 { _ = register.merge(index) }
+  expect register.merge_in_the_way(0) == 1 and not register.can_undo(0)
+  for merge in [1, 0, 2] { register.undo_merge(merge) }
+  expect register.encounters == before.encounters
+}

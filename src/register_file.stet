@@ -1,0 +1,92 @@
+// The register's saved form, and the checks that a file has to pass to become a Register again.
+part of register
+
+// The register as it's written in a file, where it may have been edited by hand.
+pub data Saved { last_turtle: Size, encounters: List<Encounter>, merges: List<Merge> = [] }
+pub Saved is Json { is_saved = true }
+
+pub type Damage = shared_tag(Tag) | unknown_number
+
+pub Damage is Shown {
+  fn text(self) -> Text {
+    match self {
+      :shared_tag(tag) => "{tag} belongs to two turtles"
+      :unknown_number => "it refers to a turtle, a merge or an encounter that it doesn't have"
+    }
+  }
+}
+
+pub fn Register.to_saved(self) -> Saved {
+  Saved { last_turtle: @last_turtle, encounters: @encounters, merges: @merges }
+}
+
+pub fn Register.restore(take saved: Saved) -> Register {
+  claim if succeeds {
+    result.encounters == saved.encounters and result.merges == saved.merges
+  }
+
+  Saved { last_turtle, encounters, merges } = take saved
+  if merges.any(merge => merge.evidence >= encounters.size)
+      or not encounters.all(encounter => encounter.has_known_numbers(last_turtle, merges.size)) {
+    fail Damage.unknown_number
+  }
+
+  check_tags(encounters)
+  Register { encounters, merges, last_turtle }
+}
+
+fn Encounter.has_known_numbers(self, last_turtle: Int, merges: Int) -> Bool {
+  claim result == is_numbered_within(self, last_turtle, merges)
+
+  if @status is :filed(turtle) and Int(turtle) > last_turtle { return false }
+  @before_merge.all((merge, turtle) => merge < merges and Int(turtle) <= last_turtle)
+}
+
+// Whose each tag was before each merge, and whose it is now, for which the merge is none.
+type Owners = Map<(Tag, Size?), TurtleId>
+
+spec fn is_noted(owners: Owners, readings: [Reading], merge: Size?, turtle: TurtleId) -> Bool {
+  every reading in readings { owners.get((reading.tag, merge)) == turtle }
+}
+
+spec fn is_fully_noted(owners: Owners, encounter: Encounter) -> Bool {
+  readings = encounter.sighting.readings
+  (if encounter.status is :filed(turtle) { is_noted(owners, readings, none, turtle) })
+    and every merge, turtle in encounter.before_merge { is_noted(owners, readings, merge, turtle) }
+}
+
+fn check_tags(encounters: [Encounter]) {
+  claim if succeeds {
+    every a in encounters {
+      every b in encounters { agree(a, b) }
+    }
+  }
+
+  var owners: Owners = Map()
+  for at, encounter in encounters {
+    invariant every done in encounters[..at] { is_fully_noted(owners, done) }
+
+    note_encounter(edit owners, encounter)
+  }
+}
+
+fn note_encounter(edit owners: Owners, encounter: Encounter) {
+  claim every key, owner in old owners { owners.get(key) == owner }
+  claim if succeeds { is_fully_noted(owners, encounter) }
+
+  readings = encounter.sighting.readings
+  for merge, turtle in encounter.before_merge { note_owner(edit owners, readings, merge, turtle) }
+  if encounter.status is :filed(turtle) { note_owner(edit owners, readings, none, turtle) }
+}
+
+// Fails if one of the tags has another owner already.
+fn note_owner(edit owners: Owners, readings: [Reading], merge: Size?, turtle: TurtleId) {
+  claim every key, owner in old owners { owners.get(key) == owner }
+  claim if succeeds { is_noted(owners, readings, merge, turtle) }
+
+  for reading in readings {
+    if owners.get_or_insert((reading.tag, merge), turtle) != turtle {
+      fail Damage.shared_tag(reading.tag)
+    }
+  }
+}
