@@ -5,6 +5,7 @@ import ./draft { Draft, Mistake }
 import ./misreadings { Suggestion }
 import ./outlook { Outlook, outlook }
 import ./records { Records }
+import ./review { Review }
 import ./roster { Profile }
 import ./register { Register, Status, TurtleId }
 
@@ -13,11 +14,12 @@ pub data Notice { text: Text, is_problem: Bool = false }
 
 pub type Feedback = assessed(Assessment) | mistaken(Mistake)
 
-pub type Dialog = confirm_save(Assessment) | confirm_quit
+pub type Dialog = confirm_save(Assessment) | confirm_accept | confirm_quit
 
 pub table Screen | title: Str  | key: Char {
   form           | "Encounter" | 'n'
   turtles        | "Turtles"   | 't'
+  review         | "Review"    | 'r'
 }
 
 pub type App {
@@ -32,15 +34,19 @@ pub type App {
   pub readonly search: Text = "",
   // The turtles that the search finds. This is only kept up to date while their screen is open.
   pub readonly profiles: Frozen<List<Profile>> = Frozen.of([]),
+  // The encounters in review, and the evidence about the one that's selected.
+  pub readonly queue: Frozen<List<Size>> = Frozen.of([]),
+  pub readonly review: Review? = none,
   // The row of the screen's list, and of the history below it.
-  pub selected: Size = 0,
+  pub readonly selected: Size = 0,
   pub selected_visit: Size = 0,
 }
 
 pub fn App.new(take records: Records, latest_night: Date) -> App {
   draft = Draft { night: "{latest_night}" }
   feedback = feedback_on(records.register, draft, latest_night)
-  App { latest_night, records, draft, feedback }
+  queue = Frozen.of(review.queue(records.register))
+  App { latest_night, records, draft, feedback, queue }
 }
 
 pub fn App.register(self) -> read Register { @records.register.value }
@@ -54,7 +60,17 @@ fn App.refresh(edit self) {
   match @screen {
     :form => @feedback = feedback_on(@register(), @draft, @latest_night)
     :turtles => @profiles = Frozen.of(roster.profiles(@register(), @search, @latest_night))
+    :review => {
+      @selected = min(@selected, max(@queue.size - 1, 0))
+      @review = @queue.get(@selected).map(index => Review.of(@register(), index))
+    }
   }
+}
+
+pub fn App.select(edit self, row: Size) {
+  if row == @selected { return }
+  (@selected, @selected_visit) = (row, 0)
+  if @screen is :review { @refresh() }
 }
 
 pub fn App.open(edit self, screen: Screen) {
@@ -89,7 +105,6 @@ pub fn App.submit(edit self) {
 // `is_held` leaves the encounter for review, whatever her tags say. Fails if the form has a
 // mistake.
 pub fn App.save_draft(edit self, is_held: Bool = false) {
-  @dialog = none
   sighting = @draft.sighting(@latest_night)
   status: Status = @save((edit register) => {
     if not is_held { return register.record(sighting) }
@@ -107,22 +122,37 @@ pub fn App.save_draft(edit self, is_held: Bool = false) {
   @set_draft(Draft { night: @draft.night })
 }
 
+pub fn App.accept(edit self, reviewed: Review) {
+  turtle = @save((edit register) => {
+    if reviewed.is_merge() {
+      register.merge(reviewed.index)
+    } else {
+      register.accept(reviewed.index)
+    }
+  }) else return
+
+  done = if reviewed.is_merge() { "Merged into" } else { "Filed under" }
+  @notice = Notice { text: "{done} {turtle}. Next expected: {@outlook(turtle)}." }
+}
+
 fn App.outlook(self, turtle: TurtleId) -> Outlook {
   outlook(@register().history(turtle), @latest_night)
 }
 
 // Changes the register and saves it. If that fails, it tells the user and returns none.
 fn App.save<R: Owned>(edit self, action: fn(edit Register) -> R) -> R? {
-  outcome = @records.change(action) catch not_saved {
+  outcome: R? = @records.change(action) catch not_saved {
     text = match not_saved {
       :reloaded => "Not saved: the file was changed elsewhere. Check again, and then save."
       :failed(reason) => "Not saved: {reason}"
     }
 
     @notice = Notice { text, is_problem: true }
-    @refresh()
-    return none
+    none
   }
 
+  @dialog = none
+  @queue = Frozen.of(review.queue(@register()))
+  @refresh()
   outcome
 }

@@ -18,7 +18,7 @@ pub fn show(assessment: Assessment) {
   }
 }
 
-fn bullet(mark: Str, text: Str, color: tui.Color) {
+pub fn bullet(mark: Str, text: Str, color: tui.Color) {
   ui.row(gap: 1, style: Style { color }, () => {
     ui.label(mark, style: Style { bold: true }, width: :fixed(1))
     ui.text(text, width: :fill)

@@ -61,6 +61,7 @@ fn submit(edit app: App) { attempt(edit app, (edit state) => state.submit()) }
 // Puts the cursor on the mistake that stopped the action, or at the top of a fresh form.
 fn attempt(edit app: App, action: fn(edit App) fails Mistake) {
   action(edit app) catch mistake {
+    app.dialog = none
     app.notice = Notice { text: mistake.message, is_problem: true }
     return ui.focus(control_name(mistake.field))
   }

@@ -87,6 +87,22 @@ fn nearest_in_conflict(conflict: Conflict, history: [Sighting], sighting: Sighti
     .min_by(other => days_apart(other, sighting))
 }
 
+// An example of each way in which these histories couldn't be one animal's.
+pub fn conflicts_among(histories: [List<Sighting>]) -> List<Text> {
+  Conflict.all.filter_map(conflict => {
+    for index, history in histories {
+      earlier = histories[..index].flat_map(each => each)
+      for sighting in history {
+        if nearest_in_conflict(conflict, earlier, sighting) is some(other) {
+          return conflict.wording(other, sighting)
+        }
+      }
+    }
+
+    none
+  })
+}
+
 fn shows_tagging(sighting: Sighting, side: Side) -> Bool {
   sighting.scars.has(side)
     or sighting.readings.any(reading => reading.side == side and not reading.is_new)

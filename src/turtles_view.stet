@@ -17,12 +17,13 @@ pub fn show(edit app: App) {
   profiles = copy app.profiles
   ui.panel("Turtles", height: :fill, padding: (1, 0), () => {
     search_field(edit app)
-    app.selected = ui.table_list("turtles", columns, profiles.size, app.selected, (row, column) => {
+    selected = ui.table_list("turtles", columns, profiles.size, app.selected, (row, column) => {
       profile = profiles[row]
       style = Style { color: if profile.outlook is :this_season(_) { :green } else { :usual } }
       ui.label(cell(profile, column), style: style)
     })
 
+    app.select(selected)
     ui.autofocus("turtles")
   })
 

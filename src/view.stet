@@ -3,6 +3,7 @@ import extra/term_ui as ui
 import extra/tui { Style }
 import ./app { App, Screen }
 import ./form_view
+import ./review_view
 import ./turtles_view
 
 pub fn show(edit app: App) {
@@ -16,6 +17,7 @@ pub fn show(edit app: App) {
   ui.component(app.screen.name, () => match app.screen {
     :form => form_view.show(edit app)
     :turtles => turtles_view.show(edit app)
+    :review => review_view.show(edit app)
   })
 
   if app.notice is some(notice) {
@@ -33,7 +35,13 @@ fn menu(edit app: App) {
   ui.row(gap: 1, () => {
     for screen in Screen.all {
       ui.row(() => {
-        menu_item(screen.key, screen.title, has_keys, is_open: screen == app.screen)
+        count = if screen is :review and not app.queue.is_empty() {
+          " ({app.queue.size})"
+        } else {
+          ""
+        }
+
+        menu_item(screen.key, "{screen.title}{count}", has_keys, is_open: screen == app.screen)
         if ui.is_clicked() { app.open(screen) }
       })
 

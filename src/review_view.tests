@@ -1,0 +1,43 @@
+import system { FakeDisk }
+import ./driver { Driver }
+import ./samples { seen, turtle }
+
+with Fs, Disk, FileInfo, FileControl = FakeDisk.new()
+
+fn with_a_tangle() -> Driver {
+  Driver.new([
+    seen(0, "A13/B40", 100.0, :yes),
+    seen(3, "A18", 90.0, :yes),
+    seen(20, "A18/B40 +C7", 100.0),
+    seen(32, "/C7"),
+  ])
+}
+
+test "the reviewer sees both turtles, what speaks against a merge, and a likely misreading" {
+  var user = with_a_tangle()
+  screen = user.press("\x1br")
+  expect screen.contains("Review (2)")
+  expect screen.contains("Turtle 2: green, 90.0 cm, seen 1 time, last on 2026-07-04")
+  expect screen.contains("Shell shrank: 100.0 cm on 2026-07-01, 90.0 cm on 2026-07-04.")
+  expect screen.contains("Nests 3 days apart") and screen.contains("A18 may be A13 of Turtle 1")
+}
+
+test "turtles are merged only after a yes, and then what waited on that can be filed" {
+  var user = with_a_tangle()
+  before = user.statuses()
+  expect user.press("\x1bra\r").contains("Merge Turtle 1 and Turtle 2?")
+  _ = user.press("\x1by")
+  expect user.statuses() == before
+
+  expect user.press("ay").contains("Merged into Turtle 1.")
+  expect user.press("a").contains("File under Turtle 1?")
+  expect user.press("y").contains("Nothing needs review.")
+  expect user.statuses().all(status => status == :filed(turtle(1)))
+}
+
+test "the evidence follows the selection" {
+  var user = with_a_tangle()
+  expect user.press("\x1br\x1b[Ba").contains("File as a new turtle?")
+  expect user.press("y").contains("Filed under Turtle 3.")
+  expect user.press("a").contains("Merge Turtle 1 and Turtle 2 and Turtle 3?")
+}
