@@ -14,12 +14,13 @@ pub data Notice { text: Text, is_problem: Bool = false }
 
 pub type Feedback = assessed(Assessment) | mistaken(Mistake)
 
-pub type Dialog = confirm_save(Assessment) | confirm_accept | confirm_quit
+pub type Dialog = confirm_save(Assessment) | confirm_accept | confirm_undo(Size) | confirm_quit
 
 pub table Screen | title: Str  | key: Char {
   form           | "Encounter" | 'n'
   turtles        | "Turtles"   | 't'
   review         | "Review"    | 'r'
+  merges         | "Merges"    | 'm'
 }
 
 pub type App {
@@ -64,6 +65,7 @@ fn App.refresh(edit self) {
       @selected = min(@selected, max(@queue.size - 1, 0))
       @review = @queue.get(@selected).map(index => Review.of(@register(), index))
     }
+    :merges => {}
   }
 }
 
@@ -133,6 +135,22 @@ pub fn App.accept(edit self, reviewed: Review) {
 
   done = if reviewed.is_merge() { "Merged into" } else { "Filed under" }
   @notice = Notice { text: "{done} {turtle}. Next expected: {@outlook(turtle)}." }
+}
+
+pub fn App.ask_to_undo(edit self, merge: Size) {
+  if @register().merge_in_the_way(merge) is some(later) {
+    text = "Undo merge {later + 1} first, since it builds on this one."
+    @notice = Notice { text, is_problem: true }
+  } else {
+    @dialog = :confirm_undo(merge)
+  }
+}
+
+pub fn App.undo_merge(edit self, merge: Size) {
+  waiting = @queue.size
+  if @save((edit register) => register.undo_merge(merge)) is none { return }
+  returned = (@queue.size - waiting).with_noun("encounter", "encounters")
+  @notice = Notice { text: "The histories are restored. {returned} went back to review." }
 }
 
 fn App.outlook(self, turtle: TurtleId) -> Outlook {

@@ -21,7 +21,7 @@ test "a merge can be undone after the file is opened again" {
   _ = records.change((edit r) => r.merge(2))
 
   merged = io.read_text("t.json")
-  (good, bad) = each(("B1", "A1"), (`"evidence":2`, `"evidence":3`), ("[[0,2]]", "[[1,2]]"))
+  (good, bad) = each(("B1", "A1"), ("[[0,2]]", "[[1,2]]"))
   io.save("bad.json", merged.replace(good, bad))
   expect Records.open("bad.json") fails Unreadable { .. }
 

@@ -23,8 +23,13 @@ pub data Encounter {
   before_merge: Map<Size, TurtleId> = Map(),
 }
 
-// `evidence` is the position of the encounter whose tags pointed to all of these turtles.
-pub data Merge { kept: TurtleId, absorbed: List<TurtleId>, evidence: Size, is_undone: Bool = false }
+// `evidence` is the sighting whose tags pointed to all of these turtles.
+pub data Merge {
+  kept: TurtleId,
+  absorbed: List<TurtleId>,
+  evidence: Sighting,
+  is_undone: Bool = false,
+}
 
 pub type Register {
   pub readonly encounters: List<Encounter> = [],
@@ -212,7 +217,10 @@ pub fn Register.accept(edit self, index: Size) -> TurtleId {
   require @is_in_review(index)
 
   claim is_same_except(old @encounters, @encounters, index) and @merges == old @merges
-  claim @encounters[index] == Encounter { ..(old @encounters)[index], status: :filed(result) }
+  claim identical(@encounters[index], Encounter {
+    ..(old @encounters)[index],
+    status: :filed(result),
+  })
 
   turtles = @owners(@encounters[index].sighting.readings)
   if turtles.size > 1 { panic("only a merge can file the tags of several turtles") }
@@ -223,7 +231,8 @@ pub fn Register.accept(edit self, index: Size) -> TurtleId {
 }
 
 spec fn is_same_except(before: [Encounter], after: [Encounter], index: Int) -> Bool {
-  after.size == before.size and every i in 0..before.size { i == index or after[i] == before[i] }
+  after.size == before.size
+    and every i in 0..before.size { i == index or identical(after[i], before[i]) }
 }
 
 // Makes one turtle of all those that a reviewed encounter's tags point to, and files it under her.
@@ -232,21 +241,28 @@ pub fn Register.merge(edit self, index: Size) -> TurtleId {
   require @is_in_review(index)
 
   claim has_same_sightings(old @encounters, @encounters)
-  claim @encounters[index].status == :filed(result)
+  claim keeps_other_merges(old @encounters, @encounters, old @merges.size)
+  claim @merges.size == old @merges.size + 1 and @merges[old @merges.size].kept == result
+  claim identical(@encounters[index], Encounter {
+    ..(old @encounters)[index],
+    status: :filed(result),
+  })
+
   claim every i, was in old @encounters {
     readings = (old @encounters)[index].sighting.readings
     if was.status is :filed(turtle) and points_to(old @encounters, readings, turtle) {
       @encounters[i].status == :filed(result)
         and @encounters[i].before_merge.get(old @merges.size) == turtle
     } else {
-      i == index or @encounters[i] == was
+      i == index or identical(@encounters[i], was)
     }
   }
 
-  turtles = @owners(@encounters[index].sighting.readings)
+  evidence = @encounters[index].sighting
+  turtles = @owners(evidence.readings)
   kept = turtles.min_by(turtle => Int(turtle)) else panic("a merge needs turtles")
   merge = @merges.size
-  @merges.push(Merge { kept, absorbed: turtles.filter(turtle => turtle != kept), evidence: index })
+  @merges.push(Merge { kept, absorbed: turtles.filter(turtle => turtle != kept), evidence })
   @encounters = @encounters.map(encounter => encounter.merged(merge, turtles, kept))
   @accept(index)
 }
@@ -254,6 +270,14 @@ pub fn Register.merge(edit self, index: Size) -> TurtleId {
 spec fn has_same_sightings(before: [Encounter], after: [Encounter]) -> Bool {
   after.size == before.size
     and every i in 0..before.size { after[i].sighting == before[i].sighting }
+}
+
+spec fn keeps_other_merges(before: [Encounter], after: [Encounter], merge: Int) -> Bool {
+  after.size == before.size and every i in 0..before.size {
+    every other: Size {
+      other == merge or after[i].before_merge.get(other) == before[i].before_merge.get(other)
+    }
+  }
 }
 
 fn Encounter.merged(self, merge: Size, turtles: [TurtleId], kept: TurtleId) -> Encounter {
@@ -286,13 +310,14 @@ pub fn Register.undo_merge(edit self, merge: Size) {
   require @can_undo(merge)
 
   claim has_same_sightings(old @encounters, @encounters)
+  claim keeps_other_merges(old @encounters, @encounters, merge)
   claim every i, was in old @encounters {
-    if was.status != :filed(@merges[merge].kept) {
-      @encounters[i] == was
+    if was.status != :filed((old @merges)[merge].kept) {
+      identical(@encounters[i], was)
     } else if was.before_merge.get(merge) is some(turtle) {
-      @encounters[i].status == :filed(turtle)
+      @encounters[i].status == :filed(turtle) and not @encounters[i].before_merge.has(merge)
     } else {
-      @encounters[i].status is :in_review
+      @encounters[i].status is :in_review and not @encounters[i].before_merge.has(merge)
     }
   }
 
@@ -323,6 +348,11 @@ pub fn merge_is_reversible(before: Register, index: Size) -> Bool {
   var register = copy before
   _ = register.merge(index)
   register.undo_merge(before.merges.size)
+  prove every i, was in before.encounters { register.encounters[i].status == was.status }
+  prove every i, was in before.encounters {
+    register.encounters[i].before_merge == was.before_merge
+  }
+
   register.encounters == before.encounters
 }
 

@@ -11,7 +11,7 @@ pub Damage is Shown {
   fn text(self) -> Text {
     match self {
       :shared_tag(tag) => "{tag} belongs to two turtles"
-      :unknown_number => "it refers to a turtle, a merge or an encounter that it doesn't have"
+      :unknown_number => "it refers to a turtle or a merge that it doesn't have"
     }
   }
 }
@@ -26,8 +26,7 @@ pub fn Register.restore(take saved: Saved) -> Register {
   }
 
   Saved { last_turtle, encounters, merges } = take saved
-  if merges.any(merge => merge.evidence >= encounters.size)
-      or not encounters.all(encounter => encounter.has_known_numbers(last_turtle, merges.size)) {
+  if not encounters.all(encounter => encounter.has_known_numbers(last_turtle, merges.size)) {
     fail Damage.unknown_number
   }
 

@@ -3,6 +3,7 @@ import extra/term_ui as ui
 import extra/tui { Style }
 import ./app { App, Screen }
 import ./form_view
+import ./merges_view
 import ./review_view
 import ./turtles_view
 
@@ -18,6 +19,7 @@ pub fn show(edit app: App) {
     :form => form_view.show(edit app)
     :turtles => turtles_view.show(edit app)
     :review => review_view.show(edit app)
+    :merges => merges_view.show(edit app)
   })
 
   if app.notice is some(notice) {

@@ -1,0 +1,55 @@
+// Every merge that has been made, the latest first, and undoing one.
+import extra/term_ui as ui
+import extra/tui { Style }
+import ./app { App }
+import ./register { Merge }
+import ./review
+
+const columns = [
+  ui.TableColumn { title: "Merge", width: :fixed(5) },
+  ui.TableColumn { title: "Turtles" },
+  ui.TableColumn { title: "Evidence" },
+  ui.TableColumn { title: "", width: :fixed(6) },
+]
+
+pub fn show(edit app: App) {
+  count = app.register().merges.size
+  ui.panel("Merges", height: :fill, padding: (1, 0), () => {
+    if count == 0 { return ui.label("No turtles have been merged.") }
+    selected = ui.table_list("merges", columns, count, app.selected, (row, column) => {
+      position = count - 1 - row
+      merge = app.register().merges[position]
+      ui.label(cell(merge, position, column), style: Style { dim: merge.is_undone })
+    })
+
+    app.select(selected)
+  })
+
+  position = Size.of(count - 1 - app.selected) else return
+  if not app.register().merges[position].is_undone and ui.is_pressed(:char('u'), help: "undo") {
+    app.ask_to_undo(position)
+  }
+
+  if app.dialog is some(:confirm_undo(merge)) { undo_dialog(edit app, merge) }
+}
+
+fn cell(merge: Merge, position: Size, column: Size) -> Text {
+  match column {
+    0 => "{position + 1}"
+    1 => "{review.names(merge.absorbed)} into {merge.kept}"
+    2 => "{merge.evidence.night} {merge.evidence.readings.map(reading => reading.tag).join(" ")}"
+    else => if merge.is_undone { "undone" } else { "" }
+  }
+}
+
+fn undo_dialog(edit app: App, position: Size) {
+  merge = app.register().merges[position]
+  turtles = review.names([merge.kept] + merge.absorbed)
+  ui.dialog("undo", "Undo merge {position + 1}?", width: :fixed(70), gap: 1, () => {
+    ui.text("{turtles} get back the histories that they had.")
+    ui.text("The evidence, and any encounter filed since the merge, goes back to review.")
+    if ui.is_pressed(:char('y'), help: "yes") { app.undo_merge(position) }
+    if ui.is_pressed(:escape, help: "keep the merge") { app.dialog = none }
+    ui.key_help()
+  })
+}
