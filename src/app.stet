@@ -117,7 +117,7 @@ pub fn App.save_draft(edit self, is_held: Bool = false) {
   @notice = Notice {
     text: match status {
       :filed(turtle) => "Saved under {turtle}. Next expected: {@outlook(turtle)}."
-      :in_review => "Saved for review."
+      else => "Saved for review."
     },
   }
 

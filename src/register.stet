@@ -13,8 +13,9 @@ pub TurtleId is Shown {
   fn text(self) -> Text { "Turtle {Int(self)}" }
 }
 
-// An encounter in review is saved, but isn't in any turtle's history.
-pub type Status = filed(TurtleId) | in_review
+// An encounter in review is saved, but isn't in any turtle's history. One that's discarded stays
+// in the file, and counts for nothing.
+pub type Status = filed(TurtleId) | in_review | discarded
 
 pub data Encounter {
   sighting: Sighting,
@@ -89,7 +90,9 @@ spec fn is_surely(encounters: [Encounter], readings: [Reading], turtle: TurtleId
 }
 
 spec fn is_stranger(encounters: [Encounter], readings: [Reading]) -> Bool {
-  every encounter in encounters { not share_a_tag(encounter.sighting.readings, readings) }
+  every encounter in encounters {
+    encounter.status is :discarded or not share_a_tag(encounter.sighting.readings, readings)
+  }
 }
 
 pub fn Register.new() -> Register { Register {} }
@@ -154,7 +157,8 @@ pub fn Register.identify(self, readings: [Reading]) -> Identity {
   }
 
   is_waiting = @encounters.any(encounter => {
-    readings.any(reading => encounter.sighting.has_tag(reading.tag))
+    encounter.status is :in_review
+      and readings.any(reading => encounter.sighting.has_tag(reading.tag))
   })
 
   if is_waiting { :doubtful(:tag_in_review) } else { :new }
@@ -233,6 +237,53 @@ pub fn Register.accept(edit self, index: Size) -> TurtleId {
 spec fn is_same_except(before: [Encounter], after: [Encounter], index: Int) -> Bool {
   after.size == before.size
     and every i in 0..before.size { i == index or identical(after[i], before[i]) }
+}
+
+// The turtle that an encounter stays with when it's corrected, because its tags are the same.
+pub fn Register.turtle_kept(self, index: Size, readings: [Reading]) -> TurtleId? {
+  before = @encounters[index].sighting
+  :filed(turtle) = @encounters[index].status else return none
+  has_same_tags = readings.all(reading => before.has_tag(reading.tag))
+    and before.readings.all(was => readings.any(reading => reading.tag == was.tag))
+  if has_same_tags { turtle } else { none }
+}
+
+// Replaces a sighting that was entered wrongly. If its tags change, it's filed afresh.
+pub fn Register.correct(edit self, index: Size, sighting: Sighting) -> Status {
+  require index < @encounters.size
+
+  claim is_same_except(old @encounters, @encounters, index) and @merges == old @merges
+  claim @encounters[index].sighting == sighting and @encounters[index].status == result
+
+  if @turtle_kept(index, sighting.readings) is some(turtle) {
+    @encounters[index].sighting = sighting
+    return :filed(turtle)
+  }
+
+  @discard(index)
+  status = @status_for(sighting.readings)
+  @encounters[index] = Encounter { sighting, status }
+  status
+}
+
+// Takes an encounter out of any history that it's in, and leaves this sighting for review instead.
+pub fn Register.reopen(edit self, index: Size, sighting: Sighting) {
+  require index < @encounters.size
+
+  claim is_same_except(old @encounters, @encounters, index) and @merges == old @merges
+  claim @encounters[index].sighting == sighting and @encounters[index].status is :in_review
+
+  @encounters[index] = Encounter { sighting }
+}
+
+pub fn Register.discard(edit self, index: Size) {
+  require index < @encounters.size
+
+  claim is_same_except(old @encounters, @encounters, index) and @merges == old @merges
+  claim @encounters[index].status is :discarded and @encounters[index].before_merge.is_empty()
+
+  edit encounter = @encounters[index]
+  (encounter.status, encounter.before_merge) = (:discarded, Map())
 }
 
 // Makes one turtle of all those that a reviewed encounter's tags point to, and files it under her.

@@ -69,3 +69,127 @@ test "a merge that builds on another is undone first, and an unrelated one needn
   for merge in [1, 0, 2] { register.undo_merge(merge) }
   expect register.encounters == before.encounters
 }
+
+test "a correction that keeps the tags keeps the turtle" {
+  var register = register_of([seen(0, "+A1", 10.4), seen(12, "A1"), seen(0, "")])
+  expect register.correct(0, seen(0, "/+A1", 104.0)) == :filed(turtle(1))
+  expect register.correct(2, seen(1, "")) == :filed(turtle(2))
+}
+
+test "a corrected tag files the encounter afresh, and frees the wrong tag" {
+  var register = register_of([seen(0, "A1"), seen(0, "B1"), seen(12, "A7")])
+  expect register.correct(2, seen(12, "A1")) == :filed(turtle(1))
+  expect register.identify(readings("A7")) is :new
+  expect register.correct(2, seen(12, "A1/B1")) == :in_review
+}
+
+test "a discarded encounter's tags are nobody's" {
+  var register = register_of([seen(0, "A1")])
+  register.reopen(0, seen(0, "A1"))
+  expect register.identify(readings("A1")) == :doubtful(:tag_in_review)
+  register.discard(0)
+  expect register.record(seen(0, "A1")) == :filed(turtle(2))
+}
+
+// With so few tags, most steps involve a turtle who's already known.
+type Code = Int where 1 <= it <= 7
+
+type Step =
+  | enter(Code?, Code?, Code?)
+  | accept(u8)
+  | undo(u8)
+  | correct(u8, Code?, Code?)
+  | reopen(u8)
+  | discard(u8)
+
+fn wearing(left: Code?, right: Code?, added: Code?) -> Sighting {
+  var tags = ""
+  if left is some(code) { tags += "A{code} " }
+  if right is some(code) and right != left { tags += "A{code} " }
+  if added is some(code) and added != left and added != right { tags += "+A{code}" }
+  seen(0, tags)
+}
+
+// For each merge that stands, the turtles that it joined and the encounters that each had.
+type Snapshots = Map<Size, Map<TurtleId, List<Size>>>
+
+fn Register.positions(self, status: Status) -> List<Size> {
+  var found = List<Size>()
+  for index, encounter in @encounters {
+    if encounter.status == status { found.push(index) }
+  }
+
+  found
+}
+
+fn pick(items: [Size], choice: u8) -> Size? {
+  if items.is_empty() { none } else { items[Int(choice) % items.size] }
+}
+
+// An encounter that a person took out of a history isn't expected back in it.
+fn forget(edit snapshots: Snapshots, index: Size) {
+  for _, edit histories in snapshots {
+    for _, edit positions in histories { positions.retain(each => each != index) }
+  }
+}
+
+fn take_step(edit register: Register, edit snapshots: Snapshots, step: Step) {
+  live = List
+    .filled_by(register.encounters.size, index => Size(index))
+    .filter(index => register.encounters[index].status is not :discarded)
+  match step {
+    :enter(left, right, added) => _ = register.record(wearing(left, right, added))
+    :accept(choice) => {
+      index = pick(register.positions(:in_review), choice) else return
+      turtles = register.owners(register.encounters[index].sighting.readings)
+      if turtles.size < 2 {
+        _ = register.accept(index)
+        return
+      }
+
+      snapshots[register.merges.size] =
+        Map.of(turtles, each => (each, register.positions(:filed(each))))
+      _ = register.merge(index)
+    }
+    :undo(choice) => {
+      merge = pick(snapshots.keys().filter(each => register.can_undo(each)), choice) else return
+      undo_and_compare(edit register, edit snapshots, merge)
+    }
+    :correct(choice, left, right) => {
+      index = pick(live, choice) else return
+      corrected = wearing(left, right, none)
+      tags = Set.of(register.encounters[index].sighting.readings.map(reading => reading.tag))
+      if tags != Set.of(corrected.readings.map(reading => reading.tag)) {
+        forget(edit snapshots, index)
+      }
+
+      _ = register.correct(index, corrected)
+    }
+    :reopen(choice) | :discard(choice) => {
+      index = pick(live, choice) else return
+      forget(edit snapshots, index)
+      register.reopen(index, register.encounters[index].sighting)
+      if step is :discard(_) { register.discard(index) }
+    }
+  }
+}
+
+fn undo_and_compare(edit register: Register, edit snapshots: Snapshots, merge: Size) {
+  histories = snapshots.swap_remove(merge) else panic("that merge stands")
+  register.undo_merge(merge)
+  for each, positions in histories { expect register.positions(:filed(each)) == positions }
+}
+
+test "whatever is done after merges, undoing them restores each history" (steps: List<Step>) {
+  tags = ["A1", "A2", "A3", "A4", "A5", "A1 A2", "A3 A4", "A2 A3"]
+  var register = register_of(tags.map(each => seen(0, each)))
+  var snapshots: Snapshots = Map()
+  for step in [Step.accept(0), :accept(0)] + steps {
+    take_step(edit register, edit snapshots, step)
+    expect Register.restore(register.to_saved()).encounters == register.encounters
+  }
+
+  for merge in reverse snapshots.keys().sorted() {
+    undo_and_compare(edit register, edit snapshots, merge)
+  }
+}
