@@ -5,16 +5,23 @@ import ./draft { Draft, Mistake }
 import ./misreadings { Suggestion }
 import ./outlook { Outlook, outlook }
 import ./records { Records }
+import ./register { Register, Status, TurtleId }
 import ./review { Review }
 import ./roster { Profile }
-import ./register { Register, Status, TurtleId }
+import ./sighting { Sighting }
 
 // A line about the last thing that the user did.
 pub data Notice { text: Text, is_problem: Bool = false }
 
 pub type Feedback = assessed(Assessment) | mistaken(Mistake)
 
-pub type Dialog = confirm_save(Assessment) | confirm_accept | confirm_undo(Size) | confirm_quit
+pub type Dialog =
+  | confirm_save(Assessment)
+  | confirm_accept
+  | confirm_reopen(Size)
+  | confirm_discard
+  | confirm_undo(Size)
+  | confirm_quit
 
 pub table Screen | title: Str  | key: Char {
   form           | "Encounter" | 'n'
@@ -23,12 +30,23 @@ pub table Screen | title: Str  | key: Char {
   merges         | "Merges"    | 'm'
 }
 
+// A saved encounter that's on the form to be corrected.
+pub type Correction {
+  index: Size,
+  // The register without that encounter, so that it isn't compared with itself.
+  others: Frozen<Register>,
+  // What to go back to afterward.
+  screen: Screen,
+  draft: Draft,
+}
+
 pub type App {
   pub latest_night: Date,
   pub notice: Notice? = none,
   pub dialog: Dialog? = none,
   records: Records,
   pub readonly draft: Draft,
+  pub readonly correction: Correction? = none,
   // This takes a search of the register, so it's only worked out when that or the draft changes.
   pub readonly feedback: Feedback,
   pub readonly screen: Screen = :form,
@@ -45,21 +63,23 @@ pub type App {
 
 pub fn App.new(take records: Records, latest_night: Date) -> App {
   draft = Draft { night: "{latest_night}" }
-  feedback = feedback_on(records.register, draft, latest_night)
+  feedback: Feedback = :assessed(Assessment { tags: [], identity: :new, history: [] })
   queue = Frozen.of(review.queue(records.register))
   App { latest_night, records, draft, feedback, queue }
 }
 
 pub fn App.register(self) -> read Register { @records.register.value }
 
-fn feedback_on(register: Register, draft: Draft, latest_night: Date) -> Feedback {
-  :assessed(assess(register, draft, latest_night) catch mistake { return :mistaken(mistake) })
+// Fails if a tag is mistyped.
+fn App.assess_draft(self) -> Assessment {
+  open = @correction else return assess(@register(), @draft, @latest_night)
+  assess(open.others, @draft, @latest_night, @register().turtle_kept(open.index, @draft.readings()))
 }
 
 // Works out again whatever the open screen shows of the register.
 fn App.refresh(edit self) {
   match @screen {
-    :form => @feedback = feedback_on(@register(), @draft, @latest_night)
+    :form => @feedback = Feedback.assessed(@assess_draft()) catch mistake { :mistaken(mistake) }
     :turtles => @profiles = Frozen.of(roster.profiles(@register(), @search, @latest_night))
     :review => {
       @selected = min(@selected, max(@queue.size - 1, 0))
@@ -100,7 +120,7 @@ pub fn App.use_suggestion(edit self, suggestion: Suggestion) {
 // Saves the form, unless there's something to ask first. Fails if it has a mistake.
 pub fn App.submit(edit self) {
   _ = @draft.sighting(@latest_night)
-  assessment = assess(@register(), @draft, @latest_night)
+  assessment = @assess_draft()
   if assessment.needs_confirming() { @dialog = :confirm_save(assessment) } else { @save_draft() }
 }
 
@@ -108,11 +128,8 @@ pub fn App.submit(edit self) {
 // mistake.
 pub fn App.save_draft(edit self, is_held: Bool = false) {
   sighting = @draft.sighting(@latest_night)
-  status: Status = @save((edit register) => {
-    if not is_held { return register.record(sighting) }
-    register.hold(sighting)
-    Status.in_review
-  }) else return
+  replaced = @correction?.index
+  status = @save((edit register) => store(edit register, sighting, replaced, is_held)) else return
 
   @notice = Notice {
     text: match status {
@@ -121,7 +138,44 @@ pub fn App.save_draft(edit self, is_held: Bool = false) {
     },
   }
 
-  @set_draft(Draft { night: @draft.night })
+  if replaced is none { @set_draft(Draft { night: @draft.night }) } else { @end_correction() }
+}
+
+fn store(edit register: Register, sighting: Sighting, replaced: Size?, is_held: Bool) -> Status {
+  match (replaced, is_held) {
+    (none, false) => return register.record(sighting)
+    (some(index), false) => return register.correct(index, sighting)
+    (none, true) => register.hold(sighting)
+    (some(index), true) => register.reopen(index, sighting)
+  }
+
+  :in_review
+}
+
+pub fn App.begin_correction(edit self, index: Size) {
+  var others = copy @register()
+  others.discard(index)
+  @correction = Correction { index, others: Frozen.of(others), screen: @screen, draft: @draft }
+  @draft = Draft.of(@register().encounters[index].sighting)
+  @open(:form)
+}
+
+// Goes back to where the correction began, and drops whatever isn't saved.
+pub fn App.end_correction(edit self) {
+  Correction { screen, draft, .. } = @correction.take() else return
+  @draft = draft
+  @open(screen)
+}
+
+pub fn App.send_to_review(edit self, index: Size) {
+  sighting = copy @register().encounters[index].sighting
+  if @save((edit register) => register.reopen(index, sighting)) is none { return }
+  @notice = Notice { text: "The encounter of {sighting.night} is now in review." }
+}
+
+pub fn App.discard(edit self, index: Size) {
+  if @save((edit register) => register.discard(index)) is none { return }
+  @notice = Notice { text: "The encounter is discarded." }
 }
 
 pub fn App.accept(edit self, reviewed: Review) {
@@ -159,18 +213,23 @@ fn App.outlook(self, turtle: TurtleId) -> Outlook {
 
 // Changes the register and saves it. If that fails, it tells the user and returns none.
 fn App.save<R: Owned>(edit self, action: fn(edit Register) -> R) -> R? {
+  var is_reloaded = false
   outcome: R? = @records.change(action) catch not_saved {
     text = match not_saved {
-      :reloaded => "Not saved: the file was changed elsewhere. Check again, and then save."
+      :reloaded => "Not saved: the file was changed elsewhere. Check, and do it again."
       :failed(reason) => "Not saved: {reason}"
     }
 
+    is_reloaded = not_saved is :reloaded
     @notice = Notice { text, is_problem: true }
     none
   }
 
   @dialog = none
   @queue = Frozen.of(review.queue(@register()))
+
+  // The encounter that was being corrected may be what changed.
+  if is_reloaded { @end_correction() }
   @refresh()
   outcome
 }

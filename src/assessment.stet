@@ -21,12 +21,23 @@ pub fn Assessment.needs_confirming(self) -> Bool {
   @identity is :doubtful(_) or not @questions.is_empty() or not @suggestions.is_empty()
 }
 
-// Fails if a tag is mistyped. The rest of the form may still be blank.
-pub fn assess(register: Register, draft: Draft, latest_night: Date) -> Assessment {
+// `kept` is the turtle that a corrected encounter stays with. Fails if a tag is mistyped, but the
+// rest of the form may still be blank.
+pub fn assess(
+  register: Register,
+  draft: Draft,
+  latest_night: Date,
+  kept: TurtleId? = none,
+) -> Assessment {
   readings = draft.readings()
-  identity = register.identify(readings)
+  identity: Identity = if kept is some(turtle) {
+    :known(turtle)
+  } else {
+    register.identify(readings)
+  }
+
   var assessment = Assessment {
-    tags: readings.map(reading => (reading, register.owner(reading.tag))),
+    tags: readings.map(reading => (reading, kept else register.owner(reading.tag))),
     identity,
     history: if identity is :known(turtle) { register.history(turtle) } else { [] },
   }

@@ -27,6 +27,7 @@ pub fn bullet(mark: Str, text: Str, color: tui.Color) {
 
 fn identity(assessment: Assessment) {
   match assessment.identity {
+    :known(turtle) if assessment.history.is_empty() => ui.text("{turtle}, seen only this once.")
     :known(turtle) => {
       times = assessment.history.size.with_noun("time", "times")
       since = if assessment.history.last() is some(last) { ", last on {last.night}" } else { "" }

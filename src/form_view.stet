@@ -37,7 +37,8 @@ fn control_name(field: Field) -> Text {
 }
 
 pub fn show(edit app: App) {
-  ui.panel("New encounter", padding: (1, 0), () => {
+  title = if app.correction is none { "New encounter" } else { "Correcting an encounter" }
+  ui.panel(title, padding: (1, 0), () => {
     var form = copy app.draft
     fields(edit form)
     if form != app.draft { app.set_draft(form) }
@@ -66,7 +67,7 @@ fn attempt(edit app: App, action: fn(edit App) fails Mistake) {
     return ui.focus(control_name(mistake.field))
   }
 
-  if app.draft.is_blank() { ui.focus("species") }
+  if app.screen is :form and app.draft.is_blank() { ui.focus("species") }
 }
 
 // Enter does nothing here, since it's pressed all the way down the form.

@@ -2,6 +2,7 @@
 import extra/term_ui as ui
 import extra/tui { Style }
 import ./app { App }
+import ./confirm
 import ./register { Merge }
 import ./review
 
@@ -45,11 +46,10 @@ fn cell(merge: Merge, position: Size, column: Size) -> Text {
 fn undo_dialog(edit app: App, position: Size) {
   merge = app.register().merges[position]
   turtles = review.names([merge.kept] + merge.absorbed)
-  ui.dialog("undo", "Undo merge {position + 1}?", width: :fixed(70), gap: 1, () => {
+  is_yes = confirm.ask("Undo merge {position + 1}?", "undo", () => {
     ui.text("{turtles} get back the histories that they had.")
     ui.text("The evidence, and any encounter filed since the merge, goes back to review.")
-    if ui.is_pressed(:char('y'), help: "yes") { app.undo_merge(position) }
-    if ui.is_pressed(:escape, help: "keep the merge") { app.dialog = none }
-    ui.key_help()
-  })
+  }) else return
+
+  if is_yes { app.undo_merge(position) } else { app.dialog = none }
 }

@@ -3,6 +3,7 @@ import extra/term_ui as ui
 import extra/tui { Style }
 import ./app { App }
 import ./assessment_view
+import ./confirm
 import ./outlook
 import ./review { Review }
 import ./roster
@@ -30,7 +31,24 @@ pub fn show(edit app: App) {
     app.dialog = :confirm_accept
   }
 
-  if app.dialog is some(:confirm_accept) { accept_dialog(edit app, open) }
+  if ui.is_pressed(:char('c'), help: "correct") { app.begin_correction(open.index) }
+  if ui.is_pressed(:char('x'), help: "discard") { app.dialog = :confirm_discard }
+
+  if app.dialog is some(:confirm_accept)
+      and confirm.ask("{open.proposal()}?", "yes", () => evidence(open)) is some(is_yes) {
+    if is_yes { app.accept(open) } else { app.dialog = none }
+  }
+
+  if app.dialog is some(:confirm_discard) { discard_dialog(edit app, open.index) }
+}
+
+fn discard_dialog(edit app: App, index: Size) {
+  night = app.register().encounters[index].sighting.night
+  is_yes = confirm.ask("Discard the encounter of {night}?", "discard", () => {
+    ui.text("It stays in the file, but is never shown or counted again.")
+  }) else return
+
+  if is_yes { app.discard(index) } else { app.dialog = none }
 }
 
 fn evidence(open: Review) {
@@ -51,13 +69,4 @@ fn evidence(open: Review) {
 
   for question in open.questions { assessment_view.bullet("?", question, :yellow) }
   for suggestion in open.suggestions { assessment_view.bullet("~", suggestion.wording, :cyan) }
-}
-
-fn accept_dialog(edit app: App, open: Review) {
-  ui.dialog("accept", "{open.proposal()}?", width: :fixed(78), gap: 1, () => {
-    ui.column(() => evidence(open))
-    if ui.is_pressed(:char('y'), help: "yes") { app.accept(open) }
-    if ui.is_pressed(:escape, help: "not now") { app.dialog = none }
-    ui.key_help()
-  })
 }

@@ -41,3 +41,18 @@ test "the evidence follows the selection" {
   expect user.press("y").contains("Filed under Turtle 3.")
   expect user.press("a").contains("Merge Turtle 1 and Turtle 2 and Turtle 3?")
 }
+
+test "a misread tag is corrected from review, with no merge" {
+  var user = with_a_tangle()
+  expect user.press("\x1brc\x13").contains("1 A18 may be A13 of Turtle 1")
+  expect user.press("1\x13").contains("Saved under Turtle 1.")
+  expect user.press("a").contains("File under Turtle 1?") and user.app.register().merges.is_empty()
+}
+
+test "a correction is dropped if another copy has changed the file meanwhile" {
+  var user = with_a_tangle()
+  _ = user.press("\x1brc\x131")
+  _ = Driver.new([seen(0, "Z9")])
+  expect user.press("\x13").contains("changed elsewhere")
+  expect user.sightings() == [seen(0, "Z9")] and user.app.correction is none
+}

@@ -2,6 +2,7 @@
 import extra/term_ui as ui
 import extra/tui { Style }
 import ./app { App }
+import ./confirm
 import ./roster { Profile }
 import ./sighting_table
 
@@ -29,11 +30,23 @@ pub fn show(edit app: App) {
 
   if profiles.get(app.selected) is some(profile) {
     ui.component("{profile.turtle}", () => history_panel(edit app, profile))
-    if ui.is_pressed(:enter, help: "history") { ui.focus("history") }
+    if not ui.has_focus("history") and ui.is_pressed(:enter, help: "go to her history") {
+      ui.focus("history")
+    }
   }
 
   if ui.is_pressed(:char('/'), help: "search") { ui.focus("search") }
   if ui.is_pressed(:escape) { ui.focus("turtles") }
+  if app.dialog is some(:confirm_reopen(index)) { reopen_dialog(edit app, index) }
+}
+
+fn reopen_dialog(edit app: App, index: Size) {
+  night = app.register().encounters[index].sighting.night
+  is_yes = confirm.ask("Send the encounter of {night} to review?", "yes", () => {
+    ui.text("It leaves her history. In review, it can be filed again or discarded.")
+  }) else return
+
+  if is_yes { app.send_to_review(index) } else { app.dialog = none }
 }
 
 fn search_field(edit app: App) {
@@ -71,5 +84,9 @@ fn history_panel(edit app: App, profile: Profile) {
       app.selected_visit,
       (row, column) => ui.label(sighting_table.cell(newest_first[row], column)),
     )
+
+    index = profile.encounters.reversed()[app.selected_visit]
+    if ui.is_pressed(:char('c'), help: "correct") { app.begin_correction(index) }
+    if ui.is_pressed(:char('x'), help: "send to review") { app.dialog = :confirm_reopen(index) }
   })
 }

@@ -1,6 +1,6 @@
 import system { FakeDisk }
 import ./driver { Driver, entry }
-import ./samples { seen }
+import ./samples { seen, turtle }
 
 with Fs, Disk, FileInfo, FileControl = FakeDisk.new()
 
@@ -35,4 +35,34 @@ test "a half-filled form survives a look at the turtles, and quitting asks first
   expect user.press("\x1b").contains("[z9")
   _ = user.press("\x11y")
   expect user.session.has_quit()
+}
+
+test "a correction isn't compared with itself, and the half-filled form comes back after it" {
+  var user = with_two_turtles()
+  screen = user.press("h\x1b\rc")
+  expect screen.contains("Correcting an encounter") and screen.contains("[101.5")
+  expect user.press("\r\r\r\r\r\r\r\x15102\x13").contains("Saved under Turtle 2.")
+  expect user.sightings().size == 3 and user.sightings()[2] == seen(95, "B2 +D4/C3", 102.0, :yes)
+  expect user.press("n").contains("(hawksbill)")
+}
+
+test "a correction is questioned like any other sighting, and can be canceled" {
+  var user = with_two_turtles()
+  before = user.sightings()
+  expect user.press("\x1b\rcl\x13").contains("Species changed")
+  expect user.press("\x1b\x1b").contains("Tags, newest first")
+  expect user.sightings() == before and user.app.draft.is_blank()
+}
+
+test "a turtle's only encounter can be corrected without losing her number" {
+  var user = with_two_turtles()
+  expect user.press("\x1b\x1b[B\rch").contains("Turtle 1, seen only this once.")
+  expect user.press("\x13").contains("Saved under Turtle 1.")
+}
+
+test "a double entry is sent to review, and discarded there" {
+  var user = Driver.new([seen(90, "A1"), seen(90, "A1")])
+  expect user.press("\x1b\rxy").contains("Review (1)")
+  expect user.press("rxy").contains("Nothing needs review.")
+  expect user.statuses() == [:filed(turtle(1)), :discarded]
 }

@@ -2,6 +2,7 @@
 import extra/term_ui as ui
 import extra/tui { Style }
 import ./app { App, Screen }
+import ./confirm
 import ./form_view
 import ./merges_view
 import ./review_view
@@ -28,7 +29,15 @@ pub fn show(edit app: App) {
   }
 
   if app.dialog is none { ui.key_help() } else { ui.label("") }
-  if app.dialog is some(:confirm_quit) { quit_dialog(edit app) }
+  if app.dialog is some(:confirm_quit) {
+    answer = confirm.ask(
+      "The form isn't saved",
+      "quit anyway",
+      () => ui.text("What's typed will be lost."),
+    )
+    if answer == true { ui.quit() }
+    if answer == false { app.open(:form) }
+  }
 }
 
 // The form needs its letters for typing, so they change screens only once Esc has left it.
@@ -44,7 +53,7 @@ fn menu(edit app: App) {
         }
 
         menu_item(screen.key, "{screen.title}{count}", has_keys, is_open: screen == app.screen)
-        if ui.is_clicked() { app.open(screen) }
+        if app.correction is none and ui.is_clicked() { app.open(screen) }
       })
 
       if has_keys and ui.is_pressed(:char(screen.key)) { app.open(screen) }
@@ -53,7 +62,12 @@ fn menu(edit app: App) {
     menu_item('q', "Quit", has_keys, is_open: false)
   })
 
-  if not has_keys and ui.is_pressed(:escape, help: "other screens") { app.open(:turtles) }
+  if app.correction is not none {
+    if ui.is_pressed(:escape, help: "cancel") { app.end_correction() }
+  } else if not has_keys and ui.is_pressed(:escape, help: "other screens") {
+    app.open(:turtles)
+  }
+
   if ui.is_pressed(:char('q'), mods: :ctrl) or (has_keys and ui.is_pressed(:char('q'))) {
     if app.draft.is_blank() { ui.quit() } else { app.dialog = :confirm_quit }
   }
@@ -62,12 +76,4 @@ fn menu(edit app: App) {
 fn menu_item(key: Char, title: Str, has_keys: Bool, is_open: Bool) {
   style = Style { reverse: is_open, bold: is_open, dim: not has_keys and not is_open }
   ui.label(" {if has_keys { key } else { ' ' }} {title} ", style: style)
-}
-
-fn quit_dialog(edit app: App) {
-  ui.dialog("quit", "The form isn't saved", () => {
-    if ui.is_pressed(:char('y'), help: "quit anyway") { ui.quit() }
-    if ui.is_pressed(:escape, help: "back to the form") { app.open(:form) }
-    ui.key_help()
-  })
 }
