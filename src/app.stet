@@ -5,7 +5,7 @@ import ./draft { Draft, Mistake }
 import ./misreadings { Suggestion }
 import ./outlook { Outlook, outlook }
 import ./records { Records }
-import ./register { Register, Status, TurtleId }
+import ./register { Encounter, Register, Status, TurtleId }
 import ./review { Review }
 import ./roster { Profile }
 import ./sighting { Sighting }
@@ -129,6 +129,7 @@ pub fn App.submit(edit self) {
 pub fn App.save_draft(edit self, is_held: Bool = false) {
   sighting = @draft.sighting(@latest_night)
   replaced = @correction?.index
+  was = replaced.map(index => @register().encounters[index].status)
   status = @save((edit register) => store(edit register, sighting, replaced, is_held)) else return
 
   @notice = Notice {
@@ -138,6 +139,7 @@ pub fn App.save_draft(edit self, is_held: Bool = false) {
     },
   }
 
+  @warn_of_broken_chain(was)
   if replaced is none { @set_draft(Draft { night: @draft.night }) } else { @end_correction() }
 }
 
@@ -168,9 +170,19 @@ pub fn App.end_correction(edit self) {
 }
 
 pub fn App.send_to_review(edit self, index: Size) {
-  sighting = copy @register().encounters[index].sighting
+  Encounter { sighting, status, .. } = copy @register().encounters[index]
   if @save((edit register) => register.reopen(index, sighting)) is none { return }
   @notice = Notice { text: "The encounter of {sighting.night} is now in review." }
+  @warn_of_broken_chain(status)
+}
+
+// The encounter that has just left a history may have been all that joined two parts of it.
+fn App.warn_of_broken_chain(edit self, left: Status?) {
+  if left is some(:filed(turtle))
+      and roster.first_unlinked(@register().history(turtle)) is some(stray) {
+    text = "Saved, but no tag now links {stray.night} to {turtle}. Check her history."
+    @notice = Notice { text, is_problem: true }
+  }
 }
 
 pub fn App.discard(edit self, index: Size) {

@@ -73,3 +73,15 @@ pub fn tag_chain(history: [Sighting], side: Side) -> Text {
 
   if links.is_empty() { "never tagged" } else { links.join(" → ") }
 }
+
+// The earliest sighting that no chain of tags joins to her first one. There's only such a sighting
+// if the encounter that linked them was corrected or taken away, so it may be of another turtle.
+pub fn first_unlinked(history: [Sighting]) -> Sighting? {
+  var linked = Set.of((try history.first()).readings.map(reading => reading.tag))
+  var rest = copy history[1..]
+  while rest.find_where(each => each.readings.any(reading => linked.has(reading.tag))) is some(at) {
+    linked.extend(rest.remove(at).readings.map(reading => reading.tag))
+  }
+
+  rest.first()
+}

@@ -32,3 +32,9 @@ test "a chain shows each flipper's tags in order" {
   expect tag_chain(history, :right) == "C1 → scar"
   expect tag_chain(history[..1], :right) == "never tagged"
 }
+
+test "a history hangs together by its tags, in whatever order they were seen" {
+  expect first_unlinked([seen(0, "")]) is none
+  expect first_unlinked([seen(0, "A1"), seen(12, "B1"), seen(24, "A1/B1")]) is none
+  expect first_unlinked([seen(0, "A1"), seen(12, "B1"), seen(24, "B1")]) == seen(12, "B1")
+}

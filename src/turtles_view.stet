@@ -2,6 +2,7 @@
 import extra/term_ui as ui
 import extra/tui { Style }
 import ./app { App }
+import ./assessment_view
 import ./confirm
 import ./roster { Profile }
 import ./sighting_table
@@ -76,6 +77,14 @@ fn history_panel(edit app: App, profile: Profile) {
   ui.panel("{profile.turtle}", height: :fill, padding: (1, 0), () => {
     ui.text("Left:  {roster.tag_chain(history, :left)}")
     ui.text("Right: {roster.tag_chain(history, :right)}")
+    if roster.first_unlinked(history) is some(stray) {
+      assessment_view.bullet(
+        "?",
+        "No tag links {stray.night} to her first encounter. Is it her?",
+        :yellow,
+      )
+    }
+
     newest_first = history.reversed()
     app.selected_visit = ui.table_list(
       "history",

@@ -66,3 +66,11 @@ test "a double entry is sent to review, and discarded there" {
   expect user.press("rxy").contains("Nothing needs review.")
   expect user.statuses() == [:filed(turtle(1)), :discarded]
 }
+
+test "taking away the link in a chain of tags is pointed out" {
+  var user = Driver.new([seen(60, "A1"), seen(72, "A1/+B2"), seen(84, "/B2")])
+  screen = user.press("\x1b\r\x1b[Bxy")
+  expect screen.contains("no tag now links 2026-09-23 to Turtle 1")
+  expect screen.contains("No tag links 2026-09-23 to her first encounter.")
+  expect not user.press("rayt").contains("No tag links")
+}
