@@ -214,6 +214,8 @@ pub fn App.ask_to_undo(edit self, merge: Size) {
 
 pub fn App.undo_merge(edit self, merge: Size) {
   waiting = @queue.size
+
+  // allow(slow-guard): checking the list of merges costs far less than the save.
   if @save((edit register) => register.undo_merge(merge)) is none { return }
   returned = (@queue.size - waiting).with_noun("encounter", "encounters")
   @notice = Notice { text: "The histories are restored. {returned} went back to review." }

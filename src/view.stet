@@ -9,9 +9,9 @@ import ./review_view
 import ./turtles_view
 
 pub fn show(edit app: App) {
-  // A notice stays until the next key, which goes on to do its usual job.
-  ui.intercept_keys(_ => {
-    app.notice = none
+  // A notice stays until the next key, which goes on to do its usual job. Ctrl-L only redraws.
+  ui.intercept_keys(event => {
+    if event is not :key(:char('l'), :ctrl) { app.notice = none }
     false
   })
 
