@@ -36,6 +36,8 @@ pub type Question =
   | conflict(Conflict, Sighting)
   // A flipper that had this tag on that night now has neither a tag nor a scar.
   | no_trace_of(Reading, Night)
+  // She arrived with a tag that her history doesn't have. Saving it makes the tag hers.
+  | unrecorded_tag(Reading)
   // One wrong length in a first record would put every later one in doubt.
   | unusual_length(ShellLength)
 
@@ -58,6 +60,14 @@ pub fn questions(history: [Sighting], sighting: Sighting) -> List<Question> {
           and not shows_tagging(sighting, side) {
         asked.push(:no_trace_of(worn, previous.night))
       }
+    }
+  }
+
+  for reading in sighting.readings {
+    if not reading.is_new
+        and not history.is_empty()
+        and not history.any(other => other.has_tag(reading.tag)) {
+      asked.push(:unrecorded_tag(reading))
     }
   }
 
@@ -118,6 +128,8 @@ pub fn Question.wording(self, sighting: Sighting) -> Text {
     :conflict(conflict, other) => conflict.wording(other, sighting)
     :no_trace_of(worn, night) =>
       "Her {worn.side.name} flipper had {worn.tag} on {night}. Is there no tag or scar now?"
+    :unrecorded_tag(found) =>
+      "{found.tag} isn't in her history. Was it put on elsewhere, or misread?"
     :unusual_length(length) => {
       (shortest, longest) = sighting.species.lengths
       "Is {length} cm right? Nesting {sighting.species.title}s are {shortest} to {longest} cm."

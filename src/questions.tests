@@ -68,3 +68,10 @@ test "a length that's unusual for the species is questioned, even the first time
   expect asked([], seen(0, "", each(65.0, 130.0))).is_empty()
   expect asked([], seen(0, "", each(64.9, 130.1))).size == 1
 }
+
+test "a tag that nobody recorded putting on her is questioned" {
+  history = [seen(0, "+A1")]
+  expect asked(history, seen(12, "A1/Z9"))
+    == ["Z9 isn't in her history. Was it put on elsewhere, or misread?"]
+  expect asked(history, seen(12, "A1/+Z9")).is_empty() and asked([], seen(12, "Z9")).is_empty()
+}
