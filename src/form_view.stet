@@ -1,4 +1,5 @@
 // The encounter form.
+import time { Date }
 import extra/term_ui as ui
 import extra/tui { Style }
 import ./app { App, Notice }
@@ -40,7 +41,7 @@ pub fn show(edit app: App) {
   title = if app.correction is none { "New encounter" } else { "Correcting an encounter" }
   ui.panel(title, padding: (1, 0), () => {
     var form = copy app.draft
-    fields(edit form)
+    fields(edit form, app.latest_night)
     if form != app.draft { app.set_draft(form) }
     labeled("", () => if ui.button("save", "Save") { submit(edit app) })
     ui.autofocus("species")
@@ -99,10 +100,16 @@ fn move_focus(step: Int) {
   if controls.get(at + step) is some(name) { ui.focus(name) }
 }
 
-fn fields(edit form: Draft) {
+fn fields(edit form: Draft, latest_night: Date) {
   labeled("Night", () => {
     input(:night, edit form.night, 12)
-    hint("the evening on which the patrol began")
+    hint("the evening the patrol began")
+
+    // The night is carried over, so a form that was left open until the next day has an old one.
+    if Date.parse(form.night.trim()) is some(night) and night < latest_night {
+      age = time.days_between(night, latest_night).with_noun("night", "nights")
+      ui.label("{age} back", style: Style { color: :yellow, bold: true })
+    }
   })
 
   labeled("Species", () => choice("species", Species.all, edit form.species, species_option))

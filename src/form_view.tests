@@ -1,7 +1,7 @@
 import system { FakeDisk }
 import ./driver { Driver, entry }
 import ./register
-import ./samples { seen, turtle }
+import ./samples { night, seen, turtle }
 import ./sighting { Sighting }
 
 with Fs, Disk, FileInfo, FileControl = FakeDisk.new()
@@ -82,4 +82,12 @@ test "a likely misreading is offered before a new turtle is made" {
 test "a suggestion can be turned down" {
   var user = Driver.new([seen(0, "VA1003")])
   expect user.press(entry("va1008") + "s").contains("Saved under Turtle 2.")
+}
+
+test "a form that's left open says that its night is no longer the latest" {
+  var user = Driver.new()
+  expect not user.press("").contains(" back")
+  user.app.latest_night = night(102)
+  screen = user.press("")
+  expect screen.contains("2026-10-09") and screen.contains("2 nights back")
 }
