@@ -1,6 +1,4 @@
 // Types into the built program, PROGRAM, on a terminal of its own, and checks what it draws.
-//
-// Keep this to starting, a key or two and quitting. Test whole screens with a ui.Session.
 import exec
 import net
 import settings
@@ -31,6 +29,8 @@ fn main() {
   wait_for(terminal, edit screen, "New encounter")
   terminal.add("g".bytes)
   wait_for(terminal, edit screen, "(green)")
+  terminal.add("\rva1003\r\r\r\r\r\r104.5\ry\r\r".bytes)
+  wait_for(terminal, edit screen, "Saved under Turtle 1.")
   terminal.add("\x11".bytes)
 
   // Read to the end, since it can't end while the terminal's buffer is full.
