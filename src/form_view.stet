@@ -81,16 +81,15 @@ fn confirm_dialog(edit app: App, assessment: Assessment) {
       }
     }
 
-    if assessment.identity is not :doubtful(_)
-        and ui.is_pressed(:char('s'), help: "save as it is") {
+    if assessment.identity is not :doubtful(_) and ui.is_pressed(:char('s'), help: "save anyway") {
       attempt(edit app, (edit state) => state.save_draft())
     }
 
-    if ui.is_pressed(:char('r'), help: "save for review") {
+    if ui.is_pressed(:char('r'), help: "hold for review") {
       attempt(edit app, (edit state) => state.save_draft(is_held: true))
     }
 
-    if ui.is_pressed(:escape, help: "back to the form") { app.dialog = none }
+    if ui.is_pressed(:escape, help: "back") { app.dialog = none }
     ui.key_help()
   })
 }
