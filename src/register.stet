@@ -95,6 +95,13 @@ spec fn is_stranger(encounters: [Encounter], readings: [Reading]) -> Bool {
   }
 }
 
+// No encounter is filed under this number, or would be if a merge were undone.
+spec fn is_unused(encounters: [Encounter], turtle: TurtleId) -> Bool {
+  every encounter in encounters {
+    encounter.status != :filed(turtle) and every _, was in encounter.before_merge { was != turtle }
+  }
+}
+
 pub fn Register.new() -> Register { Register {} }
 
 pub fn Register.owner(self, tag: Tag) -> TurtleId? {
@@ -184,9 +191,9 @@ pub fn Register.hold(edit self, sighting: Sighting) {
 
 spec fn is_filed_by_tags(others: [Encounter], readings: [Reading], status: Status) -> Bool {
   if is_stranger(others, readings) {
-    status is :filed(_) and every other in others { other.status != status }
+    status is :filed(turtle) and is_unused(others, turtle)
   } else {
-    every turtle: TurtleId {
+    status is not :discarded and every turtle: TurtleId {
       (status == :filed(turtle)) == is_surely(others, readings, turtle)
     }
   }
@@ -226,6 +233,9 @@ pub fn Register.accept(edit self, index: Size) -> TurtleId {
     status: :filed(result),
   })
 
+  claim points_to(old @encounters, (old @encounters)[index].sighting.readings, result)
+    or is_unused(old @encounters, result)
+
   turtles = @owners(@encounters[index].sighting.readings)
   if turtles.size > 1 { panic("only a merge can file the tags of several turtles") }
   turtle = turtles.first() else @new_turtle()
@@ -254,6 +264,9 @@ pub fn Register.correct(edit self, index: Size, sighting: Sighting) -> Status {
 
   claim is_same_except(old @encounters, @encounters, index) and @merges == old @merges
   claim @encounters[index].sighting == sighting and @encounters[index].status == result
+  claim if result is :filed(turtle) and result != (old @encounters)[index].status {
+    points_to(old @encounters, sighting.readings, turtle) or is_unused(old @encounters, turtle)
+  }
 
   if @turtle_kept(index, sighting.readings) is some(turtle) {
     @encounters[index].sighting = sighting
