@@ -2,9 +2,11 @@
 
 ## Open questions
 - **Are the biological figures right for this beach?** The brief gives none. Those in README.md are
-  typical ones for each species, and the project's biologist should check them.
+  typical ones, chosen without a source to hand, and the project's biologist should check them.
 - **What should undoing a merge do with encounters that were entered after it?** Putting them in
   either history would be a guess, and wouldn't restore it exactly. So they go back to review.
+- **Should a reviewer be able to merge two turtles who share no tags,** say from a photograph? For
+  now a merge needs an encounter that has tags of both.
 
 ## Rules that must always hold
 1. A tag belongs to one turtle only.
@@ -14,3 +16,28 @@
 5. Untagged turtles are never assumed to be the same animal.
 6. A changed species, a shrinking shell or too quick a second nest is questioned before it's filed.
 7. An encounter that the form says is saved isn't lost.
+
+## Other rules
+- The latest night changes at 6 p.m. in Costa Rica. A later night, or one before 1900, is refused.
+- A tag is letters and digits, with a digit from 1 to 9. So "none" and "0" are refused.
+- A length is above 0 and at most 300 cm, to one decimal place, with a point or a comma.
+- Front and rear flippers aren't told apart, only left and right.
+- An encounter also goes to review if its only known tag was entered as new, or is only on another
+  encounter in review. An encounter in review is in no history, and gives nobody its tags.
+- A record that was saved despite a question goes on raising it, until it's corrected.
+- A turtle's species is the one most often recorded for her, and the earliest in a tie.
+- Up to three tags and one length are suggested, and only ones that fit a turtle's history. A tag
+  that differs by any one character is suggested only if another of her tags agrees.
+- After turning back she's expected within 3 nights. If nesting is unsure, it's from the next night
+  to her longest gap. Once that passes she's overdue, until 60 days after she was last seen, and
+  then she's expected in a later season.
+- A merged turtle keeps the lowest number. Numbers are never given out again.
+- A merge that a later one builds on can only be undone after that one.
+- A correction that keeps a filed encounter's tags keeps its turtle. Any other is filed afresh, and
+  may get a new number. The earlier values aren't kept.
+- An encounter that's given other tags, sent to review or discarded after a merge doesn't go back to
+  its earlier turtle when the merge is undone.
+- If taking an encounter out of a history breaks her chain of tags, the rest stay hers, with a warning.
+- If the file was changed elsewhere, the program reads it again and saves nothing. A new encounter
+  stays on the form, and a correction is dropped. A damaged file is never saved over.
+- Quitting asks first if the form isn't saved, but Ctrl-C doesn't.
