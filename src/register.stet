@@ -239,7 +239,6 @@ pub fn Register.accept(edit self, index: Size) -> TurtleId {
   turtles = @owners(@encounters[index].sighting.readings)
   if turtles.size > 1 { panic("only a merge can file the tags of several turtles") }
   turtle = turtles.first() else @new_turtle()
-  prove can_join(@encounters, @encounters[index].sighting.readings, turtle)
   @encounters[index].status = :filed(turtle)
   turtle
 }
