@@ -35,8 +35,9 @@
 - A merge that a later one builds on can only be undone after that one.
 - A correction that keeps a filed encounter's tags keeps its turtle. Any other is filed afresh, and
   may get a new number. The earlier values aren't kept.
-- An encounter that's given other tags, sent to review or discarded after a merge doesn't go back to
-  its earlier turtle when the merge is undone.
+- Undoing a merge gives back an encounter that was sent to review and filed under the merged turtle
+  again. It doesn't give back one that has been given other tags or discarded, is still in review,
+  or has been filed under another turtle.
 - If taking an encounter out of a history breaks her chain of tags, the rest stay hers, with a warning.
 - If the file was changed elsewhere, the program reads it again and saves nothing. A new encounter
   stays on the form, and a correction is dropped. A damaged file is never saved over.

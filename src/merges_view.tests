@@ -26,3 +26,14 @@ test "it says which merge has to be undone first" {
   _ = user.press("\x1b[Auy\x1b[Buy")
   expect user.statuses() == before
 }
+
+test "an encounter that was sent to review and filed again still goes back to her" {
+  var user = Driver.new([seen(0, "+AA11"), seen(12, "+BB77"), seen(24, "AA11 BB77")])
+  before = user.statuses()
+  expect user.press("\x1brayt\r\x1b[Bxy").contains("2026-07-13 is now in review")
+
+  // Going through the form, and holding it again there, changes nothing either.
+  expect user.press(each("ray", "rc\x13ray")).contains("Filed under Turtle 1.")
+  expect user.press("muy").contains("The histories are restored. 1 encounter went back to review.")
+  expect user.statuses() == before
+}

@@ -248,13 +248,41 @@ spec fn is_same_except(before: [Encounter], after: [Encounter], index: Int) -> B
     and every i in 0..before.size { i == index or identical(after[i], before[i]) }
 }
 
+spec fn have_same_tags(a: [Reading], b: [Reading]) -> Bool {
+  (every x in a {
+    any y in b { x.tag == y.tag }
+  })
+    and every y in b {
+      any x in a { x.tag == y.tag }
+    }
+}
+
+fn Encounter.has_same_tags(self, readings: [Reading]) -> Bool {
+  claim result == have_same_tags(@sighting.readings, readings)
+
+  readings.all(reading => @sighting.has_tag(reading.tag))
+    and @sighting.readings.all(was => readings.any(reading => reading.tag == was.tag))
+}
+
 // The turtle that an encounter stays with when it's corrected, because its tags are the same.
 pub fn Register.turtle_kept(self, index: Size, readings: [Reading]) -> TurtleId? {
-  before = @encounters[index].sighting
   :filed(turtle) = @encounters[index].status else return none
-  has_same_tags = readings.all(reading => before.has_tag(reading.tag))
-    and before.readings.all(was => readings.any(reading => reading.tag == was.tag))
-  if has_same_tags { turtle } else { none }
+  if @encounters[index].has_same_tags(readings) { turtle } else { none }
+}
+
+// While its tags are the same, an encounter remembers whose it was before each merge, so that it
+// can be filed again and still go back to her. Other tags could be another turtle's.
+fn Encounter.reopened(self, sighting: Sighting) -> Encounter {
+  if not @has_same_tags(sighting.readings) { return Encounter { sighting } }
+  Encounter { sighting, before_merge: @before_merge }
+}
+
+spec fn remembers_merges(before: Encounter, after: Encounter) -> Bool {
+  if have_same_tags(before.sighting.readings, after.sighting.readings) {
+    identical(after.before_merge, before.before_merge)
+  } else {
+    after.before_merge.is_empty()
+  }
 }
 
 // Replaces a sighting that was entered wrongly. If its tags change, it's filed afresh.
@@ -263,6 +291,7 @@ pub fn Register.correct(edit self, index: Size, sighting: Sighting) -> Status {
 
   claim is_same_except(old @encounters, @encounters, index) and @merges == old @merges
   claim @encounters[index].sighting == sighting and @encounters[index].status == result
+  claim remembers_merges((old @encounters)[index], @encounters[index])
   claim if result is :filed(turtle) and result != (old @encounters)[index].status {
     points_to(old @encounters, sighting.readings, turtle) or is_unused(old @encounters, turtle)
   }
@@ -272,9 +301,10 @@ pub fn Register.correct(edit self, index: Size, sighting: Sighting) -> Status {
     return :filed(turtle)
   }
 
+  reopened = @encounters[index].reopened(sighting)
   @discard(index)
   status = @status_for(sighting.readings)
-  @encounters[index] = Encounter { sighting, status }
+  @encounters[index] = Encounter { ..reopened, status }
   status
 }
 
@@ -284,8 +314,9 @@ pub fn Register.reopen(edit self, index: Size, sighting: Sighting) {
 
   claim is_same_except(old @encounters, @encounters, index) and @merges == old @merges
   claim @encounters[index].sighting == sighting and @encounters[index].status is :in_review
+  claim remembers_merges((old @encounters)[index], @encounters[index])
 
-  @encounters[index] = Encounter { sighting }
+  @encounters[index] = @encounters[index].reopened(sighting)
 }
 
 pub fn Register.discard(edit self, index: Size) {
@@ -410,6 +441,26 @@ pub fn merge_is_reversible(before: Register, index: Size) -> Bool {
 
   var register = copy before
   _ = register.merge(index)
+  register.undo_merge(before.merges.size)
+  prove every i, was in before.encounters { register.encounters[i].status == was.status }
+  prove every i, was in before.encounters {
+    register.encounters[i].before_merge == was.before_merge
+  }
+
+  register.encounters == before.encounters
+}
+
+// So it does if one of hers was meanwhile sent to review, and filed under her again.
+pub fn merge_is_reversible_after_refiling(before: Register, index: Size, refiled: Size) -> Bool {
+  require before.is_in_review(index), refiled < before.encounters.size
+
+  claim result
+
+  var register = copy before
+  kept = register.merge(index)
+  if register.encounters[refiled].status != :filed(kept) { return true }
+  register.reopen(refiled, register.encounters[refiled].sighting)
+  if register.accept(refiled) != kept { return true }
   register.undo_merge(before.merges.size)
   prove every i, was in before.encounters { register.encounters[i].status == was.status }
   prove every i, was in before.encounters {

@@ -70,6 +70,19 @@ test "a merge that builds on another is undone first, and an unrelated one needn
   expect register.encounters == before.encounters
 }
 
+test "an encounter that's filed again with the same tags goes back when the merge is undone" {
+  before = register_of([seen(0, "A1"), seen(1, "B1"), seen(12, "A1/B1")])
+  expect merge_is_reversible_after_refiling(before, 2, each(0..3))
+
+  var register = copy before
+  _ = register.merge(2)
+  register.reopen(1, seen(1, "B1", 90.0))
+  expect register.correct(1, seen(1, "/B1", 99.0)) == :filed(turtle(1))
+  register.undo_merge(0)
+  expect register.history(turtle(1)) == [seen(0, "A1")]
+  expect register.history(turtle(2)) == [seen(1, "/B1", 99.0)]
+}
+
 test "a correction that keeps the tags keeps the turtle" {
   var register = register_of([seen(0, "+A1", 10.4), seen(12, "A1"), seen(0, "")])
   expect register.correct(0, seen(0, "/+A1", 104.0)) == :filed(turtle(1))
@@ -100,6 +113,7 @@ type Step =
   | undo(u8)
   | correct(u8, Code?, Code?)
   | reopen(u8)
+  | refile(u8, Bool)
   | discard(u8)
 
 fn wearing(left: Code?, right: Code?, added: Code?) -> Sighting {
@@ -126,7 +140,7 @@ fn pick(items: [Size], choice: u8) -> Size? {
   if items.is_empty() { none } else { items[Int(choice) % items.size] }
 }
 
-// An encounter that a person took out of a history isn't expected back in it.
+// An encounter that was discarded or given other tags isn't expected back.
 fn forget(edit snapshots: Snapshots, index: Size) {
   for _, edit histories in snapshots {
     for _, edit positions in histories { positions.retain(each => each != index) }
@@ -165,19 +179,37 @@ fn take_step(edit register: Register, edit snapshots: Snapshots, step: Step) {
 
       _ = register.correct(index, corrected)
     }
-    :reopen(choice) | :discard(choice) => {
+    :reopen(choice) => {
+      index = pick(live, choice) else return
+      register.reopen(index, register.encounters[index].sighting)
+    }
+    :refile(choice, is_from_form) => {
+      index = pick(live, choice) else return
+      sighting = register.encounters[index].sighting
+      register.reopen(index, sighting)
+      if is_from_form {
+        _ = register.correct(index, sighting)
+      } else if register.owners(sighting.readings).size < 2 {
+        _ = register.accept(index)
+      }
+    }
+    :discard(choice) => {
       index = pick(live, choice) else return
       forget(edit snapshots, index)
-      register.reopen(index, register.encounters[index].sighting)
-      if step is :discard(_) { register.discard(index) }
+      register.discard(index)
     }
   }
 }
 
 fn undo_and_compare(edit register: Register, edit snapshots: Snapshots, merge: Size) {
   histories = snapshots.swap_remove(merge) else panic("that merge stands")
+  hers = register.positions(:filed(register.merges[merge].kept))
   register.undo_merge(merge)
-  for each, positions in histories { expect register.positions(:filed(each)) == positions }
+
+  // One that's still in review, or that a person has filed under another turtle, stays there.
+  for each, positions in histories {
+    expect register.positions(:filed(each)) == positions.filter(index => hers.has(index))
+  }
 }
 
 test "whatever is done after merges, undoing them restores each history" (steps: List<Step>) {
