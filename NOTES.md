@@ -5,6 +5,10 @@
   typical ones, chosen without a source to hand, and the project's biologist should check them.
 - **What should undoing a merge do with encounters that were entered after it?** Putting them in
   either history would be a guess, and wouldn't restore it exactly. So they go back to review.
+- **Should undoing a merge also reverse what a person has done to its encounters since?** One may
+  have been discarded, given other tags, filed under another turtle or left in review. Putting it
+  back would overrule them, and could give a tag two owners. So it isn't put back, and the program
+  lists it before the undo and doesn't say that the histories are restored.
 - **Should a reviewer be able to merge two turtles who share no tags,** say from a photograph? For
   now a merge needs an encounter that has tags of both.
 
@@ -36,8 +40,9 @@
 - A correction that keeps a filed encounter's tags keeps its turtle. Any other is filed afresh, and
   may get a new number. The earlier values aren't kept.
 - Undoing a merge gives back an encounter that was sent to review and filed under the merged turtle
-  again. It doesn't give back one that has been given other tags or discarded, is still in review,
-  or has been filed under another turtle.
+  again, and keeps a correction that didn't change its tags.
+- For a merge that an earlier version saved, the undo can't list an encounter that was discarded or
+  given other tags, or that the earlier version sent to review.
 - If taking an encounter out of a history breaks her chain of tags, the rest stay hers, with a warning.
 - If the file was changed elsewhere, the program reads it again and saves nothing. A new encounter
   stays on the form, and a correction is dropped. A damaged file is never saved over.

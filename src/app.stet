@@ -214,11 +214,18 @@ pub fn App.ask_to_undo(edit self, merge: Size) {
 
 pub fn App.undo_merge(edit self, merge: Size) {
   waiting = @queue.size
+  left_out = @register().left_out_of_undo(merge).size
 
   // allow(slow-guard): checking the list of merges costs far less than the save.
   if @save((edit register) => register.undo_merge(merge)) is none { return }
   returned = (@queue.size - waiting).with_noun("encounter", "encounters")
-  @notice = Notice { text: "The histories are restored. {returned} went back to review." }
+  outcome = if left_out == 0 {
+    "The histories are restored."
+  } else {
+    "Undone, but the histories lack {left_out.with_noun("encounter", "encounters")}."
+  }
+
+  @notice = Notice { text: "{outcome} {returned} went back to review.", is_problem: left_out > 0 }
 }
 
 fn App.outlook(self, turtle: TurtleId) -> Outlook {

@@ -2,8 +2,9 @@
 import extra/term_ui as ui
 import extra/tui { Style }
 import ./app { App }
+import ./assessment_view
 import ./confirm
-import ./register { Merge }
+import ./register { Encounter, Merge, TurtleId }
 import ./review
 
 const columns = [
@@ -12,6 +13,9 @@ const columns = [
   ui.TableColumn { title: "Evidence" },
   ui.TableColumn { title: "", width: :fixed(6) },
 ]
+
+// The dialog has to fit the screen.
+const most_listed = 8
 
 pub fn show(edit app: App) {
   count = app.register().merges.size
@@ -46,10 +50,31 @@ fn cell(merge: Merge, position: Size, column: Size) -> Text {
 fn undo_dialog(edit app: App, position: Size) {
   merge = app.register().merges[position]
   turtles = review.names([merge.kept] + merge.absorbed)
+  left_out = app.register().left_out_of_undo(position)
   is_yes = confirm.ask("Undo merge {position + 1}?", "undo", () => {
-    ui.text("{turtles} get back the histories that they had.")
+    exception = if left_out.is_empty() { "." } else { ", except:" }
+    ui.text("{turtles} get back the histories that they had{exception}")
+    for index in left_out.first_items(most_listed) {
+      encounter = app.register().encounters[index]
+      text = "The encounter of {encounter.sighting.night} {why_left_out(encounter, merge.kept)}."
+      assessment_view.bullet("!", text, :yellow)
+    }
+
+    if left_out.size > most_listed {
+      assessment_view.bullet("!", "And {left_out.size - most_listed} more.", :yellow)
+    }
+
     ui.text("The evidence, and any encounter filed since the merge, goes back to review.")
   }) else return
 
   if is_yes { app.undo_merge(position) } else { app.dialog = none }
+}
+
+fn why_left_out(encounter: Encounter, kept: TurtleId) -> Text {
+  match encounter.status {
+    :in_review => "is in review, and stays there"
+    :discarded => "was discarded"
+    :filed(turtle) if turtle == kept => "was given other tags, and goes to review"
+    :filed(turtle) => "stays under {turtle}"
+  }
 }

@@ -1,6 +1,7 @@
 import system { FakeDisk }
 import ./driver { Driver, entry }
-import ./samples { seen }
+import ./register { Status }
+import ./samples { seen, turtle }
 
 with Fs, Disk, FileInfo, FileControl = FakeDisk.new()
 
@@ -36,4 +37,28 @@ test "an encounter that was sent to review and filed again still goes back to he
   expect user.press(each("ray", "rc\x13ray")).contains("Filed under Turtle 1.")
   expect user.press("muy").contains("The histories are restored. 1 encounter went back to review.")
   expect user.statuses() == before
+}
+
+test "an undo that can't restore everything says so, before and after" {
+  var user = Driver.new([seen(0, "A1"), seen(12, "B2"), seen(24, "A1 B2"), seen(-2000, "C3")])
+  (keys, reason, status) = each(
+    ("xy", "is in review, and stays there", Status.in_review),
+    ("xyrxy", "was discarded", :discarded),
+    ("c\r\rd4\x13", "was given other tags, and goes to review", :in_review),
+    ("c\r\x15c3\x13", "stays under Turtle 3", :filed(turtle(3))),
+  )
+
+  _ = user.press("\x1brayt\r\x1b[B{keys}")
+  expect user.press("mu").contains("The encounter of 2026-07-13 {reason}.")
+  screen = user.press("y")
+  expect screen.contains("the histories lack 1 encounter.") and not screen.contains("restored")
+  expect user.statuses() == [:filed(turtle(1)), status, :in_review, :filed(turtle(3))]
+}
+
+test "a long list of what's left out still fits the dialog" {
+  var user = Driver.new(List.filled(30, seen(0, "A1")) + [seen(12, "B2"), seen(24, "A1 B2")])
+  _ = user.press("\x1bray")
+  for index in 0..30 { user.app.send_to_review(index) }
+  screen = user.press("mu")
+  expect screen.contains("And 22 more.") and screen.contains("go back")
 }

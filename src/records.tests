@@ -1,5 +1,5 @@
 import system { FakeDisk }
-import ./samples { register_of, seen }
+import ./samples { register_of, seen, turtle }
 import ./sighting { Sighting }
 
 with Fs, Disk, FileInfo, FileControl = FakeDisk.new()
@@ -74,4 +74,20 @@ test "a damaged file is refused, and never saved over" {
   expect Records.open("t.json") fails Unreadable { .. }
   expect records.add(seen(1, "")) fails :failed(_)
   expect io.read_text("t.json") == damaged
+}
+
+test "a merge in a file from before merges listed their encounters can be undone" {
+  var records = Records.open("t.json")
+  for tags in ["A1", "B1", "A1/B1"] { records.add(seen(0, tags)) }
+  _ = records.change((edit r) => r.merge(2))
+  (before, some(after)) =
+    io.read_text("t.json").cut_text(`"joined":[0,1],`) else panic("it's there")
+  io.save("t.json", "{before}{after}")
+
+  records = Records.open("t.json")
+  expect records.register.left_out_of_undo(0).is_empty()
+  records.change((edit r) => r.reopen(0, seen(0, "A1")))
+  expect records.register.left_out_of_undo(0) == [0]
+  records.change((edit r) => r.undo_merge(0))
+  expect records.register.history(turtle(2)) == [seen(0, "B1")]
 }

@@ -29,6 +29,8 @@ pub data Merge {
   kept: TurtleId,
   absorbed: List<TurtleId>,
   evidence: Sighting,
+  // The positions of the encounters that they had. An older file doesn't say.
+  joined: List<Size> = [],
   is_undone: Bool = false,
 }
 
@@ -347,6 +349,7 @@ pub fn Register.merge(edit self, index: Size) -> TurtleId {
     if was.status is :filed(turtle) and points_to(old @encounters, readings, turtle) {
       @encounters[i].status == :filed(result)
         and @encounters[i].before_merge.get(old @merges.size) == turtle
+        and @merges[old @merges.size].joined.has(i)
     } else {
       i == index or identical(@encounters[i], was)
     }
@@ -356,9 +359,23 @@ pub fn Register.merge(edit self, index: Size) -> TurtleId {
   turtles = @owners(evidence.readings)
   kept = turtles.min_by(turtle => Int(turtle)) else panic("a merge needs turtles")
   merge = @merges.size
-  @merges.push(Merge { kept, absorbed: turtles.filter(turtle => turtle != kept), evidence })
+  absorbed = turtles.filter(turtle => turtle != kept)
+  @merges.push(Merge { kept, absorbed, evidence, joined: @positions_under(turtles) })
   @encounters = @encounters.map(encounter => encounter.merged(merge, turtles, kept))
   @accept(index)
+}
+
+fn Register.positions_under(self, turtles: [TurtleId]) -> List<Size> {
+  claim every i, encounter in @encounters {
+    result.has(i) == (encounter.status is :filed(turtle) and turtles.has(turtle))
+  }
+
+  var positions = List<Size>()
+  for index, encounter in @encounters {
+    if encounter.status is :filed(turtle) and turtles.has(turtle) { positions.push(index) }
+  }
+
+  positions
 }
 
 spec fn has_same_sightings(before: [Encounter], after: [Encounter]) -> Bool {
@@ -396,6 +413,32 @@ pub fn Register.merge_in_the_way(self, merge: Size) -> Size? {
 
 pub fn Register.can_undo(self, merge: Size) -> Bool {
   merge < @merges.size and not @merges[merge].is_undone and @merge_in_the_way(merge) is none
+}
+
+// The encounters that a merge joined, but that undoing it wouldn't give back. A person has since
+// taken each out of the merged turtle's history, or given it other tags.
+pub fn Register.left_out_of_undo(self, merge: Size) -> List<Size> {
+  require merge < @merges.size
+
+  claim every i, encounter in @encounters {
+    is_remembered = encounter.before_merge.has(merge)
+    goes_back = is_remembered and encounter.status == :filed(@merges[merge].kept)
+    result.has(i) == ((is_remembered or @merges[merge].joined.has(i)) and not goes_back)
+  }
+
+  Merge { kept, joined, .. } = @merges[merge]
+  var left_out = List<Size>()
+  for index, encounter in @encounters {
+    is_left_out = if encounter.before_merge.has(merge) {
+      encounter.status != :filed(kept)
+    } else {
+      joined.has(index)
+    }
+
+    if is_left_out { left_out.push(index) }
+  }
+
+  left_out
 }
 
 // Gives each turtle back the history that she had. What was filed under the merged turtle since,
@@ -459,8 +502,12 @@ pub fn merge_is_reversible_after_refiling(before: Register, index: Size, refiled
   var register = copy before
   kept = register.merge(index)
   if register.encounters[refiled].status != :filed(kept) { return true }
+  spec merged = register.encounters
   register.reopen(refiled, register.encounters[refiled].sighting)
   if register.accept(refiled) != kept { return true }
+
+  // From here it's as if the encounter had never left.
+  prove identical(register.encounters, merged)
   register.undo_merge(before.merges.size)
   prove every i, was in before.encounters { register.encounters[i].status == was.status }
   prove every i, was in before.encounters {

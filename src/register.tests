@@ -124,8 +124,15 @@ fn wearing(left: Code?, right: Code?, added: Code?) -> Sighting {
   seen(0, tags)
 }
 
-// For each merge that stands, the turtles that it joined and the encounters that each had.
-type Snapshots = Map<Size, Map<TurtleId, List<Size>>>
+data Snapshot {
+  // The turtles that a merge joined, and the encounters that each had.
+  histories: Map<TurtleId, List<Size>>,
+  // The encounters that have since been discarded or given other tags.
+  changed: Set<Size> = Set(),
+}
+
+// There's one for each merge that stands.
+type Snapshots = Map<Size, Snapshot>
 
 fn Register.positions(self, status: Status) -> List<Size> {
   var found = List<Size>()
@@ -140,11 +147,8 @@ fn pick(items: [Size], choice: u8) -> Size? {
   if items.is_empty() { none } else { items[Int(choice) % items.size] }
 }
 
-// An encounter that was discarded or given other tags isn't expected back.
-fn forget(edit snapshots: Snapshots, index: Size) {
-  for _, edit histories in snapshots {
-    for _, edit positions in histories { positions.retain(each => each != index) }
-  }
+fn note_change(edit snapshots: Snapshots, index: Size) {
+  for _, edit snapshot in snapshots { _ = snapshot.changed.add(index) }
 }
 
 fn take_step(edit register: Register, edit snapshots: Snapshots, step: Step) {
@@ -161,8 +165,8 @@ fn take_step(edit register: Register, edit snapshots: Snapshots, step: Step) {
         return
       }
 
-      snapshots[register.merges.size] =
-        Map.of(turtles, each => (each, register.positions(:filed(each))))
+      histories = Map.of(turtles, each => (each, register.positions(:filed(each))))
+      snapshots[register.merges.size] = Snapshot { histories }
       _ = register.merge(index)
     }
     :undo(choice) => {
@@ -174,7 +178,7 @@ fn take_step(edit register: Register, edit snapshots: Snapshots, step: Step) {
       corrected = wearing(left, right, none)
       tags = Set.of(register.encounters[index].sighting.readings.map(reading => reading.tag))
       if tags != Set.of(corrected.readings.map(reading => reading.tag)) {
-        forget(edit snapshots, index)
+        note_change(edit snapshots, index)
       }
 
       _ = register.correct(index, corrected)
@@ -195,20 +199,25 @@ fn take_step(edit register: Register, edit snapshots: Snapshots, step: Step) {
     }
     :discard(choice) => {
       index = pick(live, choice) else return
-      forget(edit snapshots, index)
+      note_change(edit snapshots, index)
       register.discard(index)
     }
   }
 }
 
 fn undo_and_compare(edit register: Register, edit snapshots: Snapshots, merge: Size) {
-  histories = snapshots.swap_remove(merge) else panic("that merge stands")
+  Snapshot { histories, changed } = snapshots.swap_remove(merge) else panic("that merge stands")
   hers = register.positions(:filed(register.merges[merge].kept))
-  register.undo_merge(merge)
 
   // One that's still in review, or that a person has filed under another turtle, stays there.
+  left_out = histories.values()
+    .flat_map(positions => positions)
+    .filter(index => changed.has(index) or not hers.has(index))
+  expect register.left_out_of_undo(merge) == left_out.sorted()
+
+  register.undo_merge(merge)
   for each, positions in histories {
-    expect register.positions(:filed(each)) == positions.filter(index => hers.has(index))
+    expect register.positions(:filed(each)) == positions.filter(index => not left_out.has(index))
   }
 }
 
