@@ -266,8 +266,17 @@ fn Encounter.has_same_tags(self, readings: [Reading]) -> Bool {
     and @sighting.readings.all(was => readings.any(reading => reading.tag == was.tag))
 }
 
+spec fn keeps_turtle(encounter: Encounter, readings: [Reading]) -> Bool {
+  encounter.status is :filed(_) and have_same_tags(encounter.sighting.readings, readings)
+}
+
 // The turtle that an encounter stays with when it's corrected, because its tags are the same.
 pub fn Register.turtle_kept(self, index: Size, readings: [Reading]) -> TurtleId? {
+  require index < @encounters.size
+
+  claim (result is not none) == keeps_turtle(@encounters[index], readings)
+  claim if result is some(turtle) { @encounters[index].status == :filed(turtle) }
+
   :filed(turtle) = @encounters[index].status else return none
   if @encounters[index].has_same_tags(readings) { turtle } else { none }
 }
@@ -298,6 +307,12 @@ pub fn Register.correct(edit self, index: Size, sighting: Sighting) -> Status {
     points_to(old @encounters, sighting.readings, turtle) or is_unused(old @encounters, turtle)
   }
 
+  claim if keeps_turtle((old @encounters)[index], sighting.readings) {
+    result == (old @encounters)[index].status
+  } else {
+    is_filed_by_tags(with_discarded(old @encounters, index), sighting.readings, result)
+  }
+
   if @turtle_kept(index, sighting.readings) is some(turtle) {
     @encounters[index].sighting = sighting
     return :filed(turtle)
@@ -321,9 +336,15 @@ pub fn Register.reopen(edit self, index: Size, sighting: Sighting) {
   @encounters[index] = @encounters[index].reopened(sighting)
 }
 
+spec fn with_discarded(encounters: [Encounter], index: Int) -> [Encounter] {
+  was = encounters.get(index) else return encounters
+  encounters.with_item_at(index, Encounter { sighting: was.sighting, status: :discarded })
+}
+
 pub fn Register.discard(edit self, index: Size) {
   require index < @encounters.size
 
+  claim identical(@encounters[..], with_discarded(old @encounters, index))
   claim is_same_except(old @encounters, @encounters, index) and @merges == old @merges
   claim @encounters[index].status is :discarded and @encounters[index].before_merge.is_empty()
 

@@ -96,6 +96,13 @@ test "a corrected tag files the encounter afresh, and frees the wrong tag" {
   expect register.correct(2, seen(12, "A1/B1")) == :in_review
 }
 
+test "a correction isn't recognized by the tags that it replaces" {
+  var register = register_of([seen(0, "A1/B1"), seen(0, "C1")])
+  expect register.correct(0, seen(0, "A1/B7")) == :filed(turtle(3))
+  expect register.correct(0, seen(0, "A1/C1")) == :filed(turtle(2))
+  expect register.correct(0, seen(0, "")) == :filed(turtle(4))
+}
+
 test "a discarded encounter's tags are nobody's" {
   var register = register_of([seen(0, "A1")])
   register.reopen(0, seen(0, "A1"))
