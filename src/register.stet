@@ -44,6 +44,10 @@ pub type Register {
     every b in @encounters { agree(a, b) }
   }
   claim every encounter in @encounters { is_numbered_within(encounter, @last_turtle, @merges.size) }
+  // No encounter is ever removed, and a number that was given out stays taken.
+  claim every method {
+    @encounters.size >= old @encounters.size and @last_turtle >= old @last_turtle
+  }
 
 spec fn share_a_tag(a: [Reading], b: [Reading]) -> Bool {
   any x in a {
@@ -177,7 +181,8 @@ pub fn Register.identify(self, readings: [Reading]) -> Identity {
 pub fn Register.record(edit self, sighting: Sighting) -> Status {
   // No other encounter is moved, so no turtles are merged.
   claim @encounters == old @encounters + [Encounter { sighting, status: result }]
-  claim is_filed_by_tags(old @encounters, sighting.readings, result)
+  claim is_filed_by_tags(old @encounters, sighting.readings, result) and @merges == old @merges
+  claim if result is :filed(turtle) { is_known_or_next(old self, sighting.readings, turtle) }
 
   status = @status_for(sighting.readings)
   @encounters.push(Encounter { sighting, status })
@@ -187,6 +192,7 @@ pub fn Register.record(edit self, sighting: Sighting) -> Status {
 // Adds an encounter that the patroller has doubts about, and leaves it for review.
 pub fn Register.hold(edit self, sighting: Sighting) {
   claim @encounters == old @encounters + [Encounter { sighting, status: :in_review }]
+  claim @merges == old @merges
 
   @encounters.push(Encounter { sighting })
 }
@@ -201,11 +207,18 @@ spec fn is_filed_by_tags(others: [Encounter], readings: [Reading], status: Statu
   }
 }
 
+// A turtle that these tags don't point to gets a number that has never been given out.
+spec fn is_known_or_next(before: Register, readings: [Reading], turtle: TurtleId) -> Bool {
+  points_to(before.encounters, readings, turtle) or Int(turtle) > before.last_turtle
+}
+
 fn Register.status_for(edit self, readings: [Reading]) -> Status {
   claim @encounters == old @encounters and @last_turtle >= old @last_turtle
   claim is_filed_by_tags(@encounters, readings, result)
   claim if result is :filed(turtle) {
-    Int(turtle) <= @last_turtle and can_join(@encounters, readings, turtle)
+    Int(turtle) <= @last_turtle
+      and can_join(@encounters, readings, turtle)
+      and is_known_or_next(old self, readings, turtle)
   }
 
   match @identify(readings) {
@@ -237,6 +250,7 @@ pub fn Register.accept(edit self, index: Size) -> TurtleId {
 
   claim points_to(old @encounters, (old @encounters)[index].sighting.readings, result)
     or is_unused(old @encounters, result)
+  claim is_known_or_next(old self, (old @encounters)[index].sighting.readings, result)
 
   turtles = @owners(@encounters[index].sighting.readings)
   if turtles.size > 1 { panic("only a merge can file the tags of several turtles") }
@@ -304,7 +318,7 @@ pub fn Register.correct(edit self, index: Size, sighting: Sighting) -> Status {
   claim @encounters[index].sighting == sighting and @encounters[index].status == result
   claim remembers_merges((old @encounters)[index], @encounters[index])
   claim if result is :filed(turtle) and result != (old @encounters)[index].status {
-    points_to(old @encounters, sighting.readings, turtle) or is_unused(old @encounters, turtle)
+    is_known_or_next(old self, sighting.readings, turtle)
   }
 
   claim if keeps_turtle((old @encounters)[index], sighting.readings) {
@@ -360,10 +374,17 @@ pub fn Register.merge(edit self, index: Size) -> TurtleId {
   claim has_same_sightings(old @encounters, @encounters)
   claim keeps_other_merges(old @encounters, @encounters, old @merges.size)
   claim @merges.size == old @merges.size + 1 and @merges[old @merges.size].kept == result
+  claim @merges[..old @merges.size] == old @merges and @can_undo(old @merges.size)
   claim identical(@encounters[index], Encounter {
     ..(old @encounters)[index],
     status: :filed(result),
   })
+
+  claim every turtle: TurtleId {
+    is_joined = points_to(old @encounters, (old @encounters)[index].sighting.readings, turtle)
+    is_joined == involves(@merges[old @merges.size], turtle)
+      and if is_joined { Int(result) <= Int(turtle) }
+  }
 
   claim every i, was in old @encounters {
     readings = (old @encounters)[index].sighting.readings
@@ -422,6 +443,14 @@ fn Encounter.merged(self, merge: Size, turtles: [TurtleId], kept: TurtleId) -> E
   moved
 }
 
+spec fn involves(merge: Merge, turtle: TurtleId) -> Bool {
+  merge.kept == turtle or merge.absorbed.has(turtle)
+}
+
+spec fn builds_on(later: Merge, earlier: Merge) -> Bool {
+  not later.is_undone and involves(later, earlier.kept)
+}
+
 // The latest merge that builds on this one, and so has to be undone first.
 pub fn Register.merge_in_the_way(self, merge: Size) -> Size? {
   kept = @merges[merge].kept
@@ -433,6 +462,11 @@ pub fn Register.merge_in_the_way(self, merge: Size) -> Size? {
 }
 
 pub fn Register.can_undo(self, merge: Size) -> Bool {
+  claim result
+    == (merge < @merges.size
+      and not @merges[merge].is_undone
+      and every later in merge + 1..@merges.size { not builds_on(@merges[later], @merges[merge]) })
+
   merge < @merges.size and not @merges[merge].is_undone and @merge_in_the_way(merge) is none
 }
 
@@ -469,6 +503,8 @@ pub fn Register.undo_merge(edit self, merge: Size) {
 
   claim has_same_sightings(old @encounters, @encounters)
   claim keeps_other_merges(old @encounters, @encounters, merge)
+  claim @merges
+    == (old @merges).with_item_at(merge, Merge { ..(old @merges)[merge], is_undone: true })
   claim every i, was in old @encounters {
     if was.status != :filed((old @merges)[merge].kept) {
       identical(@encounters[i], was)

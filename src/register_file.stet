@@ -17,12 +17,18 @@ pub Damage is Shown {
 }
 
 pub fn Register.to_saved(self) -> Saved {
+  claim result.encounters == @encounters
+    and result.merges == @merges
+    and result.last_turtle == @last_turtle
+
   Saved { last_turtle: @last_turtle, encounters: @encounters, merges: @merges }
 }
 
 pub fn Register.restore(take saved: Saved) -> Register {
   claim if succeeds {
-    result.encounters == saved.encounters and result.merges == saved.merges
+    result.encounters == saved.encounters
+      and result.merges == saved.merges
+      and result.last_turtle == saved.last_turtle
   }
 
   Saved { last_turtle, encounters, merges } = take saved
