@@ -12,6 +12,8 @@ pub type Conflict = species_changed | shell_shrank | nested_too_soon | same_nigh
 
 // The two may be in either order, since an old night's sheet can be entered late.
 pub fn Conflict.is_between(self, a: Sighting, b: Sighting) -> Bool {
+  claim result == is_conflict(self, a, b)
+
   match self {
     :species_changed => a.species != b.species
     :shell_shrank => has_shrunk(a, b) or has_shrunk(b, a)
@@ -41,21 +43,100 @@ pub type Question =
   // One wrong length in a first record would put every later one in doubt.
   | unusual_length(ShellLength)
 
+// What must never get into a history unasked, in the README's words.
+pub spec fn is_conflict(conflict: Conflict, a: Sighting, b: Sighting) -> Bool {
+  days = b.night.day_number() - a.night.day_number()
+  match conflict {
+    :species_changed => a.species != b.species
+    :shell_shrank => a.shell is some(x)
+      and b.shell is some(y)
+      and ((days >= 0 and x - y > 2.0) or (days <= 0 and y - x > 2.0))
+    :nested_too_soon => a.nested is :yes
+      and b.nested is :yes
+      and (days.abs() < a.species.min_gap or days.abs() < b.species.min_gap)
+    :same_night => days == 0
+  }
+}
+
+pub spec fn is_implausible(a: Sighting, b: Sighting) -> Bool {
+  is_conflict(:species_changed, a, b)
+    or is_conflict(:shell_shrank, a, b)
+    or is_conflict(:nested_too_soon, a, b)
+    or is_conflict(:same_night, a, b)
+}
+
+// One of the questions is about this kind of conflict.
+pub spec fn raises(asked: [Question], conflict: Conflict) -> Bool {
+  any question in asked { question is :conflict(kind, _) and kind == conflict }
+}
+
+// What the question says is true of this history and this sighting.
+spec fn is_warranted(question: Question, history: [Sighting], sighting: Sighting) -> Bool {
+  match question {
+    :conflict(conflict, other) => history.has(other) and is_conflict(conflict, other, sighting)
+    :no_trace_of(worn, night) => is_bare(sighting, worn.side)
+      and night < sighting.night
+      and any other in history { other.night == night and other.readings.has(worn) }
+    :unrecorded_tag(found) => sighting.readings.has(found) and is_unrecorded(history, found)
+    :unusual_length(length) => sighting.shell == length and is_out_of_range(sighting)
+  }
+}
+
+// She arrived with neither a tag nor a scar on that side.
+spec fn is_bare(sighting: Sighting, side: Side) -> Bool {
+  not sighting.scars.has(side)
+    and every reading in sighting.readings { reading.side != side or reading.is_new }
+}
+
+spec fn is_unrecorded(history: [Sighting], found: Reading) -> Bool {
+  not found.is_new and history.size > 0 and every other in history {
+    every reading in other.readings { reading.tag != found.tag }
+  }
+}
+
+spec fn is_out_of_range(sighting: Sighting) -> Bool {
+  (shortest, longest) = sighting.species.lengths
+  sighting.shell is some(length) and (length.units < shortest * 10 or length.units > longest * 10)
+}
+
+// An ordinary return, or an ordinary first sighting.
+pub spec fn is_ordinary(history: [Sighting], sighting: Sighting) -> Bool {
+  not is_out_of_range(sighting)
+    and (every found in sighting.readings { not is_unrecorded(history, found) })
+    and every other in history {
+      not is_implausible(other, sighting) and every worn in other.readings {
+        other.night >= sighting.night or not is_bare(sighting, worn.side)
+      }
+    }
+}
+
 // `history` is in order of night.
 pub fn questions(history: [Sighting], sighting: Sighting) -> List<Question> {
-  claim every other in history {
-    if is_implausible(other, sighting) { not result.is_empty() }
-  }
-
-  var asked = List<Question>()
-  for conflict in Conflict.all {
-    if nearest_in_conflict(conflict, history, sighting) is some(other) {
-      asked.push(:conflict(conflict, other))
+  // No question hides another.
+  claim every conflict: Conflict {
+    every other in history {
+      if is_conflict(conflict, other, sighting) { raises(result, conflict) }
     }
   }
 
+  claim every found in sighting.readings {
+    if is_unrecorded(history, found) { result.has(:unrecorded_tag(found)) }
+  }
+
+  claim if sighting.shell is some(length) and is_out_of_range(sighting) {
+    result.has(:unusual_length(length))
+  }
+
+  // A patroller who's questioned for nothing learns to save anyway.
+  claim every question in result { is_warranted(question, history, sighting) }
+  claim if is_ordinary(history, sighting) { result.is_empty() }
+
+  var asked = conflicts(history, sighting)
+  spec first = asked
   if history.last_where(other => other.night < sighting.night) is some(previous) {
     for side in Side.all {
+      invariant every question in first { asked.has(question) }
+
       if previous.readings.last_where(reading => reading.side == side) is some(worn)
           and not shows_tagging(sighting, side) {
         asked.push(:no_trace_of(worn, previous.night))
@@ -64,6 +145,8 @@ pub fn questions(history: [Sighting], sighting: Sighting) -> List<Question> {
   }
 
   for reading in sighting.readings {
+    invariant every question in first { asked.has(question) }
+
     if not reading.is_new
         and not history.is_empty()
         and not history.any(other => other.has_tag(reading.tag)) {
@@ -75,22 +158,41 @@ pub fn questions(history: [Sighting], sighting: Sighting) -> List<Question> {
     asked.push(:unusual_length(length))
   }
 
+  prove every question in first { asked.has(question) }
   asked
 }
 
-// What must never get into a history unasked, in the README's words.
-spec fn is_implausible(a: Sighting, b: Sighting) -> Bool {
-  days = b.night.day_number() - a.night.day_number()
-  a.species != b.species
-    or (a.nested is :yes and b.nested is :yes and -b.species.min_gap < days < b.species.min_gap)
-    or (a.shell is some(x)
-      and b.shell is some(y)
-      and ((days >= 0 and x - y > 2.0) or (days <= 0 and y - x > 2.0)))
+fn conflicts(history: [Sighting], sighting: Sighting) -> List<Question> {
+  claim every conflict: Conflict {
+    every other in history {
+      if is_conflict(conflict, other, sighting) { raises(result, conflict) }
+    }
+  }
+
+  claim every question in result { is_warranted(question, history, sighting) }
+
+  var asked = List<Question>()
+  for at, conflict in Conflict.all {
+    invariant every done in Conflict.all[..at] {
+      every other in history {
+        if is_conflict(done, other, sighting) { raises(asked, done) }
+      }
+    }
+
+    if nearest_in_conflict(conflict, history, sighting) is some(other) {
+      asked.push(:conflict(conflict, other))
+    }
+  }
+
+  asked
 }
 
 // Every sighting is compared, and not just the last, so that a shell can't shrink by small steps.
 fn nearest_in_conflict(conflict: Conflict, history: [Sighting], sighting: Sighting) -> Sighting? {
-  claim (result is none) == every other in history { not conflict.is_between(other, sighting) }
+  claim (result is none) == every other in history { not is_conflict(conflict, other, sighting) }
+  claim if result is some(other) {
+    history.has(other) and is_conflict(conflict, other, sighting)
+  }
 
   history
     .filter(other => conflict.is_between(other, sighting))

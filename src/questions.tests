@@ -75,3 +75,22 @@ test "a tag that nobody recorded putting on her is questioned" {
     == ["Z9 isn't in her history. Was it put on elsewhere, or misread?"]
   expect asked(history, seen(12, "A1/+Z9")).is_empty() and asked([], seen(12, "Z9")).is_empty()
 }
+
+test "no question hides another" {
+  history = [seen(0, "A1/B1", 100.0, :yes)]
+  expect asked(history, seen(0, "A1/Z9", 59.0, :yes, :hawksbill)) == [
+    "Species changed: green on 2026-07-01, hawksbill on 2026-07-01.",
+    "Shell shrank: 100.0 cm on 2026-07-01, 59.0 cm on 2026-07-01.",
+    "Nests 0 days apart, on 2026-07-01 and 2026-07-01. She needs 11 or more.",
+    "She's already entered for 2026-07-01. Did she come ashore twice?",
+    "Z9 isn't in her history. Was it put on elsewhere, or misread?",
+    "Is 59.0 cm right? Nesting hawksbills are 60 to 105 cm.",
+  ]
+}
+
+test "a lost tag is asked about on either side, but only on her next visit" {
+  history = [seen(0, "A1/B1"), Sighting { ..seen(12, "/B1"), scars: [:left] }]
+  expect asked(history, seen(6, "/B1"))
+    == ["Her left flipper had A1 on 2026-07-01. Is there no tag or scar now?"]
+  expect asked(history, seen(each(-12, 24), "/B1")).is_empty()
+}
