@@ -1,10 +1,10 @@
 // What the records have to say about the form, as it's typed.
 import time { Date }
 import ./draft { Draft }
-import ./misreadings { Suggestion }
-import ./questions { questions }
-import ./register { Identity, Register, TurtleId }
-import ./sighting { Reading, Sighting }
+import ./misreadings { Suggestion, has_only_known_tags }
+import ./questions { is_implausible, is_ordinary, questions }
+import ./register { Encounter, Identity, Register, TurtleId, is_history_of, is_stranger, is_surely }
+import ./sighting { Reading, Sighting, is_in_order_of_night }
 
 pub data Assessment {
   // Each tag on the form, and the turtle that it belongs to.
@@ -21,6 +21,21 @@ pub fn Assessment.needs_confirming(self) -> Bool {
   @identity is :doubtful(_) or not @questions.is_empty() or not @suggestions.is_empty()
 }
 
+// Nothing that's filed under this turtle speaks against the sighting.
+pub spec fn suits(encounters: [Encounter], turtle: TurtleId, sighting: Sighting) -> Bool {
+  every other in encounters {
+    if other.status == :filed(turtle) { not is_implausible(other.sighting, sighting) }
+  }
+}
+
+spec fn is_hers(register: Register, sighting: Sighting, kept: TurtleId?, turtle: TurtleId) -> Bool {
+  if kept is none {
+    is_surely(register.encounters, sighting.readings, turtle)
+  } else {
+    kept == turtle
+  }
+}
+
 // `kept` is the turtle that a corrected encounter stays with. Fails if a tag is mistyped, but the
 // rest of the form may still be blank.
 pub fn assess(
@@ -29,6 +44,46 @@ pub fn assess(
   latest_night: Date,
   kept: TurtleId? = none,
 ) -> Assessment {
+  claim if draft.sighting(latest_night) returns _ { succeeds }
+
+  // She's compared with the right history, and every question about that is passed on.
+  claim if succeeds and draft.sighting(latest_night) returns sighting {
+    every turtle: TurtleId {
+      if is_hers(register, sighting, kept, turtle) {
+        result.identity == :known(turtle)
+          and is_history_of(result.history, register.encounters, turtle)
+          and is_in_order_of_night(result.history)
+      }
+    }
+  }
+
+  claim if succeeds and draft.sighting(latest_night) returns sighting {
+    if kept is none and is_stranger(register.encounters, sighting.readings) {
+      result.identity is :new and result.history.is_empty()
+    }
+  }
+
+  claim if succeeds and draft.sighting(latest_night) returns sighting {
+    result.questions == questions(result.history, sighting).map(each => each.wording(sighting))
+  }
+
+  // Only a stranger, or a turtle whose history it suits, is saved without asking.
+  claim if succeeds and draft.sighting(latest_night) returns sighting {
+    result.needs_confirming()
+      or if result.identity is :known(turtle) {
+        is_hers(register, sighting, kept, turtle) and suits(register.encounters, turtle, sighting)
+      } else {
+        kept is none and is_stranger(register.encounters, sighting.readings)
+      }
+  }
+
+  // An ordinary sighting always is, unless she arrived with a tag that could be a misreading.
+  claim if succeeds and draft.sighting(latest_night) returns sighting {
+    if is_ordinary(result.history, sighting) and has_only_known_tags(register, sighting) {
+      result.needs_confirming() == (result.identity is :doubtful(_))
+    }
+  }
+
   readings = draft.readings()
   identity: Identity = if kept is some(turtle) {
     :known(turtle)

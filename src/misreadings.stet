@@ -1,5 +1,5 @@
 // Suggests what a patroller may really have seen. Nothing here changes a sighting by itself.
-import ./questions { Conflict, days_apart, is_usual, measuring_error }
+import ./questions { Conflict, days_apart, is_implausible, is_ordinary, is_usual, measuring_error }
 import ./register { Register, TurtleId }
 import ./sighting { Centimeters, ShellLength, Sighting }
 import ./slips { Slip }
@@ -10,8 +10,18 @@ const most_tags_suggested = 3
 
 pub data Suggestion { wording: Text, corrected: Sighting }
 
+// Every tag that she arrived with is on record, and none of her tags are two turtles'.
+pub spec fn has_only_known_tags(register: Register, sighting: Sighting) -> Bool {
+  (every reading in sighting.readings { reading.is_new or register.owner(reading.tag) is not none })
+    and register.owners(sighting.readings).size <= 1
+}
+
 // `history` is that of the turtle that the sighting would be filed under as it is.
 pub fn suggest(register: Register, history: [Sighting], sighting: Sighting) -> List<Suggestion> {
+  claim if is_ordinary(history, sighting) and has_only_known_tags(register, sighting) {
+    result.is_empty()
+  }
+
   var suggestions = likely_tags(register, history, sighting)
   if likely_length(history, sighting) is some(length) {
     suggestions.push(Suggestion {
@@ -24,6 +34,8 @@ pub fn suggest(register: Register, history: [Sighting], sighting: Sighting) -> L
 }
 
 fn fits(history: [Sighting], sighting: Sighting) -> Bool {
+  claim result == every other in history { not is_implausible(other, sighting) }
+
   not history.any(other => Conflict.all.any(conflict => conflict.is_between(other, sighting)))
 }
 
@@ -32,11 +44,19 @@ data NearTag { index: Size, tag: Tag, turtle: TurtleId, slip: Slip }
 
 // A tag is only suggested if it would make the sighting one turtle's, and fit her history.
 fn likely_tags(register: Register, history: [Sighting], sighting: Sighting) -> List<Suggestion> {
+  claim if is_ordinary(history, sighting) and has_only_known_tags(register, sighting) {
+    result.is_empty()
+  }
+
   owners = register.owners(sighting.readings)
   is_in_doubt = owners.size > 1 or not fits(history, sighting)
 
   var candidates = List<NearTag>()
   for index, reading in sighting.readings {
+    invariant if not is_in_doubt and has_only_known_tags(register, sighting) {
+      candidates.is_empty()
+    }
+
     if not reading.is_new and (is_in_doubt or register.owner(reading.tag) is none) {
       candidates.append(near_tags(register, sighting, index))
     }
@@ -48,7 +68,9 @@ fn likely_tags(register: Register, history: [Sighting], sighting: Sighting) -> L
   candidates.sort_by(near => (not owners.has(near.turtle), Int(near.slip)))
 
   var suggestions = List<Suggestion>()
-  for near in candidates {
+  for at, near in candidates {
+    invariant suggestions.size <= at
+
     if suggestions.size == most_tags_suggested { break }
     var corrected = copy sighting
     corrected.readings[near.index].tag = near.tag
@@ -80,6 +102,8 @@ fn near_tags(register: Register, sighting: Sighting, index: Size) -> List<NearTa
 
 // A length that's one telling slip from a doubtful one, and agrees with her nearest measurement.
 fn likely_length(history: [Sighting], sighting: Sighting) -> ShellLength? {
+  claim if is_ordinary(history, sighting) { result is none }
+
   typed = try sighting.shell
   if is_usual(typed, sighting.species) and not has_shrunk(history, sighting) { return none }
 

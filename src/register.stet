@@ -4,7 +4,7 @@
 part register_file
 
 import json { Json }
-import ./sighting { Reading, Sighting }
+import ./sighting { Reading, Sighting, is_in_order_of_night }
 import ./tag { Tag }
 
 pub type TurtleId = distinct Int
@@ -69,13 +69,13 @@ spec fn is_numbered_within(encounter: Encounter, last: Int, merges: Int) -> Bool
     and every merge, turtle in encounter.before_merge { merge < merges and Int(turtle) <= last }
 }
 
-spec fn has_worn(encounters: [Encounter], turtle: TurtleId, tag: Tag) -> Bool {
+pub spec fn has_worn(encounters: [Encounter], turtle: TurtleId, tag: Tag) -> Bool {
   any encounter in encounters {
     encounter.status == :filed(turtle) and any x in encounter.sighting.readings { x.tag == tag }
   }
 }
 
-spec fn points_to(encounters: [Encounter], readings: [Reading], turtle: TurtleId) -> Bool {
+pub spec fn points_to(encounters: [Encounter], readings: [Reading], turtle: TurtleId) -> Bool {
   any reading in readings { has_worn(encounters, turtle, reading.tag) }
 }
 
@@ -89,13 +89,13 @@ spec fn can_join(encounters: [Encounter], readings: [Reading], turtle: TurtleId)
 }
 
 // She arrived with one of that turtle's tags, and has none of another's.
-spec fn is_surely(encounters: [Encounter], readings: [Reading], turtle: TurtleId) -> Bool {
+pub spec fn is_surely(encounters: [Encounter], readings: [Reading], turtle: TurtleId) -> Bool {
   can_join(encounters, readings, turtle) and any reading in readings {
     not reading.is_new and has_worn(encounters, turtle, reading.tag)
   }
 }
 
-spec fn is_stranger(encounters: [Encounter], readings: [Reading]) -> Bool {
+pub spec fn is_stranger(encounters: [Encounter], readings: [Reading]) -> Bool {
   every encounter in encounters {
     encounter.status is :discarded or not share_a_tag(encounter.sighting.readings, readings)
   }
@@ -280,7 +280,7 @@ fn Encounter.has_same_tags(self, readings: [Reading]) -> Bool {
     and @sighting.readings.all(was => readings.any(reading => reading.tag == was.tag))
 }
 
-spec fn keeps_turtle(encounter: Encounter, readings: [Reading]) -> Bool {
+pub spec fn keeps_turtle(encounter: Encounter, readings: [Reading]) -> Bool {
   encounter.status is :filed(_) and have_same_tags(encounter.sighting.readings, readings)
 }
 
@@ -350,7 +350,7 @@ pub fn Register.reopen(edit self, index: Size, sighting: Sighting) {
   @encounters[index] = @encounters[index].reopened(sighting)
 }
 
-spec fn with_discarded(encounters: [Encounter], index: Int) -> [Encounter] {
+pub spec fn with_discarded(encounters: [Encounter], index: Int) -> [Encounter] {
   was = encounters.get(index) else return encounters
   encounters.with_item_at(index, Encounter { sighting: was.sighting, status: :discarded })
 }
@@ -574,8 +574,30 @@ pub fn merge_is_reversible_after_refiling(before: Register, index: Size, refiled
   register.encounters == before.encounters
 }
 
+// It has all of her sightings, and only hers.
+pub spec fn is_history_of(history: [Sighting], encounters: [Encounter], turtle: TurtleId) -> Bool {
+  (every encounter in encounters {
+    if encounter.status == :filed(turtle) { history.has(encounter.sighting) }
+  })
+    and every sighting in history {
+      any encounter in encounters {
+        encounter.status == :filed(turtle) and encounter.sighting == sighting
+      }
+    }
+}
+
 // Her sightings, from the earliest night to the latest.
 pub fn Register.history(self, turtle: TurtleId) -> List<Sighting> {
+  claim is_history_of(result, @encounters, turtle)
+
+  // A night that was entered twice is there twice.
+  claim every sighting: Sighting {
+    result.count(each => each == sighting)
+      == @encounters.count(each => each.status == :filed(turtle) and each.sighting == sighting)
+  }
+
+  claim is_in_order_of_night(result)
+
   @encounters
     .filter(encounter => encounter.status == :filed(turtle))
     .map(encounter => encounter.sighting)

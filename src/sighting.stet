@@ -39,6 +39,12 @@ pub fn Sighting.shell_text(self) -> Text {
   if @shell is some(length) { "{length} cm" } else { "" }
 }
 
+pub spec fn is_in_order_of_night(history: [Sighting]) -> Bool {
+  every i in 0..history.size {
+    every j in 0..i { history[j].night <= history[i].night }
+  }
+}
+
 // Costa Rica keeps this offset all year.
 const behind_utc = 6h
 const patrols_begin = 18h
