@@ -1,11 +1,14 @@
 // The state of the interface, and what the user can do to it.
 import time { Date }
-import ./assessment { Assessment, assess }
+import ./assessment { Assessment, assess, suits }
 import ./draft { Draft, Mistake }
 import ./misreadings { Suggestion }
 import ./outlook { Outlook, outlook }
+import ./questions { is_implausible }
 import ./records { Records }
-import ./register { Encounter, Register, Status, TurtleId }
+import ./register {
+  Encounter, Register, Status, TurtleId, is_stranger, is_surely, keeps_turtle, with_discarded,
+}
 import ./review { Review }
 import ./roster { Profile }
 import ./sighting { Sighting }
@@ -60,6 +63,14 @@ pub type App {
   pub readonly selected: Size = 0,
   pub selected_visit: Size = 0,
 }
+  // A correction is never checked against a register that has since changed.
+  claim if @correction is some(open) {
+    open.index < @records.register.encounters.size
+      and identical(
+        open.others.encounters[..],
+        with_discarded(@records.register.encounters, open.index),
+      )
+  }
 
 pub fn App.new(take records: Records, latest_night: Date) -> App {
   draft = Draft { night: "{latest_night}" }
@@ -117,8 +128,40 @@ pub fn App.use_suggestion(edit self, suggestion: Suggestion) {
   @notice = Notice { text: "The form is changed, and isn't saved yet." }
 }
 
+// She's a stranger, or it's clear which turtle she is and nothing in that history speaks against
+// it. `replaced` is the encounter that's being corrected.
+spec fn is_beyond_doubt(register: Register, sighting: Sighting, replaced: Size?) -> Bool {
+  others = if replaced is some(index) {
+    with_discarded(register.encounters, index)
+  } else {
+    register.encounters[..]
+  }
+
+  if replaced is some(index)
+      and register.encounters.get(index) is some(was)
+      and keeps_turtle(was, sighting.readings) {
+    was.status is :filed(turtle) and suits(others, turtle, sighting)
+  } else {
+    is_stranger(others, sighting.readings) or any turtle: TurtleId {
+      is_surely(others, sighting.readings, turtle) and suits(others, turtle, sighting)
+    }
+  }
+}
+
 // Saves the form, unless there's something to ask first. Fails if it has a mistake.
 pub fn App.submit(edit self) {
+  claim before store(register, sighting, replaced, is_held) {
+    not is_held and is_beyond_doubt(register, sighting, replaced)
+  }
+
+  claim if succeeds and (old self).assess_draft() returns assessed {
+    if assessed.needs_confirming() {
+      @dialog is some(:confirm_save(shown)) and identical(shown, assessed) and store never called
+    } else {
+      store called
+    }
+  }
+
   _ = @draft.sighting(@latest_night)
   assessment = @assess_draft()
   if assessment.needs_confirming() { @dialog = :confirm_save(assessment) } else { @save_draft() }
@@ -140,10 +183,21 @@ pub fn App.save_draft(edit self, is_held: Bool = false) {
   }
 
   @warn_of_broken_chain(was)
-  if replaced is none { @set_draft(Draft { night: @draft.night }) } else { @end_correction() }
+  if replaced is none { @set_draft(Draft { night: @draft.night }) }
 }
 
 fn store(edit register: Register, sighting: Sighting, replaced: Size?, is_held: Bool) -> Status {
+  spec at = replaced else (old register).encounters.size
+  claim register.encounters[at].sighting == sighting and register.encounters[at].status == result
+  claim if is_held { result is :in_review }
+
+  // What's saved unasked conflicts with nothing in the history that it ends up in.
+  claim if not is_held and is_beyond_doubt(old register, sighting, replaced) {
+    result is :filed(_) and every i, other in register.encounters {
+      if i != at and other.status == result { not is_implausible(other.sighting, sighting) }
+    }
+  }
+
   match (replaced, is_held) {
     (none, false) => return register.record(sighting)
     (some(index), false) => return register.correct(index, sighting)
@@ -164,9 +218,12 @@ pub fn App.begin_correction(edit self, index: Size) {
 
 // Goes back to where the correction began, and drops whatever isn't saved.
 pub fn App.end_correction(edit self) {
-  Correction { screen, draft, .. } = @correction.take() else return
-  @draft = draft
-  @open(screen)
+  if @correction.take() is some(ended) { @return_from(ended) }
+}
+
+fn App.return_from(edit self, ended: Correction) {
+  @draft = ended.draft
+  @open(ended.screen)
 }
 
 pub fn App.send_to_review(edit self, index: Size) {
@@ -234,14 +291,15 @@ fn App.outlook(self, turtle: TurtleId) -> Outlook {
 
 // Changes the register and saves it. If that fails, it tells the user and returns none.
 fn App.save<R: Owned>(edit self, action: fn(edit Register) -> R) -> R? {
-  var is_reloaded = false
+  correction = @correction.take()
+  var is_unchanged = false
   outcome: R? = @records.change(action) catch not_saved {
     text = match not_saved {
       :reloaded => "Not saved: the file was changed elsewhere. Check, and do it again."
       :failed(reason) => "Not saved: {reason}"
     }
 
-    is_reloaded = not_saved is :reloaded
+    is_unchanged = not_saved is :failed(_)
     @notice = Notice { text, is_problem: true }
     none
   }
@@ -249,8 +307,13 @@ fn App.save<R: Owned>(edit self, action: fn(edit Register) -> R) -> R? {
   @dialog = none
   @queue = Frozen.of(review.queue(@register()))
 
-  // The encounter that was being corrected may be what changed.
-  if is_reloaded { @end_correction() }
-  @refresh()
+  // Any change ends a correction, since the encounter that was being corrected may be what changed.
+  if not is_unchanged and correction is some(ended) {
+    @return_from(ended)
+  } else {
+    @correction = correction
+    @refresh()
+  }
+
   outcome
 }

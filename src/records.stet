@@ -40,6 +40,8 @@ fn decode(contents: [u8]) -> Register {
 }
 
 pub fn Records.change<R: Owned>(edit self, action: fn(edit Register) -> R) -> R {
+  claim if fails NotSaved.failed(_) { identical(@register, old @register) }
+
   var changed = copy @register.value
   outcome = action(edit changed)
   @save(json.encode(changed.to_saved()).into_bytes())

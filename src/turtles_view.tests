@@ -74,3 +74,19 @@ test "taking away the link in a chain of tags is pointed out" {
   expect screen.contains("No tag links 2026-09-23 to her first encounter.")
   expect not user.press("rayt").contains("No tag links")
 }
+
+test "a correction that can't be saved stays on the form" {
+  var user = with_two_turtles()
+  Fs.free_bytes = 0
+  screen = user.press("\x1b\rc\r\r\r\r\r\r\r\x15102\x13")
+  expect screen.contains("Not saved: ") and screen.contains("Correcting an encounter")
+  Fs.free_bytes = 1 << 20
+  expect user.press("\x13").contains("Tags, newest first")
+  expect user.sightings().size == 3 and user.sightings()[2] == seen(95, "B2 +D4/C3", 102.0, :yes)
+}
+
+test "a correction to another turtle's tag is compared with her history" {
+  var user = Driver.new([seen(0, "A1", species: :hawksbill), seen(95, "B2")])
+  expect user.press("\x1b\rc\r\x15a1\x13").contains("Species changed")
+  expect user.statuses() == [:filed(turtle(1)), :filed(turtle(2))]
+}
