@@ -225,6 +225,14 @@ pub fn is_usual(length: ShellLength, kind: Species) -> Bool {
   shortest * 10 <= length.units <= longest * 10
 }
 
+// One of these lines asks about this kind of conflict with the sighting.
+pub spec fn is_worded(lines: [Text], conflict: Conflict, sighting: Sighting) -> Bool {
+  any other: Sighting {
+    is_conflict(conflict, other, sighting)
+      and lines.has(Question.conflict(conflict, other).wording(sighting))
+  }
+}
+
 pub fn Question.wording(self, sighting: Sighting) -> Text {
   match self {
     :conflict(conflict, other) => conflict.wording(other, sighting)

@@ -1,7 +1,7 @@
 // What a reviewer needs to know about an encounter that isn't filed yet.
 import ./misreadings { Suggestion }
-import ./questions { conflicts_among, questions }
-import ./register { Register, TurtleId }
+import ./questions { Conflict, conflicts_among, is_conflict, is_worded, questions }
+import ./register { Register, TurtleId, is_history_of, points_to }
 import ./sighting { Sighting }
 
 pub data Candidate { turtle: TurtleId, history: List<Sighting> }
@@ -16,6 +16,32 @@ pub data Review {
 }
 
 pub fn Review.of(register: Register, index: Size) -> Review {
+  require index < register.encounters.size
+
+  spec reviewed = register.encounters[index].sighting
+  claim result.index == index
+  claim result.is_merge() == (register.owners(reviewed.readings).size > 1)
+
+  // The reviewer is shown each turtle that accepting it would affect, with her history.
+  claim every turtle: TurtleId {
+    points_to(register.encounters, reviewed.readings, turtle)
+      == any candidate in result.candidates { candidate.turtle == turtle }
+  }
+
+  claim every candidate in result.candidates {
+    is_history_of(candidate.history, register.encounters, candidate.turtle)
+  }
+
+  claim every candidate in result.candidates {
+    every other in candidate.history {
+      every conflict: Conflict {
+        if is_conflict(conflict, other, reviewed) {
+          is_worded(result.questions, conflict, reviewed)
+        }
+      }
+    }
+  }
+
   sighting = register.encounters[index].sighting
   candidates = register.owners(sighting.readings)
     .sorted_by(turtle => Int(turtle))
@@ -24,7 +50,17 @@ pub fn Review.of(register: Register, index: Size) -> Review {
   together = histories.flat_map(history => history).sorted_by(each => each.night)
 
   var asked = conflicts_among(histories)
-  for question in questions(together, sighting) { asked.push_unique(question.wording(sighting)) }
+  raised = questions(together, sighting)
+  for at, question in raised {
+    invariant every done in raised[..at] { asked.has(done.wording(sighting)) }
+
+    asked.push_unique(question.wording(sighting))
+  }
+
+  prove every history in histories {
+    every other in history { together.has(other) }
+  }
+
   Review {
     index,
     candidates,
@@ -48,6 +84,10 @@ pub fn names(turtles: [TurtleId]) -> Text { turtles.map(turtle => "{turtle}").jo
 
 // The positions of the encounters that are in review, in the order that they were entered.
 pub fn queue(register: Register) -> List<Size> {
+  claim every i, encounter in register.encounters {
+    result.has(i) == (encounter.status is :in_review)
+  }
+
   var indexes = List<Size>()
   for index, encounter in register.encounters {
     if encounter.status is :in_review { indexes.push(index) }

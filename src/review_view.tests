@@ -1,5 +1,5 @@
 import system { FakeDisk }
-import ./driver { Driver }
+import ./driver { Driver, entry }
 import ./samples { seen, turtle }
 
 with Fs, Disk, FileInfo, FileControl = FakeDisk.new()
@@ -55,4 +55,40 @@ test "a correction is dropped if another copy has changed the file meanwhile" {
   _ = Driver.new([seen(0, "Z9")])
   expect user.press("\x13").contains("changed elsewhere")
   expect user.sightings() == [seen(0, "Z9")] and user.app.correction is none
+}
+
+test "a held sighting is questioned again before it's filed" {
+  var user = Driver.new([seen(97, "A1", 104.0, :yes, :hawksbill)])
+  screen = user.press(entry("a1", "96", "y") + "r\x1bra")
+  dialog = screen.cut_text("File under Turtle 1?").1 else panic("it asks first")
+  for question in ["Species changed", "Shell shrank", "Nests 3 days apart"] {
+    expect dialog.contains(question)
+  }
+}
+
+test "a merge of three is questioned about any two of them" {
+  odd = each(0..3)
+  known = List.filled_by(3, at => {
+    seen(at * 20, "A{at + 1}", none, :no, if at == odd { :hawksbill } else { :green })
+  })
+
+  var user = Driver.new(known + [seen(60, "A1 A2/A3")])
+  screen = user.press("\x1bra")
+  dialog =
+    screen.cut_text("Merge Turtle 1 and Turtle 2 and Turtle 3?").1 else panic("it asks first")
+  expect dialog.lines().any(line => line.contains("Species changed") and not line.contains("08-30"))
+}
+
+test "when everything speaks against a merge, the dialog still shows each conflict" {
+  var user = Driver.new([
+    seen(0, "VA1113/VB1", 110.0, :yes, :leatherback),
+    seen(0, "VA1118/VB2", 100.0, :yes, :loggerhead),
+    seen(0, "VC3/VC4", 90.0, :yes, :hawksbill),
+    seen(1, "VA1113 VA1118 VC3 VD5 VD6 VD7", 40.0, :yes, :olive_ridley),
+  ])
+
+  dialog = user.press("\x1bra").cut_text("and Turtle 3?").1 else panic("it asks first")
+  for question in ["Species changed", "Shell shrank", "Nests 0 days", "Nests 1 day", "go back"] {
+    expect dialog.contains(question)
+  }
 }
