@@ -73,6 +73,11 @@ fn attempt(edit app: App, action: fn(edit App) fails Mistake) {
 
 // Enter does nothing here, since it's pressed all the way down the form.
 fn confirm_dialog(edit app: App, assessment: Assessment) {
+  // It's only filed after the questions were drawn, and the patroller chose to save anyway.
+  claim before App.save_draft(_, is_held) {
+    assessment_view.show called and (is_held or ui.is_pressed(:char('s')) returned true)
+  }
+
   ui.dialog("confirm", "Check before saving", width: :fixed(78), gap: 1, () => {
     ui.column(() => assessment_view.show(assessment))
     for index, suggestion in assessment.suggestions {

@@ -8,9 +8,21 @@ import system
 import terminal
 import extra/term_ui as ui
 import ./app { App }
+import ./form_view
 import ./records { Records }
+import ./register
+import ./review_view
 import ./sighting
 import ./view
+
+// An encounter is only filed or merged by way of these, which have claims on what's asked first.
+claim never uses register.Register.record except [app.store]
+claim never uses register.Register.correct except [app.store]
+claim never uses app.store except [App.save_draft]
+claim never uses App.save_draft except [App.submit, form_view.confirm_dialog]
+claim never uses register.Register.merge except [App.accept]
+claim never uses register.Register.accept except [App.accept]
+claim never uses App.accept except [review_view.show]
 
 // Records turtle encounters in FILE, which is made at the first save.
 data Options { file: cli.File }

@@ -48,6 +48,8 @@ fn cell(merge: Merge, position: Size, column: Size) -> Text {
 }
 
 fn undo_dialog(edit app: App, position: Size) {
+  claim before App.undo_merge(_, _) { last confirm.ask returned some(true) }
+
   merge = app.register().merges[position]
   turtles = review.names([merge.kept] + merge.absorbed)
   left_out = app.register().left_out_of_undo(position)

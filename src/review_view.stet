@@ -10,6 +10,9 @@ import ./roster
 import ./sighting_table
 
 pub fn show(edit app: App) {
+  // Nothing is filed or merged without a yes.
+  claim before App.accept(_, _) { last confirm.ask returned some(true) }
+
   queue = copy app.queue
   ui.panel("Waiting for review", height: :percent(35), padding: (1, 0), () => {
     if queue.is_empty() { return ui.label("Nothing needs review.") }
@@ -43,6 +46,8 @@ pub fn show(edit app: App) {
 }
 
 fn discard_dialog(edit app: App, index: Size) {
+  claim before App.discard(_, _) { last confirm.ask returned some(true) }
+
   night = app.register().encounters[index].sighting.night
   is_yes = confirm.ask("Discard the encounter of {night}?", "discard", () => {
     ui.text("It stays in the file, but is never shown or counted again.")

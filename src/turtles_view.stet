@@ -42,6 +42,8 @@ pub fn show(edit app: App) {
 }
 
 fn reopen_dialog(edit app: App, index: Size) {
+  claim before App.send_to_review(_, _) { last confirm.ask returned some(true) }
+
   night = app.register().encounters[index].sighting.night
   is_yes = confirm.ask("Send the encounter of {night} to review?", "yes", () => {
     ui.text("It leaves her history. In review, it can be filed again or discarded.")
