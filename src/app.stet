@@ -1,4 +1,5 @@
 // The state of the interface, and what the user can do to it.
+import io
 import time { Date }
 import ./assessment { Assessment, assess, suits }
 import ./draft { Draft, Mistake }
@@ -170,6 +171,13 @@ pub fn App.submit(edit self) {
 // `is_held` leaves the encounter for review, whatever her tags say. Fails if the form has a
 // mistake.
 pub fn App.save_draft(edit self, is_held: Bool = false) {
+  // Unless the file was written, it says that there's a problem, and a new encounter stays typed.
+  claim if succeeds and not io.update returned _ {
+    @notice is some(notice)
+      and notice.is_problem
+      and (old @correction is not none or @draft == old @draft)
+  }
+
   sighting = @draft.sighting(@latest_night)
   replaced = @correction?.index
   was = replaced.map(index => @register().encounters[index].status)

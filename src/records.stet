@@ -40,6 +40,7 @@ fn decode(contents: [u8]) -> Register {
 }
 
 pub fn Records.change<R: Owned>(edit self, action: fn(edit Register) -> R) -> R {
+  claim if succeeds { io.update returned _ }
   claim if fails NotSaved.failed(_) { identical(@register, old @register) }
 
   var changed = copy @register.value

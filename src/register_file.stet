@@ -20,8 +20,21 @@ pub fn Register.to_saved(self) -> Saved {
   claim result.encounters == @encounters
     and result.merges == @merges
     and result.last_turtle == @last_turtle
+  claim is_sound(result)
 
   Saved { last_turtle: @last_turtle, encounters: @encounters, merges: @merges }
+}
+
+spec fn is_sound(saved: Saved) -> Bool {
+  all_agree(saved.encounters) and every encounter in saved.encounters {
+    is_numbered_within(encounter, saved.last_turtle, saved.merges.size)
+  }
+}
+
+spec fn all_agree(encounters: [Encounter]) -> Bool {
+  every a in encounters {
+    every b in encounters { agree(a, b) }
+  }
 }
 
 pub fn Register.restore(take saved: Saved) -> Register {
@@ -30,6 +43,9 @@ pub fn Register.restore(take saved: Saved) -> Register {
       and result.merges == saved.merges
       and result.last_turtle == saved.last_turtle
   }
+
+  // So whatever the program saves is accepted again.
+  claim succeeds == is_sound(saved)
 
   Saved { last_turtle, encounters, merges } = take saved
   if not encounters.all(encounter => encounter.has_known_numbers(last_turtle, merges.size)) {
@@ -60,16 +76,29 @@ spec fn is_fully_noted(owners: Owners, encounter: Encounter) -> Bool {
     and every merge, turtle in encounter.before_merge { is_noted(owners, readings, merge, turtle) }
 }
 
-fn check_tags(encounters: [Encounter]) {
-  claim if succeeds {
-    every a in encounters {
-      every b in encounters { agree(a, b) }
-    }
+// This encounter is a reason to note that owner.
+spec fn gives(encounter: Encounter, tag: Tag, merge: Size?, owner: TurtleId) -> Bool {
+  (any reading in encounter.sighting.readings { reading.tag == tag }) and match merge {
+    some(position) => encounter.before_merge.get(position) == owner
+    none => encounter.status == :filed(owner)
   }
+}
+
+spec fn has_no_rival(owners: Owners, encounter: Encounter) -> Bool {
+  every (tag, merge), owner in owners {
+    every turtle: TurtleId { turtle == owner or not gives(encounter, tag, merge, turtle) }
+  }
+}
+
+fn check_tags(encounters: [Encounter]) {
+  claim succeeds == all_agree(encounters)
 
   var owners: Owners = Map()
   for at, encounter in encounters {
     invariant every done in encounters[..at] { is_fully_noted(owners, done) }
+    invariant every (tag, merge), owner in owners {
+      any source in encounters { gives(source, tag, merge, owner) }
+    }
 
     note_encounter(edit owners, encounter)
   }
@@ -78,16 +107,42 @@ fn check_tags(encounters: [Encounter]) {
 fn note_encounter(edit owners: Owners, encounter: Encounter) {
   claim every key, owner in old owners { owners.get(key) == owner }
   claim if succeeds { is_fully_noted(owners, encounter) }
+  claim every (tag, merge), owner in owners {
+    (old owners).get((tag, merge)) == owner or gives(encounter, tag, merge, owner)
+  }
+
+  claim if has_no_rival(old owners, encounter) { succeeds }
 
   readings = encounter.sighting.readings
-  for merge, turtle in encounter.before_merge { note_owner(edit owners, readings, merge, turtle) }
-  if encounter.status is :filed(turtle) { note_owner(edit owners, readings, none, turtle) }
+  for merge, turtle in encounter.before_merge {
+    invariant every done, was in encounter.before_merge {
+      _rest.has(done) or is_noted(owners, readings, done, was)
+    }
+
+    prove every reading in readings { gives(encounter, reading.tag, merge, turtle) }
+    note_owner(edit owners, readings, merge, turtle)
+  }
+
+  if encounter.status is :filed(turtle) {
+    prove every reading in readings { gives(encounter, reading.tag, none, turtle) }
+    note_owner(edit owners, readings, none, turtle)
+  }
 }
 
 // Fails if one of the tags has another owner already.
 fn note_owner(edit owners: Owners, readings: [Reading], merge: Size?, turtle: TurtleId) {
   claim every key, owner in old owners { owners.get(key) == owner }
   claim if succeeds { is_noted(owners, readings, merge, turtle) }
+  claim every key, owner in owners {
+    (old owners).get(key) == owner
+      or (owner == turtle and key.1 == merge and any reading in readings { reading.tag == key.0 })
+  }
+
+  claim if fails {
+    any reading in readings {
+      owners.get((reading.tag, merge)) is some(owner) and owner != turtle
+    }
+  }
 
   for reading in readings {
     if owners.get_or_insert((reading.tag, merge), turtle) != turtle {
