@@ -49,3 +49,17 @@ test "a nest on an expected night is never questioned as too soon" (
   nest = seen(time.days_between(night(0), window.first), "", none, :yes, kind)
   expect not history.any(other => Conflict.nested_too_soon.is_between(other, nest))
 }
+
+// The claims read these figures from the same table as the code does.
+test "each species is due when the README says" {
+  (kind, nights, seasons) = each(
+    (Species.green, "2026-07-10 to 2026-07-17", "season 2028-07 to 2030-07"),
+    (:leatherback, "2026-07-08 to 2026-07-14", "season 2028-07 to 2030-07"),
+    (:olive_ridley, "2026-07-13 to 2026-07-31", "season 2027-07 to 2028-07"),
+    (:hawksbill, "2026-07-12 to 2026-07-21", "season 2028-07 to 2030-07"),
+    (:loggerhead, "2026-07-11 to 2026-07-18", "season 2028-07 to 2029-07"),
+  )
+
+  history = [seen(0, "A1", none, :yes, kind)]
+  expect expected(history, 0) == nights and expected(history, 61) == seasons
+}

@@ -94,3 +94,19 @@ test "a lost tag is asked about on either side, but only on her next visit" {
     == ["Her left flipper had A1 on 2026-07-01. Is there no tag or scar now?"]
   expect asked(history, seen(each(-12, 24), "/B1")).is_empty()
 }
+
+test "each species has the range of lengths that the README gives" {
+  (kind, shortest, longest) = each(
+    (Species.green, 650, 1300),
+    (:leatherback, 1100, 1900),
+    (:olive_ridley, 500, 800),
+    (:hawksbill, 600, 1050),
+    (:loggerhead, 700, 1250),
+  )
+
+  for millimeters in [shortest - 1, shortest, longest, longest + 1] {
+    length = ShellLength.of(Centimeters.units(millimeters))
+    is_in_range = shortest <= millimeters <= longest
+    expect asked([], seen(0, "", length, :no, kind)).is_empty() == is_in_range
+  }
+}

@@ -1,4 +1,5 @@
 import ./samples { night, register_of, seen }
+import ./sighting { Nesting }
 
 fn numbers(sightings: [Sighting], search: Str) -> List<Int> {
   profiles(register_of(sightings), search, night(100)).map(each => Int(each.turtle))
@@ -37,4 +38,29 @@ test "a history hangs together by its tags, in whatever order they were seen" {
   expect first_unlinked([seen(0, "")]) is none
   expect first_unlinked([seen(0, "A1"), seen(12, "B1"), seen(24, "A1/B1")]) is none
   expect first_unlinked([seen(0, "A1"), seen(12, "B1"), seen(24, "B1")]) == seen(12, "B1")
+}
+
+test "those with the same outlook are in order of date" {
+  days = [-3000, -2000, 0, -10, 60, 70, 100, 99]
+  expect numbers(days.map(day => seen(day, "")), "") == [8, 7, 6, 5, 4, 3, 2, 1]
+}
+
+// The list gathers every history in one pass, and not by the proved Register.history.
+test "each turtle is listed once, with the history and dates that the register gives her" (
+  visits: List<(u8, u8, Nesting, Species)>,
+) {
+  wearing = ["", "A1", "B1", "A1/+A2", "A2", "A1/B1"]
+  known = register_of(visits.map(((day, tags, nested, kind)) => {
+    seen(day % 101, wearing[tags % 6], none, nested, kind)
+  }))
+
+  listed = profiles(known, "", night(100))
+  filed = known.encounters.filter_map(each => if each.status is :filed(hers) { hers } else { none })
+  expect listed.size == Set.of(filed).size
+  expect Set.of(listed.map(each => each.turtle)) == Set.of(filed)
+  for each in listed {
+    history = known.history(each.turtle)
+    expect each.encounters.map(index => known.encounters[index].sighting) == history
+    expect each.outlook == outlook(history, night(100)) and each.species == species_of(history)
+  }
 }
