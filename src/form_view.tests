@@ -91,3 +91,20 @@ test "a form that's left open says that its night is no longer the latest" {
   screen = user.press("")
   expect screen.contains("2026-10-09") and screen.contains("2 nights back")
 }
+
+test "a tag that's in review, or that's put on twice, can only be saved for review" {
+  var user = Driver.new([seen(0, "A1"), seen(0, "B2"), seen(12, "A1 B2/+C3")])
+  (keys, reason) = each(
+    (entry("c3"), "Her tag is on an encounter that's in review."),
+    ("g\r\ra1\r\r\r\r\r\rn\x13", "A tag that's entered as new already belongs to a turtle."),
+  )
+
+  expect user.press(keys + "s").contains(reason) and user.sightings().size == 3
+  expect user.press("r").contains("Saved for review.") and user.statuses().last() == :in_review
+}
+
+test "two untagged turtles who look alike are two turtles" {
+  var user = Driver.new()
+  expect user.press(entry("", "101", "y")).contains("Saved under Turtle 1.")
+  expect user.press(entry("", "101", "y")).contains("Saved under Turtle 2.")
+}

@@ -62,3 +62,12 @@ test "a long list of what's left out still fits the dialog" {
   screen = user.press("mu")
   expect screen.contains("And 22 more.") and screen.contains("go back")
 }
+
+test "an undo that can't be saved isn't said to be done" {
+  var user = Driver.new([seen(0, "A1"), seen(12, "B2"), seen(24, "A1 B2")])
+  _ = user.press("\x1bray")
+  Fs.free_bytes = 0
+  screen = user.press("muy")
+  expect screen.contains("Not saved: ") and not screen.contains("restored")
+  expect user.statuses().all(status => status == :filed(turtle(1)))
+}

@@ -91,3 +91,8 @@ test "a merge in a file from before merges listed their encounters can be undone
   records.change((edit r) => r.undo_merge(0))
   expect records.register.history(turtle(2)) == [seen(0, "B1")]
 }
+
+test "a file that can't be read isn't taken for an empty one" {
+  io.make_folders("t.json")
+  expect Records.open("t.json") fails Unreadable { .. }
+}

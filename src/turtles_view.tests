@@ -62,8 +62,10 @@ test "a turtle's only encounter can be corrected without losing her number" {
 
 test "a double entry is sent to review, and discarded there" {
   var user = Driver.new([seen(90, "A1"), seen(90, "A1")])
-  expect user.press("\x1b\rxy").contains("Review (1)")
-  expect user.press("rxy").contains("Nothing needs review.")
+  expect not user.press("\x1b\rx\x1b").contains("Review (1)")
+  expect user.press("xy").contains("Review (1)")
+  expect user.press("rx\x1b").contains("Review (1)")
+  expect user.press("xy").contains("Nothing needs review.")
   expect user.statuses() == [:filed(turtle(1)), :discarded]
 }
 
