@@ -68,9 +68,7 @@ fn likely_tags(register: Register, history: [Sighting], sighting: Sighting) -> L
   candidates.sort_by(near => (not owners.has(near.turtle), Int(near.slip)))
 
   var suggestions = List<Suggestion>()
-  for at, near in candidates {
-    invariant suggestions.size <= at
-
+  for near in candidates {
     if suggestions.size == most_tags_suggested { break }
     var corrected = copy sighting
     corrected.readings[near.index].tag = near.tag

@@ -1,6 +1,6 @@
 // What a reviewer needs to know about an encounter that isn't filed yet.
 import ./misreadings { Suggestion }
-import ./questions { Conflict, conflicts_among, is_conflict, is_worded, questions }
+import ./questions { Conflict, conflicts_among, is_conflict, is_worded, questions, raises }
 import ./register { Register, TurtleId, is_history_of, points_to }
 import ./sighting { Sighting }
 
@@ -59,6 +59,11 @@ pub fn Review.of(register: Register, index: Size) -> Review {
 
   prove every history in histories {
     every other in history { together.has(other) }
+  }
+
+  // Each question that was raised is among the lines, which makes the last claim quick to prove.
+  prove every conflict: Conflict {
+    if raises(raised, conflict) { is_worded(asked, conflict, sighting) }
   }
 
   Review {
