@@ -1,6 +1,7 @@
 import system { FakeDisk }
 import ./driver { Driver, entry }
 import ./samples { seen, turtle }
+import ./sighting { Sighting }
 
 with Fs, Disk, FileInfo, FileControl = FakeDisk.new()
 
@@ -91,4 +92,16 @@ test "a correction to another turtle's tag is compared with her history" {
   var user = Driver.new([seen(0, "A1", species: :hawksbill), seen(95, "B2")])
   expect user.press("\x1b\rc\r\x15a1\x13").contains("Species changed")
   expect user.statuses() == [:filed(turtle(1)), :filed(turtle(2))]
+}
+
+test "a correction that gives an encounter the tags of two turtles waits for review" {
+  var user = Driver.new([seen(0, "+A1"), Sighting { ..seen(95, "/+B2"), scars: [:left] }])
+  screen = user.press("\x1b\rc\ra1\x13")
+  expect user.statuses() == [:filed(turtle(1)), :filed(turtle(2))]
+  expect screen.contains("Her tags belong to different turtles.")
+  expect screen.contains("A1: Turtle 1   B2: Turtle 2")
+
+  expect user.press("sr").contains("Saved for review.")
+  expect user.statuses() == [:filed(turtle(1)), :in_review]
+  expect user.press("ray").contains("Filed under Turtle 1.")
 }
