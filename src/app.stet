@@ -8,7 +8,8 @@ import ./outlook { Outlook, outlook }
 import ./questions { is_implausible }
 import ./records { Records }
 import ./register {
-  Encounter, Register, Status, TurtleId, is_stranger, is_surely, keeps_turtle, with_discarded,
+  Encounter, Register, Status, TurtleId, is_stranger, is_surely, keeps_turtle, points_to_several,
+  with_discarded,
 }
 import ./review { Review }
 import ./roster { Profile }
@@ -198,6 +199,9 @@ fn store(edit register: Register, sighting: Sighting, replaced: Size?, is_held: 
   spec at = replaced else (old register).encounters.size
   claim register.encounters[at].sighting == sighting and register.encounters[at].status == result
   claim if is_held { result is :in_review }
+
+  // Whichever way a sighting is saved, the tags of two turtles don't end up in one history.
+  claim if points_to_several((old register).encounters, sighting.readings) { result is :in_review }
 
   // What's saved unasked conflicts with nothing in the history that it ends up in.
   claim if not is_held and is_beyond_doubt(old register, sighting, replaced) {

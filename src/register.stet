@@ -79,6 +79,13 @@ pub spec fn points_to(encounters: [Encounter], readings: [Reading], turtle: Turt
   any reading in readings { has_worn(encounters, turtle, reading.tag) }
 }
 
+pub spec fn points_to_several(encounters: [Encounter], readings: [Reading]) -> Bool {
+  any first: TurtleId {
+    points_to(encounters, readings, first)
+      and any second: TurtleId { second != first and points_to(encounters, readings, second) }
+  }
+}
+
 // None of these tags is another turtle's.
 spec fn can_join(encounters: [Encounter], readings: [Reading], turtle: TurtleId) -> Bool {
   every encounter in encounters {
