@@ -86,7 +86,11 @@ pub fn App.register(self) -> read Register { @records.register.value }
 // Fails if a tag is mistyped.
 fn App.assess_draft(self) -> Assessment {
   open = @correction else return assess(@register(), @draft, @latest_night)
-  assess(open.others, @draft, @latest_night, @register().turtle_kept(open.index, @draft.readings()))
+  readings = @draft.readings()
+
+  // One of the turtles may be known only from the encounter that's being corrected.
+  if @register().has_several_owners(readings) { return assess(@register(), @draft, @latest_night) }
+  assess(open.others, @draft, @latest_night, @register().turtle_kept(open.index, readings))
 }
 
 // Works out again whatever the open screen shows of the register.
@@ -139,7 +143,9 @@ spec fn is_beyond_doubt(register: Register, sighting: Sighting, replaced: Size?)
     register.encounters[..]
   }
 
-  if replaced is some(index)
+  if points_to_several(register.encounters, sighting.readings) {
+    false
+  } else if replaced is some(index)
       and register.encounters.get(index) is some(was)
       and keeps_turtle(was, sighting.readings) {
     was.status is :filed(turtle) and suits(others, turtle, sighting)

@@ -151,6 +151,12 @@ pub fn Register.owners(self, readings: [Reading]) -> List<TurtleId> {
   turtles
 }
 
+pub fn Register.has_several_owners(self, readings: [Reading]) -> Bool {
+  claim result == points_to_several(@encounters, readings)
+
+  @owners(readings).size > 1
+}
+
 // Why tags alone can't say who she is.
 pub type Doubt =
   | several_turtles
@@ -328,10 +334,18 @@ pub fn Register.correct(edit self, index: Size, sighting: Sighting) -> Status {
     is_known_or_next(old self, sighting.readings, turtle)
   }
 
-  claim if keeps_turtle((old @encounters)[index], sighting.readings) {
+  claim if points_to_several(old @encounters, sighting.readings) {
+    result is :in_review
+  } else if keeps_turtle((old @encounters)[index], sighting.readings) {
     result == (old @encounters)[index].status
   } else {
     is_filed_by_tags(with_discarded(old @encounters, index), sighting.readings, result)
+  }
+
+  // A tag that she keeps counts even if it's on no other encounter, or this would be a merge.
+  if @has_several_owners(sighting.readings) {
+    @reopen(index, sighting)
+    return :in_review
   }
 
   if @turtle_kept(index, sighting.readings) is some(turtle) {

@@ -99,8 +99,14 @@ test "a corrected tag files the encounter afresh, and frees the wrong tag" {
 test "a correction isn't recognized by the tags that it replaces" {
   var register = register_of([seen(0, "A1/B1"), seen(0, "C1")])
   expect register.correct(0, seen(0, "A1/B7")) == :filed(turtle(3))
-  expect register.correct(0, seen(0, "A1/C1")) == :filed(turtle(2))
+  expect register.correct(0, seen(0, "C1")) == :filed(turtle(2))
   expect register.correct(0, seen(0, "")) == :filed(turtle(4))
+}
+
+test "a correction that keeps one of her tags and adds another turtle's goes to review" {
+  var register = register_of([seen(0, each("A1", "+A1", "A1/B1")), seen(0, "C1")])
+  expect register.correct(0, seen(0, each("A1/C1", "+A1/C1"))) == :in_review
+  expect register.history(turtle(2)) == [seen(0, "C1")]
 }
 
 test "a discarded encounter's tags are nobody's" {
