@@ -105,3 +105,13 @@ test "a correction that gives an encounter the tags of two turtles waits for rev
   expect user.statuses() == [:filed(turtle(1)), :in_review]
   expect user.press("ray").contains("Filed under Turtle 1.")
 }
+
+test "a correction that says she arrived untagged doesn't leave her in the history unreviewed" {
+  var user = Driver.new([seen(0, "+A1"), Sighting { ..seen(95, "A1"), scars: [:left] }])
+  screen = user.press("\x1b\rc\r\x15\ra1\x13")
+  expect user.sightings()[1].readings == seen(95, "A1").readings
+  expect screen.contains("A tag that's entered as new already belongs to a turtle.")
+
+  expect user.press("sr").contains("Saved for review.")
+  expect user.statuses() == [:filed(turtle(1)), :in_review]
+}
