@@ -13,7 +13,7 @@ import ./register {
 }
 import ./review { Review }
 import ./roster { Profile }
-import ./sighting { Sighting }
+import ./sighting { Sighting, is_untagged }
 
 // A line about the last thing that the user did.
 pub data Notice { text: Text, is_problem: Bool = false }
@@ -208,6 +208,14 @@ fn store(edit register: Register, sighting: Sighting, replaced: Size?, is_held: 
 
   // Whichever way a sighting is saved, the tags of two turtles don't end up in one history.
   claim if points_to_several((old register).encounters, sighting.readings) { result is :in_review }
+
+  // The form never makes a turtle who arrived untagged the same animal as another encounter's.
+  claim if result is :filed(_) and is_untagged(sighting.readings) {
+    (every i, other in register.encounters { i == at or other.status != result })
+      or ((old register).encounters.get(at) is some(was)
+        and was.status == result
+        and is_untagged(was.sighting.readings))
+  }
 
   // What's saved unasked conflicts with nothing in the history that it ends up in.
   claim if not is_held and is_beyond_doubt(old register, sighting, replaced) {

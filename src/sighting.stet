@@ -39,6 +39,11 @@ pub fn Sighting.shell_text(self) -> Text {
   if @shell is some(length) { "{length} cm" } else { "" }
 }
 
+// She arrived with no tag, whatever was put on her.
+pub spec fn is_untagged(readings: [Reading]) -> Bool {
+  every reading in readings { reading.is_new }
+}
+
 pub spec fn is_in_order_of_night(history: [Sighting]) -> Bool {
   every i in 0..history.size {
     every j in 0..i { history[j].night <= history[i].night }
