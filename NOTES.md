@@ -37,9 +37,9 @@
   then she's expected in a later season.
 - A merged turtle keeps the lowest number. Numbers are never given out again.
 - A merge that a later one builds on can only be undone after that one.
-- A correction that keeps a filed encounter's tags keeps its turtle. One that keeps a tag of hers
-  and adds another turtle's goes to review. Any other is filed afresh, and may get a new number. The
-  earlier values aren't kept.
+- A correction that keeps a filed encounter's tags keeps its turtle, unless it makes a found tag a
+  new one and she has other encounters. One that keeps a tag of hers and adds another turtle's goes
+  to review. Any other is filed afresh, and may get a new number. The earlier values aren't kept.
 - Undoing a merge gives back an encounter that was sent to review and filed under the merged turtle
   again, and keeps a correction that didn't change its tags.
 - For a merge that an earlier version saved, the undo can't list an encounter that was discarded or

@@ -147,7 +147,7 @@ spec fn is_beyond_doubt(register: Register, sighting: Sighting, replaced: Size?)
     false
   } else if replaced is some(index)
       and register.encounters.get(index) is some(was)
-      and keeps_turtle(was, sighting.readings) {
+      and keeps_turtle(register.encounters, index, sighting.readings) {
     was.status is :filed(turtle) and suits(others, turtle, sighting)
   } else {
     is_stranger(others, sighting.readings) or any turtle: TurtleId {

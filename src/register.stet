@@ -293,19 +293,42 @@ fn Encounter.has_same_tags(self, readings: [Reading]) -> Bool {
     and @sighting.readings.all(was => readings.any(reading => reading.tag == was.tag))
 }
 
-pub spec fn keeps_turtle(encounter: Encounter, readings: [Reading]) -> Bool {
-  encounter.status is :filed(_) and have_same_tags(encounter.sighting.readings, readings)
+// Each tag that she was said to arrive with is still one that she arrived with.
+spec fn keeps_found_tags(before: [Reading], after: [Reading]) -> Bool {
+  every x in before {
+    x.is_new or any y in after { y.tag == x.tag and not y.is_new }
+  }
+}
+
+pub spec fn keeps_turtle(encounters: [Encounter], index: Int, readings: [Reading]) -> Bool {
+  encounters.get(index) is some(was)
+    and was.status is :filed(_)
+    and have_same_tags(was.sighting.readings, readings)
+    and (keeps_found_tags(was.sighting.readings, readings)
+      or every i in 0..encounters.size { i == index or encounters[i].status != was.status })
 }
 
 // The turtle that an encounter stays with when it's corrected, because its tags are the same.
 pub fn Register.turtle_kept(self, index: Size, readings: [Reading]) -> TurtleId? {
   require index < @encounters.size
 
-  claim (result is not none) == keeps_turtle(@encounters[index], readings)
+  claim (result is not none) == keeps_turtle(@encounters, index, readings)
   claim if result is some(turtle) { @encounters[index].status == :filed(turtle) }
 
-  :filed(turtle) = @encounters[index].status else return none
-  if @encounters[index].has_same_tags(readings) { turtle } else { none }
+  encounter = @encounters[index]
+  :filed(turtle) = encounter.status else return none
+  if not encounter.has_same_tags(readings) { return none }
+
+  // A tag that turns out to have been put on that night no longer links her to other encounters.
+  has_same_links = encounter.sighting.readings.all(was => {
+    was.is_new or readings.any(reading => reading.tag == was.tag and not reading.is_new)
+  })
+
+  is_alone = every at in 0..@encounters.size {
+    at == index or @encounters[at].status != :filed(turtle)
+  }
+
+  if has_same_links or is_alone { turtle } else { none }
 }
 
 // While its tags are the same, an encounter remembers whose it was before each merge, so that it
@@ -323,7 +346,7 @@ spec fn remembers_merges(before: Encounter, after: Encounter) -> Bool {
   }
 }
 
-// Replaces a sighting that was entered wrongly. If its tags change, it's filed afresh.
+// Replaces a sighting that was entered wrongly. Unless it keeps its turtle, it's filed afresh.
 pub fn Register.correct(edit self, index: Size, sighting: Sighting) -> Status {
   require index < @encounters.size
 
@@ -336,7 +359,7 @@ pub fn Register.correct(edit self, index: Size, sighting: Sighting) -> Status {
 
   claim if points_to_several(old @encounters, sighting.readings) {
     result is :in_review
-  } else if keeps_turtle((old @encounters)[index], sighting.readings) {
+  } else if keeps_turtle(old @encounters, index, sighting.readings) {
     result == (old @encounters)[index].status
   } else {
     is_filed_by_tags(with_discarded(old @encounters, index), sighting.readings, result)

@@ -89,6 +89,15 @@ test "a correction that keeps the tags keeps the turtle" {
   expect register.correct(2, seen(1, "")) == :filed(turtle(2))
 }
 
+test "a found tag that's corrected to a new one no longer says who she is" {
+  var register = register_of([seen(0, "+A1"), seen(12, "A1/B1"), seen(0, "C1")])
+  expect register.correct(1, seen(12, "A1/+B1")) == :filed(turtle(1))
+  expect register.correct(1, seen(12, each("+A1/+B1", "+A1/B1"))) == :in_review
+
+  // With no other encounter to be linked to, she keeps her number.
+  expect register.correct(2, seen(0, "+C1")) == :filed(turtle(2))
+}
+
 test "a corrected tag files the encounter afresh, and frees the wrong tag" {
   var register = register_of([seen(0, "A1"), seen(0, "B1"), seen(12, "A7")])
   expect register.correct(2, seen(12, "A1")) == :filed(turtle(1))
