@@ -1,6 +1,7 @@
 import system { FakeDisk }
 import ./driver { Driver, entry }
 import ./samples { seen, turtle }
+import ./sighting { Sighting }
 
 with Fs, Disk, FileInfo, FileControl = FakeDisk.new()
 
@@ -91,4 +92,13 @@ test "when everything speaks against a merge, the dialog still shows each confli
   for question in ["Species changed", "Shell shrank", "Nests 0 days", "Nests 1 day", "go back"] {
     expect dialog.contains(question)
   }
+}
+
+test "the reviewer is told when only a tag that was entered as new points to a turtle" {
+  (tags, proposal) = each(("+A1", "File under Turtle 1?"), ("+A1/B2", "and Turtle 2?"))
+  sighting = Sighting { ..seen(24, tags), scars: [:left, :right] }
+  var user = Driver.new([seen(0, "+A1"), seen(12, "/+B2"), sighting])
+  dialog = user.press("\x1bra").cut_text(proposal).1 else panic("it asks first")
+  expect dialog.contains("? Only a tag entered as new points to Turtle 1.")
+  expect not dialog.contains("points to Turtle 2")
 }
