@@ -95,11 +95,19 @@ spec fn can_join(encounters: [Encounter], readings: [Reading], turtle: TurtleId)
   }
 }
 
-// She arrived with one of that turtle's tags, and has none of another's.
-pub spec fn is_surely(encounters: [Encounter], readings: [Reading], turtle: TurtleId) -> Bool {
-  can_join(encounters, readings, turtle) and any reading in readings {
+pub spec fn arrived_with_tag_of(
+  encounters: [Encounter],
+  readings: [Reading],
+  turtle: TurtleId,
+) -> Bool {
+  any reading in readings {
     not reading.is_new and has_worn(encounters, turtle, reading.tag)
   }
+}
+
+// She arrived with one of that turtle's tags, and has none of another's.
+pub spec fn is_surely(encounters: [Encounter], readings: [Reading], turtle: TurtleId) -> Bool {
+  can_join(encounters, readings, turtle) and arrived_with_tag_of(encounters, readings, turtle)
 }
 
 pub spec fn is_stranger(encounters: [Encounter], readings: [Reading]) -> Bool {

@@ -1,7 +1,7 @@
 // What a reviewer needs to know about an encounter that isn't filed yet.
 import ./misreadings { Suggestion }
 import ./questions { Conflict, conflicts_among, is_conflict, is_worded, questions, raises }
-import ./register { Register, TurtleId, is_history_of, points_to }
+import ./register { Register, TurtleId, arrived_with_tag_of, is_history_of, points_to }
 import ./sighting { Sighting }
 
 pub data Candidate { turtle: TurtleId, history: List<Sighting> }
@@ -42,6 +42,12 @@ pub fn Review.of(register: Register, index: Size) -> Review {
     }
   }
 
+  // A turtle whose tag she didn't arrive with is never proposed as though she had.
+  claim every candidate in result.candidates {
+    arrived_with_tag_of(register.encounters, reviewed.readings, candidate.turtle)
+      or result.questions.has(new_tag_question(candidate.turtle))
+  }
+
   sighting = register.encounters[index].sighting
   candidates = register.owners(sighting.readings)
     .sorted_by(turtle => Int(turtle))
@@ -72,6 +78,10 @@ pub fn Review.of(register: Register, index: Size) -> Review {
     questions: asked,
     suggestions: misreadings.suggest(register, together, sighting),
   }
+}
+
+fn new_tag_question(turtle: TurtleId) -> Text {
+  "Only a tag entered as new points to {turtle}. Is it her, or a slip?"
 }
 
 pub fn Review.is_merge(self) -> Bool { @candidates.size > 1 }
