@@ -165,6 +165,12 @@ pub fn Register.has_several_owners(self, readings: [Reading]) -> Bool {
   @owners(readings).size > 1
 }
 
+pub fn Register.has_found_tag_of(self, readings: [Reading], turtle: TurtleId) -> Bool {
+  claim result == arrived_with_tag_of(@encounters, readings, turtle)
+
+  readings.any(reading => not reading.is_new and @owner(reading.tag) == turtle)
+}
+
 // Why tags alone can't say who she is.
 pub type Doubt =
   | several_turtles
@@ -186,7 +192,7 @@ pub fn Register.identify(self, readings: [Reading]) -> Identity {
   turtles = @owners(readings)
   if turtles.size > 1 { return :doubtful(:several_turtles) }
   if turtles.first() is some(turtle) {
-    arrived_tagged = readings.any(reading => not reading.is_new and @owner(reading.tag) == turtle)
+    arrived_tagged = @has_found_tag_of(readings, turtle)
     return if arrived_tagged { :known(turtle) } else { :doubtful(:new_tag_in_use) }
   }
 

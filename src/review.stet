@@ -55,9 +55,15 @@ pub fn Review.of(register: Register, index: Size) -> Review {
   histories = candidates.map(candidate => candidate.history)
   together = histories.flat_map(history => history).sorted_by(each => each.night)
 
-  var asked = conflicts_among(histories)
+  var asked = candidates
+    .filter(candidate => not register.has_found_tag_of(sighting.readings, candidate.turtle))
+    .map(candidate => new_tag_question(candidate.turtle))
+
+  spec about_new_tags = asked
+  asked.append(conflicts_among(histories))
   raised = questions(together, sighting)
   for at, question in raised {
+    invariant every line in about_new_tags { asked.has(line) }
     invariant every done in raised[..at] { asked.has(done.wording(sighting)) }
 
     asked.push_unique(question.wording(sighting))
