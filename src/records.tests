@@ -50,6 +50,18 @@ test "one copy doesn't save over what another has saved" {
   expect Records.open("t.json").sightings().size == 2
 }
 
+test "an encounter that one copy failed to save, and another then saved, isn't saved over" {
+  var first = Records.open("t.json")
+  Fs.free_bytes = 0
+  expect first.add(seen(0, "A1")) fails :failed(_)
+
+  Fs.free_bytes = 1 << 20
+  var second = Records.open("t.json")
+  second.add(seen(0, "A1"))
+  first.add(seen(0, "B2")) catch :reloaded { first.add(seen(0, "B2")) }
+  expect Records.open("t.json").sightings() == [seen(0, "A1"), seen(0, "B2")]
+}
+
 test "a file that was removed is made again, with all that it had" {
   var records = Records.open("t.json")
   records.add(seen(0, "A1"))
