@@ -62,6 +62,30 @@ test "an encounter that one copy failed to save, and another then saved, isn't s
   expect Records.open("t.json").sightings() == [seen(0, "A1"), seen(0, "B2")]
 }
 
+// There are only two sightings, so that the copies often write the same bytes.
+data Attempt { is_first_copy: Bool, is_tagged: Bool, failing_change: ChangeNumber? }
+
+type ChangeNumber = Int where 0 <= it < 12
+
+test "whichever saves fail, no copy erases what one has said is saved" (attempts: List<Attempt>) {
+  var first = Records.open("t.json"), second = Records.open("t.json")
+  var acknowledged = List<Sighting>()
+  for attempt in attempts.first_items(20) {
+    edit records = if attempt.is_first_copy { first } else { second }
+    Fs.failing_changes = if attempt.failing_change is some(number) { [number] } else { [] }
+    var is_saved = true
+    records.add(seen(0, if attempt.is_tagged { "A1" } else { "" })) catch _ { is_saved = false }
+    Fs.failing_changes = []
+
+    in_file = Records.open("t.json").sightings()
+    expect in_file.first_items(acknowledged.size) == acknowledged
+    if is_saved {
+      acknowledged = records.sightings()
+      expect in_file == acknowledged
+    }
+  }
+}
+
 test "a file that was removed is made again, with all that it had" {
   var records = Records.open("t.json")
   records.add(seen(0, "A1"))
