@@ -47,4 +47,6 @@
 - If taking an encounter out of a history breaks her chain of tags, the rest stay hers, with a warning.
 - If the file was changed elsewhere, the program reads it again and saves nothing. A new encounter
   stays on the form, and a correction is dropped. A damaged file is never saved over.
+- A save that's reported as failed may have reached the file. Trying it again saves it once. Any
+  other change then finds the file changed elsewhere, and the failed one is kept.
 - Quitting asks first if the form isn't saved, but Ctrl-C doesn't.

@@ -12,9 +12,11 @@ pub type Records {
   path: Path,
   // The whole App is copied at each key, so this is shared.
   pub readonly register: Frozen<Register>,
-  // The contents that may be saved over: what was last read or saved, and any save that has failed
-  // since, which may have reached the file all the same.
-  replaceable: List<Digest>,
+  // What was last read or saved, and so may be saved over.
+  last_seen: Digest? = none,
+  // A save that has failed since, but may have reached the file all the same. Another copy could
+  // have saved the same thing, so this may be tried again, but not saved over.
+  unconfirmed: Digest? = none,
 }
 
 pub data Unreadable { reason: Text }
@@ -28,10 +30,10 @@ pub type NotSaved =
 pub fn Records.open(take path: Path) -> Records {
   contents = io.read(path) catch e {
     if e.reason is not :missing { fail Unreadable { reason: "{e}" } }
-    return Records { path, register: Frozen.of(Register.new()), replaceable: [] }
+    return Records { path, register: Frozen.of(Register.new()) }
   }
 
-  Records { path, register: Frozen.of(decode(contents)), replaceable: [sha256.sha256(contents)] }
+  Records { path, register: Frozen.of(decode(contents)), last_seen: sha256.sha256(contents) }
 }
 
 fn decode(contents: [u8]) -> Register {
@@ -55,8 +57,9 @@ data ChangedElsewhere {}
 fn Records.save(edit self, contents: [u8]) {
   digest = sha256.sha256(contents)
   io.update(@path, wait: wait_for_turn, current => {
-    if current is some(found) and not @replaceable.has(sha256.sha256(found)) {
-      fail ChangedElsewhere {}
+    if current is some(found) and @last_seen != sha256.sha256(found) {
+      is_retry = @unconfirmed == digest and found == contents
+      if not is_retry { fail ChangedElsewhere {} }
     }
 
     copy contents
@@ -67,11 +70,11 @@ fn Records.save(edit self, contents: [u8]) {
         fail NotSaved.reloaded
       }
       io.Error(reason) => {
-        @replaceable.push(digest)
+        @unconfirmed = digest
         fail NotSaved.failed("{reason}")
       }
     }
   }
 
-  @replaceable = [digest]
+  (@last_seen, @unconfirmed) = (digest, none)
 }
