@@ -102,3 +102,10 @@ test "the reviewer is told when only a tag that was entered as new points to a t
   expect dialog.contains("? Only a tag entered as new points to Turtle 1.")
   expect not dialog.contains("points to Turtle 2")
 }
+
+test "after a look at an encounter on the form, it's still the one that's discarded" {
+  var user = with_a_tangle()
+  _ = user.press("\x1br\x1b[Bc\x1b")
+  _ = user.press("xy")
+  expect user.statuses()[2..] == [:in_review, :discarded]
+}
