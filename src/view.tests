@@ -51,3 +51,41 @@ test "whatever is pressed, nothing crashes and the file has what the screen has"
     if is_current { is_stale = false }
   }
 }
+
+// Names the turtle, the encounter or the merge in each row of the open screen.
+fn rows(user: Driver) -> List<Int> {
+  match user.app.screen {
+    :form => []
+    :turtles => user.app.profiles.map(profile => Int(profile.turtle))
+    :review => user.app.queue.map(index => Int(index))
+    :merges => List.filled_by(user.app.register().merges.size, at => Int(at)).reversed()
+  }
+}
+
+test "whatever reorders a list, the selection stays with what was selected" {
+  turtles = [seen(0, "A1"), seen(99, "A1"), seen(10, "B2"), seen(90, "B2"), seen(70, "C3")]
+  others = ["D4", "E5", "F6", "G7", "H8", "D4/E5", "F6/G7", "G7/H8", "A1/B2", "B2/C3", "A1/C3"]
+  var user = Driver.new(turtles + others.map(tags => seen(-900, tags)))
+  _ = user.press("\x1brayay")
+  (screen, keys) = each(
+    ("t", "\rc\x1b"),
+    ("t", "\rc\x1b[A\x152025-01-01\x13"),
+    ("t", "\rxy"),
+    ("r", "c\x1b"),
+    ("r", "c\x13r"),
+    ("r", "xy"),
+    ("m", "uy"),
+  )
+
+  _ = user.press(screen + "\x1b[B".repeat(each(0..3)))
+  chosen = rows(user)[user.app.selected]
+  other_copy_merges = each(false, true)
+  if other_copy_merges {
+    var records = Records.open("t.json")
+    _ = records.change((edit register) => register.merge(12))
+  }
+
+  _ = user.press(keys)
+  expect user.app.screen.key == Char(screen[0])
+  expect rows(user)[user.app.selected] == chosen or not rows(user).has(chosen)
+}
