@@ -35,6 +35,9 @@ pub table Screen | title: Str  | key: Char {
   merges         | "Merges"    | 'm'
 }
 
+// What a row of a screen's list stands for. Its position can change whenever the register does.
+type Item = turtle(TurtleId) | encounter(Size) | merge(Size)
+
 // A saved encounter that's on the form to be corrected.
 pub type Correction {
   index: Size,
@@ -42,6 +45,7 @@ pub type Correction {
   others: Frozen<Register>,
   // What to go back to afterward.
   screen: Screen,
+  selection: Item?,
   draft: Draft,
 }
 
@@ -110,6 +114,22 @@ pub fn App.select(edit self, row: Size) {
   if row == @selected { return }
   (@selected, @selected_visit) = (row, 0)
   if @screen is :review { @refresh() }
+}
+
+fn App.items(self) -> List<Item> {
+  match @screen {
+    :form => []
+    :turtles => @profiles.map(profile => Item.turtle(profile.turtle))
+    :review => @queue.map(index => Item.encounter(index))
+    :merges => List.filled_by(@register().merges.size, at => Item.merge(at)).reversed()
+  }
+}
+
+fn App.selection(self) -> Item? { @items().get(@selected) }
+
+// Selects it again, if it's still listed.
+fn App.reselect(edit self, selection: Item?) {
+  if @items().find_where(item => selection == item) is some(row) { @select(row) }
 }
 
 pub fn App.open(edit self, screen: Screen) {
@@ -237,7 +257,14 @@ fn store(edit register: Register, sighting: Sighting, replaced: Size?, is_held: 
 pub fn App.begin_correction(edit self, index: Size) {
   var others = copy @register()
   others.discard(index)
-  @correction = Correction { index, others: Frozen.of(others), screen: @screen, draft: @draft }
+  @correction = Correction {
+    index,
+    others: Frozen.of(others),
+    screen: @screen,
+    selection: @selection(),
+    draft: @draft,
+  }
+
   @draft = Draft.of(@register().encounters[index].sighting)
   @open(:form)
 }
@@ -250,6 +277,7 @@ pub fn App.end_correction(edit self) {
 fn App.return_from(edit self, ended: Correction) {
   @draft = ended.draft
   @open(ended.screen)
+  @reselect(ended.selection)
 }
 
 pub fn App.send_to_review(edit self, index: Size) {
@@ -318,6 +346,7 @@ fn App.outlook(self, turtle: TurtleId) -> Outlook {
 // Changes the register and saves it. If that fails, it tells the user and returns none.
 fn App.save<R: Owned>(edit self, action: fn(edit Register) -> R) -> R? {
   correction = @correction.take()
+  selection = @selection()
   var is_unchanged = false
   outcome: R? = @records.change(action) catch not_saved {
     text = match not_saved {
@@ -339,6 +368,7 @@ fn App.save<R: Owned>(edit self, action: fn(edit Register) -> R) -> R? {
   } else {
     @correction = correction
     @refresh()
+    @reselect(selection)
   }
 
   outcome
