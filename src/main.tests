@@ -2,6 +2,7 @@
 import json
 import sockets { FakeSignals }
 import system { FakeDisk, FakeEnv, FakeLog, FakeStdin, FakeStdout }
+import tasks
 import unix { FakeTerminal }
 import extra/tui
 import server/scenarios { HostProcess, becomes_true, read_file, run_command, start_command }
@@ -76,6 +77,16 @@ test "of two copies that save at once, one is told to save again" with scenarios
     late[0].type_text("\x13")
     expect shows(late[0], "Saved under Turtle 2.")
     expect saved_tags().sorted() == ["A1", "B2"]
+  })
+}
+
+test "a list that's left open says that she's overdue once her nights have passed" with scenarios {
+  scenarios.run(main, autostart: false, () => {
+    program = open_form()
+    program.type_text("g\ra1\r\r\r\r\r\r\rn\x13\x1bt")
+    expect shows(program, "Tags, newest first") and not screen(program).contains("overdue")
+    _ = tasks.sleep(97h)
+    expect shows(program, "overdue since")
   })
 }
 
