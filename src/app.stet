@@ -50,7 +50,7 @@ pub type Correction {
 }
 
 pub type App {
-  pub latest_night: Date,
+  pub readonly latest_night: Date,
   pub notice: Notice? = none,
   pub dialog: Dialog? = none,
   records: Records,
