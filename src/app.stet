@@ -137,6 +137,14 @@ pub fn App.open(edit self, screen: Screen) {
   @refresh()
 }
 
+pub fn App.set_latest_night(edit self, night: Date) {
+  if night == @latest_night { return }
+  selection = @selection()
+  @latest_night = night
+  @refresh()
+  @reselect(selection)
+}
+
 pub fn App.set_search(edit self, take search: Text) {
   @search = search
   @open(:turtles)

@@ -87,7 +87,7 @@ test "a suggestion can be turned down" {
 test "a form that's left open says that its night is no longer the latest" {
   var user = Driver.new()
   expect not user.press("").contains(" back")
-  user.app.latest_night = night(102)
+  user.app.set_latest_night(night(102))
   screen = user.press("")
   expect screen.contains("2026-10-09") and screen.contains("2 nights back")
 }

@@ -38,7 +38,9 @@ fn run_on_screen(edit app: App) -> ui.Ending {
     // Esc and then a letter changes screens, however quickly they're typed.
     options = ui.Options { uses_alt: false }
     ui.run(edit app, options, (edit draft, edit provider) => with ui.View = edit provider {
-      draft.latest_night = sighting.latest_night(Clock.now())
+      // A screen that's left open is redrawn for a new night, with no key pressed.
+      _ = ui.every("clock", 1m)
+      draft.set_latest_night(sighting.latest_night(Clock.now()))
       view.show(edit draft)
     })
   })
