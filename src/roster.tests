@@ -34,6 +34,11 @@ test "a chain shows each flipper's tags in order" {
   expect tag_chain(history[..1], :right) == "never tagged"
 }
 
+test "a flipper keeps its scar, even if the next patrol didn't note it" {
+  history = [Sighting { ..seen(0, "+A1"), scars: [:right] }, seen(12, "A1")]
+  expect tag_chain(history, :right) == "scar"
+}
+
 test "a history hangs together by its tags, in whatever order they were seen" {
   expect first_unlinked([seen(0, "")]) is none
   expect first_unlinked([seen(0, "A1"), seen(12, "B1"), seen(24, "A1/B1")]) is none
