@@ -39,6 +39,17 @@ test "a flipper keeps its scar, even if the next patrol didn't note it" {
   expect tag_chain(history, :right) == "scar"
 }
 
+test "a flipper is called never tagged only if no encounter has a tag or a scar there" (
+  history: List<Sighting>,
+  side: Side,
+) {
+  was_tagged = history.any(each => {
+    each.scars.has(side) or each.readings.any(reading => reading.side == side)
+  })
+
+  expect (tag_chain(history, side) == "never tagged") != was_tagged
+}
+
 test "a history hangs together by its tags, in whatever order they were seen" {
   expect first_unlinked([seen(0, "")]) is none
   expect first_unlinked([seen(0, "A1"), seen(12, "B1"), seen(24, "A1/B1")]) is none
