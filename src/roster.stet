@@ -71,7 +71,8 @@ pub fn tag_chain(history: [Sighting], side: Side) -> Text {
     links.push("scar")
   }
 
-  if links.is_empty() { "never tagged" } else { links.join(" → ") }
+  if not links.is_empty() { return links.join(" → ") }
+  if history.any(sighting => sighting.scars.has(side)) { "scar" } else { "never tagged" }
 }
 
 // The earliest sighting that no chain of tags joins to her first one. There's only such a sighting
