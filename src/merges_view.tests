@@ -55,6 +55,14 @@ test "an undo that can't restore everything says so, before and after" {
   expect user.statuses() == [:filed(turtle(1)), status, :in_review, :filed(turtle(3))]
 }
 
+test "an undo says that it keeps a correction" {
+  var user = Driver.new([seen(0, "A1"), seen(12, "B2", species: :hawksbill), seen(24, "A1 B2")])
+  expect user.press("\x1brayt\r\x1b[Bcg\x13").contains("Saved under Turtle 1.")
+  expect user.press("mu").contains("Any correction made since the merge is kept.")
+  _ = user.press("y")
+  expect user.app.register().history(turtle(2)) == [seen(12, "B2", species: :green)]
+}
+
 test "a long list of what's left out still fits the dialog" {
   var user = Driver.new(List.filled(30, seen(0, "A1")) + [seen(12, "B2"), seen(24, "A1 B2")])
   _ = user.press("\x1bray")
