@@ -67,6 +67,7 @@ fn undo_dialog(edit app: App, position: Size) {
     }
 
     ui.text("The evidence, and any encounter filed since the merge, goes back to review.")
+    ui.text("Any correction made since the merge is kept.")
   }) else return
 
   if is_yes { app.undo_merge(position) } else { app.dialog = none }
