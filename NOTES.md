@@ -8,7 +8,21 @@
 - **Should undoing a merge also reverse what a person has done to its encounters since?** One may
   have been discarded, given other tags, filed under another turtle or left in review. Putting it
   back would overrule them, and could give a tag two owners. So it isn't put back, and the program
-  lists it before the undo and doesn't say that the histories are restored.
+  lists it before the undo and doesn't say that the histories are restored. If it was her only
+  encounter, filing it afterward gives her a new number. A corrected night, species, length or
+  nesting is kept too, and the undo only warns of that in general, since earlier values aren't
+  saved. The alternative is to save both histories at the merge, and put them back as they were.
+- **Should a correction that joins two turtles be a merge that can be undone?** If a turtle's only
+  encounter is given another turtle's tag as well, it goes to review, and her number is given up.
+  Filing it there isn't listed under Merges.
+- **Should two tags with only a space between them be read as two?** Spaces are ignored, so
+  `VA1003 VA1004` is one unknown tag, and she's saved as a new turtle. It could be refused or
+  questioned, but so then would some tags that are typed with a space inside.
+- **Should more be asked about tags?** Nothing is asked if one of two tags on the same side is gone
+  with no scar, or if a tag is found on a night before the one on which it was put on.
+- **Should Ctrl-C ask first, and should a correction survive another copy's save?** Each loses
+  what's on one form. Ctrl-C is kept as a sure way out, and the other copy may have changed the
+  very encounter.
 - **Should a reviewer be able to merge two turtles who share no tags,** say from a photograph? For
   now a merge needs an encounter that has tags of both.
 
