@@ -63,7 +63,10 @@ pub fn Review.of(register: Register, index: Size) -> Review {
   asked.append(conflicts_among(histories))
   raised = questions(together, sighting)
   for at, question in raised {
+    // No line that's already there is lost. Without these steps the proof takes a long search.
     invariant every line in about_new_tags { asked.has(line) }
+
+    // Each question so far has its line.
     invariant every done in raised[..at] { asked.has(done.wording(sighting)) }
 
     asked.push_unique(question.wording(sighting))
