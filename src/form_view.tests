@@ -108,3 +108,23 @@ test "two untagged turtles who look alike are two turtles" {
   expect user.press(entry("", "101", "y")).contains("Saved under Turtle 1.")
   expect user.press(entry("", "101", "y")).contains("Saved under Turtle 2.")
 }
+
+test "two tags with only a space between them are refused, in each tag field" {
+  var user = Driver.new([seen(0, "+VA1003 +VA1004")])
+  typed = each("VA1003 VA1004", "VA 1003 VA 1004", "1003 1004")
+  (field, keys) = each(
+    ("left found", "\r"),
+    ("left added", "\r\r"),
+    ("right found", "\r\r\r\r"),
+    ("right added", "\r\r\r\r\r"),
+  )
+
+  screen = user.press("g{keys}{typed}{"\r".repeat(8 - keys.size)}n\x13")
+  expect user.sightings().size == 1 and user.session.focused_name() == field
+  expect screen.contains("Put a comma between two tags, or leave the space out.")
+}
+
+test "a space that isn't between digits makes no difference to a tag" {
+  var user = Driver.new([seen(0, "+VA1003 +VA1004")])
+  expect user.press(entry("va 10-03, VA 1004 ")).contains("Saved under Turtle 1.")
+}
