@@ -15,9 +15,6 @@
 - **Should a correction that joins two turtles be a merge that can be undone?** If a turtle's only
   encounter is given another turtle's tag as well, it goes to review, and her number is given up.
   Filing it there isn't listed under Merges.
-- **Should two tags with only a space between them be read as two?** Spaces are ignored, so
-  `VA1003 VA1004` is one unknown tag, and she's saved as a new turtle. It could be refused or
-  questioned, but so then would some tags that are typed with a space inside.
 - **Should more be asked about tags?** Nothing is asked if one of two tags on the same side is gone
   with no scar, or if a tag is found on a night before the one on which it was put on.
 - **Should Ctrl-C ask first, and should a correction survive another copy's save?** Each loses

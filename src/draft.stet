@@ -64,8 +64,12 @@ pub fn Draft.readings(self) -> List<Reading> {
 fn add_readings(edit readings: List<Reading>, typed: Str, side: Side, is_new: Bool) {
   field: Field = if is_new { :added(side) } else { :found(side) }
   tags = tag.parse_list(typed) catch e {
-    message =
-      "\"{e.typed}\" isn't a tag number. Leave it out if there was none, or it was unreadable."
+    message = match e {
+      tag.NotATag(wrong) => "\"{wrong.typed}\" isn't a tag number. Leave it out if there was none, or it was unreadable."
+      tag.SpaceBetweenDigits(wrong) =>
+        "Put a comma between two tags, or leave the space out. \"{wrong.typed}\" could be either."
+    }
+
     fail Mistake { field, message }
   }
 

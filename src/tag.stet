@@ -11,6 +11,9 @@ fn is_code(text: Str) -> Bool {
 
 pub data NotATag { typed: Text }
 
+// A space between digits may divide two tags or be inside one, and only the patroller knows which.
+pub data SpaceBetweenDigits { typed: Text }
+
 // Case, spaces and hyphens make no difference to a tag.
 pub fn normalize(typed: Str) -> Text { typed.upper_ascii().replace(" ", "").replace("-", "") }
 
@@ -19,6 +22,10 @@ pub fn parse_list(typed: Str) -> List<Tag> {
   var tags = List<Tag>()
   for part in typed.split(',') {
     if part.is_blank() { continue }
+    if part.split(' ').filter(word => word.bytes.any(byte => byte.is_digit())).size > 1 {
+      fail SpaceBetweenDigits { typed: part.trim() }
+    }
+
     tags.push(Tag.of(normalize(part)) else fail NotATag { typed: part.trim() })
   }
 
