@@ -1,5 +1,5 @@
 import system { FakeDisk }
-import ./driver { Driver, entry }
+import ./driver { Driver, entry, entry_of }
 import ./register
 import ./samples { night, seen, turtle }
 import ./sighting { Sighting }
@@ -127,4 +127,21 @@ test "two tags with only a space between them are refused, in each tag field" {
 test "a space that isn't between digits makes no difference to a tag" {
   var user = Driver.new([seen(0, "+VA1003 +VA1004")])
   expect user.press(entry("va 10-03, VA 1004 ")).contains("Saved under Turtle 1.")
+}
+
+test "a tag that's on her before it was put on is questioned, whichever is entered first" {
+  (first, second, code) = each(
+    (seen(12, "+VA1003"), seen(0, "VA1003"), "VA1003"),
+    (
+      seen(0, "VA1003/VA2004"),
+      Sighting { ..seen(12, "VA1003/+VA2004"), scars: [:right] },
+      "VA2004",
+    ),
+  )
+
+  var user = Driver.new([first])
+  screen = user.press(entry_of(second))
+  expect screen.contains("Check before saving") and user.sightings() == [first]
+  expect screen.contains("{code} was on her on 2026-07-01, but was put on later, on 2026-07-13.")
+  expect user.press("s").contains("Saved under Turtle 1.") and user.sightings() == [first, second]
 }

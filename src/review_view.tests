@@ -109,3 +109,9 @@ test "after a look at an encounter on the form, it's still the one that's discar
   _ = user.press("xy")
   expect user.statuses()[2..] == [:in_review, :discarded]
 }
+
+test "the reviewer is told of a tag that was on her before it was put on" {
+  var user = Driver.new([seen(0, "A1"), seen(12, "+A1")])
+  dialog = user.press("\x1bra").cut_text("File under Turtle 1?").1 else panic("it asks first")
+  expect dialog.contains("A1 was on her on 2026-07-01, but was put on later, on 2026-07-13.")
+}

@@ -115,3 +115,10 @@ test "a correction that says she arrived untagged doesn't leave her in the histo
   expect user.press("sr").contains("Saved for review.")
   expect user.statuses() == [:filed(turtle(1)), :in_review]
 }
+
+test "a correction that puts a tag on her after it was found is questioned" {
+  var user = Driver.new([seen(0, "+A1"), seen(12, "A1")])
+  screen = user.press("\x1b\r\x1b[Bc\x1b[A\x152026-07-25\x13")
+  expect screen.contains("Check before saving") and user.sightings()[0] == seen(0, "+A1")
+  expect screen.contains("A1 was on her on 2026-07-13, but was put on later, on 2026-07-25.")
+}
