@@ -3,6 +3,7 @@
 import time
 import ./sighting { Centimeters, Night, Reading, ShellLength, Side, Sighting }
 import ./species { Species }
+import ./tag { Tag }
 
 // Two tapes over one shell can differ by this much.
 pub const measuring_error: Centimeters = 2.0
@@ -63,6 +64,16 @@ pub spec fn is_implausible(a: Sighting, b: Sighting) -> Bool {
     or is_conflict(:shell_shrank, a, b)
     or is_conflict(:nested_too_soon, a, b)
     or is_conflict(:same_night, a, b)
+    or any reading in b.readings {
+      is_worn_too_early(reading.tag, a, b) or is_worn_too_early(reading.tag, b, a)
+    }
+}
+
+// It's on her at one sighting, and the other says that it was put on at a later night.
+spec fn is_worn_too_early(tag: Tag, worn: Sighting, tagged: Sighting) -> Bool {
+  worn.night < tagged.night
+    and (any reading in worn.readings { reading.tag == tag })
+    and any reading in tagged.readings { reading.tag == tag and reading.is_new }
 }
 
 // One of the questions is about this kind of conflict.
