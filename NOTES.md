@@ -16,7 +16,7 @@
   encounter is given another turtle's tag as well, it goes to review, and her number is given up.
   Filing it there isn't listed under Merges.
 - **Should more be asked about tags?** Nothing is asked if one of two tags on the same side is gone
-  with no scar, or if a tag is found on a night before the one on which it was put on.
+  with no scar.
 - **Should Ctrl-C ask first, and should a correction survive another copy's save?** Each loses
   what's on one form. Ctrl-C is kept as a sure way out, and the other copy may have changed the
   very encounter.

@@ -1,5 +1,7 @@
 // Suggests what a patroller may really have seen. Nothing here changes a sighting by itself.
-import ./questions { Conflict, days_apart, is_implausible, is_ordinary, is_usual, measuring_error }
+import ./questions {
+  Conflict, days_apart, is_implausible, is_ordinary, is_usual, measuring_error, possible_conflicts,
+}
 import ./register { Register, TurtleId }
 import ./sighting { Centimeters, ShellLength, Sighting }
 import ./slips { Slip }
@@ -36,7 +38,8 @@ pub fn suggest(register: Register, history: [Sighting], sighting: Sighting) -> L
 fn fits(history: [Sighting], sighting: Sighting) -> Bool {
   claim result == every other in history { not is_implausible(other, sighting) }
 
-  not history.any(other => Conflict.all.any(conflict => conflict.is_between(other, sighting)))
+  possible = possible_conflicts(sighting)
+  not history.any(other => possible.any(conflict => conflict.is_between(other, sighting)))
 }
 
 // A tag on record that the reading at `index` could be a slip for.

@@ -36,6 +36,11 @@ test "a turtle who doesn't fit isn't suggested" {
   expect corrections([misfit], seen(12, "A18", 100.0, :yes)).is_empty()
 }
 
+test "a tag that wasn't on her yet isn't suggested" {
+  expect corrections([seen(12, "+A13")], seen(0, "A18")).is_empty()
+  expect corrections([seen(12, "A13")], seen(0, "A18")) == [seen(0, "A13")]
+}
+
 test "a known tag is only doubted when the sighting doesn't fit its turtle" {
   earlier = [seen(0, "A13", species: :hawksbill), seen(0, "A18")]
   expect corrections(earlier, seen(12, "A18")).is_empty()

@@ -9,7 +9,25 @@ import ./tag { Tag }
 pub const measuring_error: Centimeters = 2.0
 
 // A reason to doubt that two sightings are both right, and of one animal.
-pub type Conflict = species_changed | shell_shrank | nested_too_soon | same_night
+pub type Conflict =
+  | species_changed
+  | shell_shrank
+  | nested_too_soon
+  | same_night
+  // This tag is on her on a night before the one when it's said to be put on.
+  | worn_too_early(Tag)
+
+const conflicts_besides_tags: List<Conflict> = [
+  :species_changed,
+  :shell_shrank,
+  :nested_too_soon,
+  :same_night,
+]
+
+// Each conflict that some other sighting could have with this one.
+pub fn possible_conflicts(sighting: Sighting) -> List<Conflict> {
+  conflicts_besides_tags + sighting.readings.map(reading => Conflict.worn_too_early(reading.tag))
+}
 
 // The two may be in either order, since an old night's sheet can be entered late.
 pub fn Conflict.is_between(self, a: Sighting, b: Sighting) -> Bool {
@@ -22,7 +40,14 @@ pub fn Conflict.is_between(self, a: Sighting, b: Sighting) -> Bool {
       and b.nested is :yes
       and days_apart(a, b) < max(a.species.min_gap, b.species.min_gap)
     :same_night => a.night == b.night
+    :worn_too_early(tag) => is_put_on_later(tag, a, b) or is_put_on_later(tag, b, a)
   }
+}
+
+fn is_put_on_later(tag: Tag, earlier: Sighting, later: Sighting) -> Bool {
+  earlier.night < later.night
+    and earlier.has_tag(tag)
+    and later.readings.any(reading => reading.tag == tag and reading.is_new)
 }
 
 fn has_shrunk(earlier: Sighting, later: Sighting) -> Bool {
@@ -56,6 +81,11 @@ pub spec fn is_conflict(conflict: Conflict, a: Sighting, b: Sighting) -> Bool {
       and b.nested is :yes
       and (days.abs() < a.species.min_gap or days.abs() < b.species.min_gap)
     :same_night => days == 0
+    :worn_too_early(tag) => (any x in a.readings {
+      any y in b.readings {
+        x.tag == tag and y.tag == tag and ((days > 0 and y.is_new) or (days < 0 and x.is_new))
+      }
+    })
   }
 }
 
@@ -64,16 +94,7 @@ pub spec fn is_implausible(a: Sighting, b: Sighting) -> Bool {
     or is_conflict(:shell_shrank, a, b)
     or is_conflict(:nested_too_soon, a, b)
     or is_conflict(:same_night, a, b)
-    or any reading in b.readings {
-      is_worn_too_early(reading.tag, a, b) or is_worn_too_early(reading.tag, b, a)
-    }
-}
-
-// It's on her at one sighting, and the other says that it was put on at a later night.
-spec fn is_worn_too_early(tag: Tag, worn: Sighting, tagged: Sighting) -> Bool {
-  worn.night < tagged.night
-    and (any reading in worn.readings { reading.tag == tag })
-    and any reading in tagged.readings { reading.tag == tag and reading.is_new }
+    or any reading in b.readings { is_conflict(:worn_too_early(reading.tag), a, b) }
 }
 
 // One of the questions is about this kind of conflict.
@@ -183,8 +204,9 @@ fn conflicts(history: [Sighting], sighting: Sighting) -> List<Question> {
   claim every question in result { is_warranted(question, history, sighting) }
 
   var asked = List<Question>()
-  for at, conflict in Conflict.all {
-    invariant every done in Conflict.all[..at] {
+  possible = possible_conflicts(sighting)
+  for at, conflict in possible {
+    invariant every done in possible[..at] {
       every other in history {
         if is_conflict(done, other, sighting) { raises(asked, done) }
       }
@@ -210,9 +232,9 @@ fn nearest_in_conflict(conflict: Conflict, history: [Sighting], sighting: Sighti
     .min_by(other => days_apart(other, sighting))
 }
 
-// An example of each way in which these histories couldn't be one animal's.
+// An example of each way in which these histories couldn't be one animal's. They share no tags.
 pub fn conflicts_among(histories: [List<Sighting>]) -> List<Text> {
-  Conflict.all.filter_map(conflict => {
+  conflicts_besides_tags.filter_map(conflict => {
     for index, history in histories {
       earlier = histories[..index].flat_map(each => each)
       for sighting in history {
@@ -269,5 +291,7 @@ fn Conflict.wording(self, a: Sighting, b: Sighting) -> Text {
       "Nests {gap} apart, on {first.night} and {second.night}. She needs {needed} or more."
     }
     :same_night => "She's already entered for {a.night}. Did she come ashore twice?"
+    :worn_too_early(tag) =>
+      "{tag} was on her on {first.night}, but was put on later, on {second.night}."
   }
 }

@@ -76,6 +76,20 @@ test "a tag that nobody recorded putting on her is questioned" {
   expect asked(history, seen(12, "A1/+Z9")).is_empty() and asked([], seen(12, "Z9")).is_empty()
 }
 
+test "each tag that's on her before it's put on is named, with both nights" {
+  expect asked([seen(12, "+A1"), seen(24, "A1/+B2")], seen(0, "A1/B2")) == [
+    "A1 was on her on 2026-07-01, but was put on later, on 2026-07-13.",
+    "B2 was on her on 2026-07-01, but was put on later, on 2026-07-25.",
+  ]
+}
+
+test "a tag can't be put on twice, but can be found on the night that it's put on" {
+  expect asked([seen(0, "A1/+B2")], seen(12, "A1 +B2/C3"))
+    .has("B2 was on her on 2026-07-01, but was put on later, on 2026-07-13.")
+  expect asked([seen(0, "+A1")], seen(0, "A1"))
+    == ["She's already entered for 2026-07-01. Did she come ashore twice?"]
+}
+
 test "no question hides another" {
   history = [seen(0, "A1/B1", 100.0, :yes)]
   expect asked(history, seen(0, "A1/Z9", 59.0, :yes, :hawksbill)) == [
