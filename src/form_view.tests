@@ -145,3 +145,14 @@ test "a tag that's on her before it was put on is questioned, whichever is enter
   expect screen.contains("{code} was on her on 2026-07-01, but was put on later, on 2026-07-13.")
   expect user.press("s").contains("Saved under Turtle 1.") and user.sightings() == [first, second]
 }
+
+test "one of two tags that's gone is questioned, unless it left a scar" {
+  var user = Driver.new([seen(0, "+VA1003 +VA1004")])
+  screen = user.press(entry_of(seen(12, "VA1003")))
+  expect screen.contains("Check before saving") and user.sightings().size == 1
+  expect screen.contains("Her left flipper had VA1003 and VA1004 on 2026-07-01.")
+
+  user = Driver.new([seen(0, "+VA1003 +VA1004")])
+  scarred = Sighting { ..seen(12, "VA1003"), scars: [:left] }
+  expect user.press(entry_of(scarred)).contains("Saved under Turtle 1.")
+}

@@ -115,3 +115,10 @@ test "the reviewer is told of a tag that was on her before it was put on" {
   dialog = user.press("\x1bra").cut_text("File under Turtle 1?").1 else panic("it asks first")
   expect dialog.contains("A1 was on her on 2026-07-01, but was put on later, on 2026-07-13.")
 }
+
+test "the reviewer is told of one of two tags that's gone with no scar" {
+  var user = Driver.new([seen(0, "+A1 +A2")])
+  screen = user.press(entry("a1") + "r\x1bra")
+  dialog = screen.cut_text("File under Turtle 1?").1 else panic("it asks first")
+  expect dialog.contains("Her left flipper had A1 and A2 on 2026-07-01.")
+}
