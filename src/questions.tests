@@ -124,3 +124,41 @@ test "each species has the range of lengths that the README gives" {
     expect asked([], seen(0, "", length, :no, kind)).is_empty() == is_in_range
   }
 }
+
+type TagCount = Int where 0 <= it <= 3
+
+data TagsOnSide { found: TagCount, added: TagCount, has_scar: Bool }
+
+fn visit(day: Int, left: TagsOnSide, right: TagsOnSide) -> Sighting {
+  var sighting = seen(day, "")
+  for (side, tags) in [(Side.left, left), (Side.right, right)] {
+    if tags.has_scar { sighting.scars.push(side) }
+    for at in 0..tags.found + tags.added {
+      tag = Tag.of("A{Int(side)}{at + 1}") else panic("that's a tag")
+      sighting.readings.push(Reading { tag, side, is_new: at >= tags.found })
+    }
+  }
+
+  sighting
+}
+
+test "a side is questioned just when it has no scar, and fewer tags than she last left with" (
+  earlier: (TagsOnSide, TagsOnSide),
+  previous: (TagsOnSide, TagsOnSide),
+  now: (TagsOnSide, TagsOnSide),
+  later: (TagsOnSide, TagsOnSide),
+) {
+  history = [
+    visit(0, earlier.0, earlier.1),
+    visit(12, previous.0, previous.1),
+    visit(36, later.0, later.1),
+  ]
+
+  lines = asked(history, visit(24, now.0, now.1))
+  for (side, had, has) in [("left", previous.0, now.0), ("right", previous.1, now.1)] {
+    about_side = lines.filter(line => line.starts_with("Her {side} flipper had"))
+    is_tag_gone = not has.has_scar and has.found < had.found + had.added
+    expect about_side.size == if is_tag_gone { 1 } else { 0 }
+    expect about_side.all(line => line.contains("on 2026-07-13"))
+  }
+}
