@@ -15,8 +15,9 @@
 - **Should a correction that joins two turtles be a merge that can be undone?** If a turtle's only
   encounter is given another turtle's tag as well, it goes to review, and her number is given up.
   Filing it there isn't listed under Merges.
-- **Should more be asked about tags?** Nothing is asked if one of two tags on the same side is gone
-  with no scar.
+- **Should a night that's entered late be questioned if her next visit has fewer tags?** A side is
+  only compared with her previous visit. So nothing is asked when a late sheet, or a correction,
+  gives her more tags than were found on the visit after it.
 - **Should Ctrl-C ask first, and should a correction survive another copy's save?** Each loses
   what's on one form. Ctrl-C is kept as a sure way out, and the other copy may have changed the
   very encounter.
@@ -40,6 +41,8 @@
 - An encounter also goes to review if its only known tag was entered as new, or is only on another
   encounter in review. An encounter in review is in no history, and gives nobody its tags.
 - A record that was saved despite a question goes on raising it, until it's corrected.
+- Her previous visit is the latest on an earlier night, and the last one entered if that night has
+  two. Before a merge, a tag that's gone from one turtle's visit to the other's is questioned too.
 - A turtle's species is the one most often recorded for her, and the earliest in a tie.
 - Up to three tags and one length are suggested, and only ones that fit a turtle's history. A tag
   that differs by any one character is suggested only if another of her tags agrees.

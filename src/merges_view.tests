@@ -9,7 +9,7 @@ test "a merge is undone after a yes, and a later encounter waits for review" {
   var user = Driver.new([seen(0, "A1"), seen(1, "B2"), seen(20, "A1 B2")])
   before = user.statuses()
   expect user.press("\x1bmu").contains("No turtles have been merged.")
-  expect user.press("rayn" + entry("b2")).contains("Saved under Turtle 1.")
+  expect user.press("rayn" + entry("b2") + "s").contains("Saved under Turtle 1.")
 
   screen = user.press("\x1bmu\x1b")
   expect screen.contains("Turtle 2 into Turtle 1") and screen.contains("2026-07-21 A1 B2")

@@ -62,8 +62,8 @@ pub fn days_apart(a: Sighting, b: Sighting) -> Int { time.days_between(a.night, 
 pub type Question =
   // Holds the other sighting.
   | conflict(Conflict, Sighting)
-  // A flipper that had this tag on that night now has neither a tag nor a scar.
-  | no_trace_of(Reading, Night)
+  // That side has no scar, and fewer tags than she left with on this previous visit.
+  | tag_gone(Side, Sighting)
   // She arrived with a tag that her history doesn't have. Saving it makes the tag hers.
   | unrecorded_tag(Reading)
   // One wrong length in a first record would put every later one in doubt.
@@ -106,18 +106,18 @@ pub spec fn raises(asked: [Question], conflict: Conflict) -> Bool {
 spec fn is_warranted(question: Question, history: [Sighting], sighting: Sighting) -> Bool {
   match question {
     :conflict(conflict, other) => history.has(other) and is_conflict(conflict, other, sighting)
-    :no_trace_of(worn, night) => is_bare(sighting, worn.side)
-      and night < sighting.night
-      and any other in history { other.night == night and other.readings.has(worn) }
+    :tag_gone(side, previous) => history.has(previous) and lacks_tags(sighting, side, previous)
     :unrecorded_tag(found) => sighting.readings.has(found) and is_unrecorded(history, found)
     :unusual_length(length) => sighting.shell == length and is_out_of_range(sighting)
   }
 }
 
-// She arrived with neither a tag nor a scar on that side.
-spec fn is_bare(sighting: Sighting, side: Side) -> Bool {
-  not sighting.scars.has(side)
-    and every reading in sighting.readings { reading.side != side or reading.is_new }
+// She arrived with no scar on that side, and fewer tags than she left with on an earlier night.
+spec fn lacks_tags(sighting: Sighting, side: Side, earlier: Sighting) -> Bool {
+  earlier.night < sighting.night
+    and not sighting.scars.has(side)
+    and sighting.readings.count(reading => reading.side == side and not reading.is_new)
+      < earlier.readings.count(reading => reading.side == side)
 }
 
 spec fn is_unrecorded(history: [Sighting], found: Reading) -> Bool {
@@ -136,9 +136,8 @@ pub spec fn is_ordinary(history: [Sighting], sighting: Sighting) -> Bool {
   not is_out_of_range(sighting)
     and (every found in sighting.readings { not is_unrecorded(history, found) })
     and every other in history {
-      not is_implausible(other, sighting) and every worn in other.readings {
-        other.night >= sighting.night or not is_bare(sighting, worn.side)
-      }
+      not is_implausible(other, sighting)
+        and every side: Side { not lacks_tags(sighting, side, other) }
     }
 }
 
@@ -165,14 +164,11 @@ pub fn questions(history: [Sighting], sighting: Sighting) -> List<Question> {
 
   var asked = conflicts(history, sighting)
   spec first = asked
-  if history.last_where(other => other.night < sighting.night) is some(previous) {
+  if previous_visit(history, sighting) is some(previous) {
     for side in Side.all {
       invariant every question in first { asked.has(question) }
 
-      if previous.readings.last_where(reading => reading.side == side) is some(worn)
-          and not shows_tagging(sighting, side) {
-        asked.push(:no_trace_of(worn, previous.night))
-      }
+      if is_tag_gone(side, previous, sighting) { asked.push(:tag_gone(side, previous)) }
     }
   }
 
@@ -248,9 +244,36 @@ pub fn conflicts_among(histories: [List<Sighting>]) -> List<Text> {
   })
 }
 
-fn shows_tagging(sighting: Sighting, side: Side) -> Bool {
-  sighting.scars.has(side)
-    or sighting.readings.any(reading => reading.side == side and not reading.is_new)
+// An example of a tag that would be gone from one visit to the next, if these histories were one
+// animal's. `reviewed` is the sighting that would join them.
+pub fn tag_gone_among(histories: [List<Sighting>], reviewed: Sighting) -> Text? {
+  visits = (histories.flat_map(each => each) + [reviewed]).sorted_by(each => each.night)
+  for history in histories {
+    for visit in history {
+      previous = previous_visit(visits, visit) else continue
+      if previous == reviewed or history.has(previous) { continue }
+      if Side.all.first_where(side => is_tag_gone(side, previous, visit)) is some(side) {
+        return "{tags_left_with(side, previous)}, but fewer tags and no scar on {visit.night}."
+      }
+    }
+  }
+
+  none
+}
+
+// `history` is in order of night.
+fn previous_visit(history: [Sighting], sighting: Sighting) -> read Sighting? {
+  history.last_where(other => other.night < sighting.night)
+}
+
+fn is_tag_gone(side: Side, previous: Sighting, sighting: Sighting) -> Bool {
+  found = sighting.readings.count(reading => reading.side == side and not reading.is_new)
+  found < previous.readings.count(reading => reading.side == side) and not sighting.scars.has(side)
+}
+
+fn tags_left_with(side: Side, visit: Sighting) -> Text {
+  tags = visit.tags_on(side, is_new: false) + visit.tags_on(side, is_new: true)
+  "Her {side.name} flipper had {tags.join(" and ")} on {visit.night}"
 }
 
 pub fn is_usual(length: ShellLength, kind: Species) -> Bool {
@@ -269,8 +292,11 @@ pub spec fn is_worded(lines: [Text], conflict: Conflict, sighting: Sighting) -> 
 pub fn Question.wording(self, sighting: Sighting) -> Text {
   match self {
     :conflict(conflict, other) => conflict.wording(other, sighting)
-    :no_trace_of(worn, night) =>
-      "Her {worn.side.name} flipper had {worn.tag} on {night}. Is there no tag or scar now?"
+    :tag_gone(side, previous) => if sighting.tags_on(side, is_new: false).is_empty() {
+      "{tags_left_with(side, previous)}. Is there no tag or scar now?"
+    } else {
+      "{tags_left_with(side, previous)}. Is a tag gone, with no scar?"
+    }
     :unrecorded_tag(found) =>
       "{found.tag} isn't in her history. Was it put on elsewhere, or misread?"
     :unusual_length(length) => {

@@ -1,6 +1,8 @@
 // What a reviewer needs to know about an encounter that isn't filed yet.
 import ./misreadings { Suggestion }
-import ./questions { Conflict, conflicts_among, is_conflict, is_worded, questions, raises }
+import ./questions {
+  Conflict, conflicts_among, is_conflict, is_worded, questions, raises, tag_gone_among,
+}
 import ./register { Register, TurtleId, arrived_with_tag_of, is_history_of, points_to }
 import ./sighting { Sighting }
 
@@ -61,6 +63,7 @@ pub fn Review.of(register: Register, index: Size) -> Review {
 
   spec about_new_tags = asked
   asked.append(conflicts_among(histories))
+  if tag_gone_among(histories, sighting) is some(line) { asked.push(line) }
   raised = questions(together, sighting)
   for at, question in raised {
     // No line that's already there is lost. Without these steps the proof takes a long search.

@@ -1,7 +1,7 @@
 import system { FakeDisk }
 import ./driver { Driver, entry }
 import ./samples { seen, turtle }
-import ./sighting { Sighting }
+import ./sighting { Side, Sighting }
 
 with Fs, Disk, FileInfo, FileControl = FakeDisk.new()
 
@@ -121,4 +121,13 @@ test "the reviewer is told of one of two tags that's gone with no scar" {
   screen = user.press(entry("a1") + "r\x1bra")
   dialog = screen.cut_text("File under Turtle 1?").1 else panic("it asks first")
   expect dialog.contains("Her left flipper had A1 and A2 on 2026-07-01.")
+}
+
+test "a merge is questioned if a tag would be gone from one turtle's visit to the other's" {
+  (day, scars, is_asked) =
+    each<(Int, List<Side>, Bool)>((24, [], true), (24, [:left], false), (6, [], false))
+  var user =
+    Driver.new([seen(0, "+A1"), Sighting { ..seen(12, "/+B2"), scars }, seen(day, "A1/B2")])
+  dialog = user.press("\x1bra").cut_text("and Turtle 2?").1 else panic("it asks first")
+  expect dialog.contains("had A1 on 2026-07-01, but fewer tags and no scar on") == is_asked
 }
