@@ -16,6 +16,11 @@ pub data Driver { app: App, session: ui.Session }
 // The latest night is 2026-10-09.
 pub fn Driver.new(sightings: [Sighting] = []) -> Driver {
   io.save("t.json", json.encode(register_of(sightings).to_saved()))
+  Driver.start()
+}
+
+// Starts the program on the file as it is.
+pub fn Driver.start() -> Driver {
   Driver { app: App.new(Records.open("t.json"), night(100)), session: ui.Session.new((80, 24)) }
 }
 

@@ -1,5 +1,6 @@
+import io
 import system { FakeDisk }
-import ./driver { Driver, entry }
+import ./driver { Driver, entry, entry_of }
 import ./register { Status }
 import ./samples { seen, turtle }
 
@@ -78,4 +79,44 @@ test "an undo that can't be saved isn't said to be done" {
   screen = user.press("muy")
   expect screen.contains("Not saved: ") and not screen.contains("restored")
   expect user.statuses().all(status => status == :filed(turtle(1)))
+}
+
+test "an undo reverses a correction that was made to fit the merge, after a restart" {
+  hawksbill = seen(12, "/+BB2", none, :yes, :hawksbill)
+  var user = Driver.new([seen(0, "+AA1", none, :yes), hawksbill, seen(24, "AA1/BB2", none, :yes)])
+  before = user.sightings()
+  expect user.press("\x1brayt\r\x1b[Bcg\x13s").contains("Saved under Turtle 1.")
+  expect user.sightings()[1].species == :green
+
+  user = Driver.start()
+  expect user.press("\x1bmuy").contains("The histories are restored.")
+  expect user.sightings() == before
+  expect user.statuses() == [:filed(turtle(1)), :filed(turtle(2)), :in_review]
+}
+
+test "an undo gives back an encounter that was left in review, or discarded as a duplicate" {
+  var user = Driver.new([seen(0, "+AA1"), seen(0, "/+BB2"), seen(24, "AA1/BB2")])
+  (keys, status) = each(("xy", Status.in_review), ("xyrxy", :discarded))
+  _ = user.press("\x1brayt\r\x1b[B{keys}")
+  expect user.statuses()[1] == status
+
+  screen = user.press("muy")
+  expect user.statuses() == [:filed(turtle(1)), :filed(turtle(2)), :in_review]
+  expect screen.contains("The histories are restored. 1 encounter went back to review.")
+}
+
+test "an undo is refused while one of the old tags is another turtle's" {
+  var user = Driver.new([seen(0, "+AA1"), seen(12, "/+BB2 +BB3"), seen(24, "AA1/BB2")])
+  expect user.press("\x1brayt\r\x1b[Bc\r\r\r\r\r\x15bb2\x13rray").contains("Filed under Turtle 1.")
+  expect user.press("n" + entry_of(seen(31, "+BB3"))).contains("Saved under Turtle 3.")
+
+  file = io.read_text("t.json")
+  expect user.press("\x1bmu").contains("Can't undo merge 1: BB3 is now Turtle 3's.")
+  _ = user.press("y")
+  expect io.read_text("t.json") == file
+
+  expect user.press("t/bb3\r\rc\r\r\x15cc7\x13").contains("Saved under Turtle 4.")
+  expect user.press("muy").contains("The histories are restored.")
+  expect user.app.register().history(turtle(2)) == [seen(12, "/+BB2 +BB3")]
+  expect user.app.register().history(turtle(4)) == [seen(31, "+CC7")]
 }
