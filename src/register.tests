@@ -1,4 +1,5 @@
-import ./samples { readings, register_of, seen, turtle }
+import ./samples { night, readings, register_of, seen, turtle }
+import ./species { Species }
 
 test "a turtle is followed through tags that are lost and replaced" {
   var register = register_of([seen(0, "+A1/+B1"), seen(1, "+X9"), seen(12, "A1/+B2")])
@@ -134,6 +135,7 @@ type Step =
   | accept(u8)
   | undo(u8)
   | correct(u8, Code?, Code?)
+  | correct_values(u8, u8, Species)
   | reopen(u8)
   | refile(u8, Bool)
   | discard(u8)
@@ -146,12 +148,8 @@ fn wearing(left: Code?, right: Code?, added: Code?) -> Sighting {
   seen(0, tags)
 }
 
-data Snapshot {
-  // The turtles that a merge joined, and the encounters that each had.
-  histories: Map<TurtleId, List<Size>>,
-  // The encounters that have since been discarded or given other tags.
-  changed: Set<Size> = Set(),
-}
+// The turtles that a merge joined, and the whole register just before it.
+data Snapshot { turtles: List<TurtleId>, before: Register }
 
 // There's one for each merge that stands.
 type Snapshots = Map<Size, Snapshot>
@@ -169,10 +167,6 @@ fn pick(items: [Size], choice: u8) -> Size? {
   if items.is_empty() { none } else { items[Int(choice) % items.size] }
 }
 
-fn note_change(edit snapshots: Snapshots, index: Size) {
-  for _, edit snapshot in snapshots { _ = snapshot.changed.add(index) }
-}
-
 fn take_step(edit register: Register, edit snapshots: Snapshots, step: Step) {
   live = List
     .filled_by(register.encounters.size, index => Size(index))
@@ -187,23 +181,22 @@ fn take_step(edit register: Register, edit snapshots: Snapshots, step: Step) {
         return
       }
 
-      histories = Map.of(turtles, each => (each, register.positions(:filed(each))))
-      snapshots[register.merges.size] = Snapshot { histories }
+      snapshots[register.merges.size] = Snapshot { turtles, before: register }
       _ = register.merge(index)
     }
     :undo(choice) => {
-      merge = pick(snapshots.keys().filter(each => register.can_undo(each)), choice) else return
+      in_turn = snapshots.keys().filter(each => register.merge_in_the_way(each) is none)
+      merge = pick(in_turn, choice) else return
       undo_and_compare(edit register, edit snapshots, merge)
     }
     :correct(choice, left, right) => {
       index = pick(live, choice) else return
-      corrected = wearing(left, right, none)
-      tags = Set.of(register.encounters[index].sighting.readings.map(reading => reading.tag))
-      if tags != Set.of(corrected.readings.map(reading => reading.tag)) {
-        note_change(edit snapshots, index)
-      }
-
-      _ = register.correct(index, corrected)
+      _ = register.correct(index, wearing(left, right, none))
+    }
+    :correct_values(choice, day, species) => {
+      index = pick(live, choice) else return
+      sighting = register.encounters[index].sighting
+      _ = register.correct(index, Sighting { ..sighting, night: night(day), species })
     }
     :reopen(choice) => {
       index = pick(live, choice) else return
@@ -221,25 +214,54 @@ fn take_step(edit register: Register, edit snapshots: Snapshots, step: Step) {
     }
     :discard(choice) => {
       index = pick(live, choice) else return
-      note_change(edit snapshots, index)
       register.discard(index)
     }
   }
 }
 
+// The encounters of other turtles that were the merged turtles', or have a tag that was.
+fn taken_by_others(register: Register, snapshot: Snapshot) -> List<Size> {
+  theirs = snapshot.turtles.flat_map(each => snapshot.before.positions(:filed(each)))
+  var taken = List<Size>()
+  for index, encounter in register.encounters {
+    :filed(owner) = encounter.status else continue
+    has_their_tag = encounter.sighting.readings.any(reading => {
+      snapshot.before.owner(reading.tag) is some(was) and snapshot.turtles.has(was)
+    })
+
+    if not snapshot.turtles.has(owner) and (theirs.has(index) or has_their_tag) {
+      taken.push(index)
+    }
+  }
+
+  taken
+}
+
 fn undo_and_compare(edit register: Register, edit snapshots: Snapshots, merge: Size) {
-  Snapshot { histories, changed } = snapshots.swap_remove(merge) else panic("that merge stands")
-  hers = register.positions(:filed(register.merges[merge].kept))
+  snapshot = snapshots.swap_remove(merge) else panic("that merge stands")
 
-  // One that's still in review, or that a person has filed under another turtle, stays there.
-  left_out = histories.values()
-    .flat_map(positions => positions)
-    .filter(index => changed.has(index) or not hers.has(index))
-  expect register.left_out_of_undo(merge) == left_out.sorted()
+  // It's refused until nothing of theirs is another turtle's.
+  for index in taken_by_others(register, snapshot) {
+    expect not register.can_undo(merge)
+    register.reopen(index, register.encounters[index].sighting)
+  }
 
+  merged = copy register
   register.undo_merge(merge)
-  for each, positions in histories {
-    expect register.positions(:filed(each)) == positions.filter(index => not left_out.has(index))
+  expect register.encounters.size == merged.encounters.size
+  for index, encounter in register.encounters {
+    latest = merged.encounters[index]
+    expected = if snapshot.before.encounters.get(index) is some(was)
+        and was.status is :filed(owner)
+        and snapshot.turtles.has(owner) {
+      was
+    } else if latest.status == :filed(merged.merges[merge].kept) {
+      Encounter { ..latest, status: :in_review }
+    } else {
+      latest
+    }
+
+    expect (encounter.sighting, encounter.status) == (expected.sighting, expected.status)
   }
 }
 
