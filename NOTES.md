@@ -3,15 +3,6 @@
 ## Open questions
 - **Are the biological figures right for this beach?** The brief gives none. Those in README.md are
   typical ones, chosen without a source to hand, and the project's biologist should check them.
-- **What should undoing a merge do with encounters that were entered after it?** Putting them in
-  either history would be a guess, and wouldn't restore it exactly. So they go back to review.
-- **Should undoing a merge also reverse what a person has done to its encounters since?** One may
-  have been discarded, given other tags, filed under another turtle or left in review. Putting it
-  back would overrule them, and could give a tag two owners. So it isn't put back, and the program
-  lists it before the undo and doesn't say that the histories are restored. If it was her only
-  encounter, filing it afterward gives her a new number. A corrected night, species, length or
-  nesting is kept too, and the undo only warns of that in general, since earlier values aren't
-  saved. The alternative is to save both histories at the merge, and put them back as they were.
 - **Should a correction that joins two turtles be a merge that can be undone?** If a turtle's only
   encounter is given another turtle's tag as well, it goes to review, and her number is given up.
   Filing it there isn't listed under Merges.
@@ -28,7 +19,9 @@
 1. A tag belongs to one turtle only.
 2. A turtle who comes back with any tag that she has ever worn is recognized.
 3. Tags that point to two known animals never merge them without review.
-4. Undoing a merge restores both histories exactly.
+4. When an undo goes through, each turtle has exactly the history that she had just before the
+   merge, whatever was done in between, and no other turtle's history changes. Only a merge that an
+   earlier version saved falls short of the first part, as below.
 5. Untagged turtles are never assumed to be the same animal.
 6. A changed species, a shrinking shell or too quick a second nest is questioned before it's filed.
 7. An encounter that the form says is saved isn't lost.
@@ -53,11 +46,17 @@
 - A merge that a later one builds on can only be undone after that one.
 - A correction that keeps a filed encounter's tags keeps its turtle, unless it makes a found tag a
   new one and she has other encounters. One that keeps a tag of hers and adds another turtle's goes
-  to review. Any other is filed afresh, and may get a new number. The earlier values aren't kept.
-- Undoing a merge gives back an encounter that was sent to review and filed under the merged turtle
-  again, and keeps a correction that didn't change its tags.
-- For a merge that an earlier version saved, the undo can't list an encounter that was discarded or
-  given other tags, or that the earlier version sent to review.
+  to review. Any other is filed afresh, and may get a new number. Only a merge keeps earlier values.
+- An undo puts back each encounter that the turtles had at the merge, with the values and tags that
+  it had then, even if it was since corrected, sent to review or discarded. The evidence, and
+  whatever else the merged turtle has by then, goes to review as it stands.
+- An undo is refused while one of those encounters, or a tag that it had then, is another turtle's.
+  The refusal names her, and the first such night or tag.
+- A merge that an earlier version saved has no copy of the histories. Undoing it gives back only the
+  encounters that are still with the merged turtle and have the same tags, keeps corrections, and
+  never says "restored". It lists the others, except that the very first version left no trace of
+  one that it discarded, gave other tags or sent to review.
+- Once this version has saved a file, an earlier one can't open it.
 - If taking an encounter out of a history breaks her chain of tags, the rest stay hers, with a warning.
 - If the file was changed elsewhere, the program reads it again and saves nothing. A new encounter
   stays on the form, and a correction is dropped. A damaged file is never saved over.

@@ -8,8 +8,8 @@ import ./outlook { Outlook, outlook }
 import ./questions { is_implausible }
 import ./records { Records }
 import ./register {
-  Encounter, Register, Status, TurtleId, is_stranger, is_surely, keeps_turtle, points_to_several,
-  with_discarded,
+  Encounter, Register, Status, Taken, TurtleId, is_stranger, is_surely, keeps_turtle,
+  points_to_several, with_discarded,
 }
 import ./review { Review }
 import ./roster { Profile }
@@ -289,7 +289,7 @@ fn App.return_from(edit self, ended: Correction) {
 }
 
 pub fn App.send_to_review(edit self, index: Size) {
-  Encounter { sighting, status, .. } = copy @register().encounters[index]
+  Encounter { sighting, status } = copy @register().encounters[index]
   if @save((edit register) => register.reopen(index, sighting)) is none { return }
   @notice = Notice { text: "The encounter of {sighting.night} is now in review." }
   @warn_of_broken_chain(status)
@@ -326,20 +326,37 @@ pub fn App.ask_to_undo(edit self, merge: Size) {
   if @register().merge_in_the_way(merge) is some(later) {
     text = "Undo merge {later + 1} first, since it builds on this one."
     @notice = Notice { text, is_problem: true }
+  } else if @register().taken_since(merge) is some(taken) {
+    text = "Can't undo merge {merge + 1}: {@describe(taken, merge)}."
+    @notice = Notice { text, is_problem: true }
   } else {
     @dialog = :confirm_undo(merge)
   }
 }
 
+fn App.describe(self, taken: Taken, merge: Size) -> Text {
+  match taken {
+    :tag(tag, turtle) => "{tag} is now {turtle}'s"
+    :encounter(index, turtle) => {
+      original = @register().merges[merge].originals.get(index) else panic("it was merged")
+      night = @register().encounters[index].sighting.night
+      redated = if night == original.sighting.night { "" } else { ", dated {night}" }
+      "the encounter of {original.sighting.night} is now {turtle}'s{redated}"
+    }
+  }
+}
+
 pub fn App.undo_merge(edit self, merge: Size) {
-  waiting = @queue.size
+  waiting = Set.of(@queue)
   left_out = @register().left_out_of_undo(merge).size
 
-  // allow(slow-guard): checking the list of merges costs far less than the save.
+  // allow(slow-guard): checking that it can be undone costs far less than the save.
   if @save((edit register) => register.undo_merge(merge)) is none { return }
-  returned = (@queue.size - waiting).with_noun("encounter", "encounters")
-  outcome = if left_out == 0 {
+  returned = @queue.count(index => not waiting.has(index)).with_noun("encounter", "encounters")
+  outcome = if @register().merges[merge].is_exact {
     "The histories are restored."
+  } else if left_out == 0 {
+    "Undone, with any corrections kept."
   } else {
     "Undone, but the histories lack {left_out.with_noun("encounter", "encounters")}."
   }

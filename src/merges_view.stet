@@ -54,8 +54,14 @@ fn undo_dialog(edit app: App, position: Size) {
   turtles = review.names([merge.kept] + merge.absorbed)
   left_out = app.register().left_out_of_undo(position)
   is_yes = confirm.ask("Undo merge {position + 1}?", "undo", () => {
-    exception = if left_out.is_empty() { "." } else { ", except:" }
-    ui.text("{turtles} get back the histories that they had{exception}")
+    if merge.is_exact {
+      ui.text("{turtles} get back the histories that they had.")
+    } else {
+      ui.text("An earlier version saved this merge, so any correction made since is kept.")
+      exception = if left_out.is_empty() { "." } else { ", except:" }
+      ui.text("{turtles} get back the encounters that it recorded{exception}")
+    }
+
     for index in left_out.first_items(most_listed) {
       encounter = app.register().encounters[index]
       text = "The encounter of {encounter.sighting.night} {why_left_out(encounter, merge.kept)}."
@@ -67,7 +73,6 @@ fn undo_dialog(edit app: App, position: Size) {
     }
 
     ui.text("The evidence, and any encounter filed since the merge, goes back to review.")
-    ui.text("Any correction made since the merge is kept.")
   }) else return
 
   if is_yes { app.undo_merge(position) } else { app.dialog = none }

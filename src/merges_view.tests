@@ -2,7 +2,7 @@ import io
 import system { FakeDisk }
 import ./driver { Driver, entry, entry_of }
 import ./register { Status }
-import ./samples { seen, turtle }
+import ./samples { merged_in_version_1, seen, turtle }
 
 with Fs, Disk, FileInfo, FileControl = FakeDisk.new()
 
@@ -40,35 +40,75 @@ test "an encounter that was sent to review and filed again still goes back to he
   expect user.statuses() == before
 }
 
-test "an undo that can't restore everything says so, before and after" {
+test "an undo is refused while one of the encounters is another turtle's" {
   var user = Driver.new([seen(0, "A1"), seen(12, "B2"), seen(24, "A1 B2"), seen(-2000, "C3")])
+  before = user.statuses()
+  (keys, ending) = each(("", "."), ("\x1b[A\x152026-07-14\r", ", dated 2026-07-14."))
+  expect user.press("\x1brayt\r\x1b[Bc{keys}\r\x15c3\x13").contains("Saved under Turtle 3.")
+  _ = user.press("mu")
+  expect user.app.notice?.text
+    == "Can't undo merge 1: the encounter of 2026-07-13 is now Turtle 3's{ending}"
+  expect user.app.dialog is none
+
+  expect user.press("t/c3\r\rxymuy").contains("The histories are restored.")
+  expect user.statuses() == before
+}
+
+test "the undo of an earlier version's merge says what it leaves out, before and after" {
+  io.save("t.json", merged_in_version_1)
+  var user = Driver.start()
+  _ = user.press(entry_of(seen(-2000, "C3")))
   (keys, reason, status) = each(
     ("xy", "is in review, and stays there", Status.in_review),
     ("xyrxy", "was discarded", :discarded),
-    ("c\r\rd4\x13", "was given other tags, and goes to review", :in_review),
-    ("c\r\x15c3\x13", "stays under Turtle 3", :filed(turtle(3))),
+    ("cg\r\rd4\x13", "was given other tags, and goes to review", :in_review),
+    ("cg\r\x15c3\x13", "stays under Turtle 3", :filed(turtle(3))),
   )
 
-  _ = user.press("\x1brayt\r\x1b[B{keys}")
+  _ = user.press("\x1bt\r\x1b[B{keys}")
   expect user.press("mu").contains("The encounter of 2026-07-13 {reason}.")
   screen = user.press("y")
   expect screen.contains("the histories lack 1 encounter.") and not screen.contains("restored")
   expect user.statuses() == [:filed(turtle(1)), status, :in_review, :filed(turtle(3))]
 }
 
-test "an undo says that it keeps a correction" {
-  var user = Driver.new([seen(0, "A1"), seen(12, "B2", species: :hawksbill), seen(24, "A1 B2")])
-  expect user.press("\x1brayt\r\x1b[Bcg\x13").contains("Saved under Turtle 1.")
-  expect user.press("mu").contains("Any correction made since the merge is kept.")
-  _ = user.press("y")
+test "it also lists an encounter that the earlier version discarded" {
+  discarded = `"discarded","before_merge":[]`
+  io.save("t.json", merged_in_version_1.replace(`{"filed":1},"before_merge":[[0,2]]`, discarded))
+  var user = Driver.start()
+  expect user.press("\x1bmu").contains("The encounter of 2026-07-13 was discarded.")
+}
+
+test "it keeps a correction, and doesn't say that the histories are restored" {
+  io.save("t.json", merged_in_version_1)
+  var user = Driver.start()
+  expect user.press("\x1bt\r\x1b[Bcg\x13").contains("Saved under Turtle 1.")
+
+  user = Driver.start()
+  expect user.press("\x1bmu").contains("any correction made since is kept.")
+  screen = user.press("y")
+  expect screen.contains("Undone, with any corrections kept.") and not screen.contains("restored")
+  expect user.statuses() == [:filed(turtle(1)), :filed(turtle(2)), :in_review]
   expect user.app.register().history(turtle(2)) == [seen(12, "B2", species: :green)]
+}
+
+test "it gives back what the undo of a later merge has brought back" {
+  io.save("t.json", merged_in_version_1)
+  var user = Driver.start()
+  _ = user.press(entry_of(seen(36, "C3")) + entry_of(seen(48, "A1 C3")) + "r\x1bray")
+  user.app.discard(1)
+  expect user.press("muy").contains("The histories are restored.")
+  _ = user.press("\x1b[Buy")
+  expect user.app.register().history(turtle(2)) == [seen(12, "B2", species: :hawksbill)]
 }
 
 test "a long list of what's left out still fits the dialog" {
   var user = Driver.new(List.filled(30, seen(0, "A1")) + [seen(12, "B2"), seen(24, "A1 B2")])
   _ = user.press("\x1bray")
+  io.save("t.json", io.read_text("t.json").replace(`"is_exact":true`, `"is_exact":false`))
+  user = Driver.start()
   for index in 0..30 { user.app.send_to_review(index) }
-  screen = user.press("mu")
+  screen = user.press("\x1bmu")
   expect screen.contains("And 22 more.") and screen.contains("go back")
 }
 

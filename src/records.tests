@@ -1,5 +1,5 @@
 import system { FakeDisk }
-import ./samples { register_of, seen, turtle }
+import ./samples { merged_in_version_1, register_of, seen, turtle }
 import ./sighting { Sighting }
 
 with Fs, Disk, FileInfo, FileControl = FakeDisk.new()
@@ -20,14 +20,30 @@ test "a merge can be undone after the file is opened again" {
   before = copy records.register.encounters
   _ = records.change((edit r) => r.merge(2))
 
-  merged = io.read_text("t.json")
-  (good, bad) = each(("B1", "A1"), ("[[0,2]]", "[[1,2]]"))
-  io.save("bad.json", merged.replace(good, bad))
-  expect Records.open("bad.json") fails Unreadable { .. }
-
   records = Records.open("t.json")
   records.change((edit r) => r.undo_merge(0))
   expect Records.open("t.json").register.encounters == before
+}
+
+test "a file is refused if undoing its merge would make no sense" {
+  var records = Records.open("t.json")
+  for tags in ["A1", "B1", "A1/B1"] { records.add(seen(0, tags)) }
+  _ = records.change((edit r) => r.merge(2))
+  (good, bad) = each(
+    ("B1", "A1"),
+    (`"originals":[[0,`, `"originals":[[3,`),
+    (`"absorbed":[2]`, `"absorbed":[]`),
+    (`"last_turtle":2`, `"last_turtle":1`),
+  )
+
+  io.save("t.json", io.read_text("t.json").replace(good, bad))
+  expect Records.open("t.json") fails Unreadable { .. }
+}
+
+test "so is one of the first version" {
+  (good, bad) = each(("B2", "A1"), ("[[0,2]]", "[[1,2]]"), ("[[0,2]]", "[[0,3]]"))
+  io.save("t.json", merged_in_version_1.replace(good, bad))
+  expect Records.open("t.json") fails Unreadable { .. }
 }
 
 test "a save that fails changes nothing, and trying again saves it once" {
@@ -113,19 +129,13 @@ test "a damaged file is refused, and never saved over" {
 }
 
 test "a merge in a file from before merges listed their encounters can be undone" {
+  io.save("t.json", merged_in_version_1.replace(`"joined":[0,1],`, ""))
   var records = Records.open("t.json")
-  for tags in ["A1", "B1", "A1/B1"] { records.add(seen(0, tags)) }
-  _ = records.change((edit r) => r.merge(2))
-  (before, some(after)) =
-    io.read_text("t.json").cut_text(`"joined":[0,1],`) else panic("it's there")
-  io.save("t.json", "{before}{after}")
-
-  records = Records.open("t.json")
   expect records.register.left_out_of_undo(0).is_empty()
   records.change((edit r) => r.reopen(0, seen(0, "A1")))
   expect records.register.left_out_of_undo(0) == [0]
   records.change((edit r) => r.undo_merge(0))
-  expect records.register.history(turtle(2)) == [seen(0, "B1")]
+  expect records.register.history(turtle(2)) == [seen(12, "B2", species: :hawksbill)]
 }
 
 test "a file that can't be read isn't taken for an empty one" {

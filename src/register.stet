@@ -1,7 +1,7 @@
 // Every encounter, and which turtle it's filed under. A turtle is nothing but her encounters, and a
 // tag is hers if it's on one of them. So a chain of old and replacement tags needs no links of its
 // own: the encounter that has both tags is the link.
-part register_file
+part register_file, register_upgrade
 
 import json { Json }
 import ./sighting { Reading, Sighting, is_in_order_of_night }
@@ -17,20 +17,20 @@ pub TurtleId is Shown {
 // in the file, and counts for nothing.
 pub type Status = filed(TurtleId) | in_review | discarded
 
-pub data Encounter {
-  sighting: Sighting,
-  status: Status = :in_review,
-  // For each merge that it has been through, by position, the turtle that it was under before.
-  before_merge: Map<Size, TurtleId> = Map(),
-}
+pub data Encounter { sighting: Sighting, status: Status = :in_review }
 
 // `evidence` is the sighting whose tags pointed to all of these turtles.
 pub data Merge {
   kept: TurtleId,
   absorbed: List<TurtleId>,
   evidence: Sighting,
-  // The positions of the encounters that they had. An older file doesn't say.
-  joined: List<Size> = [],
+  // The encounters that they had, by position, as they were just before the merge.
+  originals: Map<Size, Encounter>,
+  // False for a merge from the file's first version, which only saved whose each encounter was. Its
+  // originals have the values from when the file was upgraded.
+  is_exact: Bool = true,
+  // The positions of the encounters for which that version no longer knew even that.
+  forgotten: List<Size> = [],
   is_undone: Bool = false,
 }
 
@@ -39,14 +39,19 @@ pub type Register {
   pub readonly merges: List<Merge> = [],
   last_turtle: Size = 0,
 }
-  // A tag belongs to one turtle only, and still would if a merge were undone.
-  claim every a in @encounters {
-    every b in @encounters { agree(a, b) }
-  }
-  claim every encounter in @encounters { is_numbered_within(encounter, @last_turtle, @merges.size) }
+  // A tag belongs to one turtle only.
+  claim all_agree(@encounters)
+  claim every encounter in @encounters { is_numbered_within(encounter, @last_turtle) }
+  claim every merge in @merges { has_sound_originals(merge, @encounters.size, @last_turtle) }
   // No encounter is ever removed, and a number that was given out stays taken.
   claim every method {
     @encounters.size >= old @encounters.size and @last_turtle >= old @last_turtle
+  }
+  // Whatever is done after a merge, its record of the histories stays as it was made.
+  claim every method {
+    @merges.size >= old @merges.size and every at, was in old @merges {
+      identical(@merges[at], Merge { ..was, is_undone: @merges[at].is_undone })
+    }
   }
 
 spec fn share_a_tag(a: [Reading], b: [Reading]) -> Bool {
@@ -57,16 +62,28 @@ spec fn share_a_tag(a: [Reading], b: [Reading]) -> Bool {
 
 spec fn agree(a: Encounter, b: Encounter) -> Bool {
   if share_a_tag(a.sighting.readings, b.sighting.readings) {
-    (if a.status is :filed(first) and b.status is :filed(second) { first == second })
-      and every merge, first in a.before_merge {
-        if b.before_merge.get(merge) is some(second) { first == second }
-      }
+    if a.status is :filed(first) and b.status is :filed(second) { first == second }
   }
 }
 
-spec fn is_numbered_within(encounter: Encounter, last: Int, merges: Int) -> Bool {
-  (if encounter.status is :filed(turtle) { Int(turtle) <= last })
-    and every merge, turtle in encounter.before_merge { merge < merges and Int(turtle) <= last }
+spec fn all_agree(encounters: [Encounter]) -> Bool {
+  every a in encounters {
+    every b in encounters { agree(a, b) }
+  }
+}
+
+spec fn is_numbered_within(encounter: Encounter, last: Int) -> Bool {
+  if encounter.status is :filed(turtle) { Int(turtle) <= last }
+}
+
+// Putting them back would give no tag two owners, and no encounter to a turtle who wasn't merged.
+spec fn has_sound_originals(merge: Merge, encounters: Int, last: Int) -> Bool {
+  every index, original in merge.originals {
+    index < encounters
+      and merge.is_about(original)
+      and is_numbered_within(original, last)
+      and every _, other in merge.originals { agree(original, other) }
+  }
 }
 
 pub spec fn has_worn(encounters: [Encounter], turtle: TurtleId, tag: Tag) -> Bool {
@@ -116,11 +133,8 @@ pub spec fn is_stranger(encounters: [Encounter], readings: [Reading]) -> Bool {
   }
 }
 
-// No encounter is filed under this number, or would be if a merge were undone.
 spec fn is_unused(encounters: [Encounter], turtle: TurtleId) -> Bool {
-  every encounter in encounters {
-    encounter.status != :filed(turtle) and every _, was in encounter.before_merge { was != turtle }
-  }
+  every encounter in encounters { encounter.status != :filed(turtle) }
 }
 
 pub fn Register.new() -> Register { Register {} }
@@ -345,28 +359,12 @@ pub fn Register.turtle_kept(self, index: Size, readings: [Reading]) -> TurtleId?
   if has_same_links or is_alone { turtle } else { none }
 }
 
-// While its tags are the same, an encounter remembers whose it was before each merge, so that it
-// can be filed again and still go back to her. Other tags could be another turtle's.
-fn Encounter.reopened(self, sighting: Sighting) -> Encounter {
-  if not @has_same_tags(sighting.readings) { return Encounter { sighting } }
-  Encounter { sighting, before_merge: @before_merge }
-}
-
-spec fn remembers_merges(before: Encounter, after: Encounter) -> Bool {
-  if have_same_tags(before.sighting.readings, after.sighting.readings) {
-    identical(after.before_merge, before.before_merge)
-  } else {
-    after.before_merge.is_empty()
-  }
-}
-
 // Replaces a sighting that was entered wrongly. Unless it keeps its turtle, it's filed afresh.
 pub fn Register.correct(edit self, index: Size, sighting: Sighting) -> Status {
   require index < @encounters.size
 
   claim is_same_except(old @encounters, @encounters, index) and @merges == old @merges
   claim @encounters[index].sighting == sighting and @encounters[index].status == result
-  claim remembers_merges((old @encounters)[index], @encounters[index])
   claim if result is :filed(turtle) and result != (old @encounters)[index].status {
     is_known_or_next(old self, sighting.readings, turtle)
   }
@@ -390,10 +388,9 @@ pub fn Register.correct(edit self, index: Size, sighting: Sighting) -> Status {
     return :filed(turtle)
   }
 
-  reopened = @encounters[index].reopened(sighting)
   @discard(index)
   status = @status_for(sighting.readings)
-  @encounters[index] = Encounter { ..reopened, status }
+  @encounters[index] = Encounter { sighting, status }
   status
 }
 
@@ -403,9 +400,8 @@ pub fn Register.reopen(edit self, index: Size, sighting: Sighting) {
 
   claim is_same_except(old @encounters, @encounters, index) and @merges == old @merges
   claim @encounters[index].sighting == sighting and @encounters[index].status is :in_review
-  claim remembers_merges((old @encounters)[index], @encounters[index])
 
-  @encounters[index] = @encounters[index].reopened(sighting)
+  @encounters[index] = Encounter { sighting }
 }
 
 pub spec fn with_discarded(encounters: [Encounter], index: Int) -> [Encounter] {
@@ -418,10 +414,9 @@ pub fn Register.discard(edit self, index: Size) {
 
   claim identical(@encounters[..], with_discarded(old @encounters, index))
   claim is_same_except(old @encounters, @encounters, index) and @merges == old @merges
-  claim @encounters[index].status is :discarded and @encounters[index].before_merge.is_empty()
+  claim @encounters[index].status is :discarded
 
-  edit encounter = @encounters[index]
-  (encounter.status, encounter.before_merge) = (:discarded, Map())
+  @encounters[index].status = :discarded
 }
 
 // Makes one turtle of all those that a reviewed encounter's tags point to, and files it under her.
@@ -430,7 +425,7 @@ pub fn Register.merge(edit self, index: Size) -> TurtleId {
   require @is_in_review(index)
 
   claim has_same_sightings(old @encounters, @encounters)
-  claim keeps_other_merges(old @encounters, @encounters, old @merges.size)
+  claim is_record_of(@merges[old @merges.size], old @encounters)
   claim @merges.size == old @merges.size + 1 and @merges[old @merges.size].kept == result
   claim @merges[..old @merges.size] == old @merges and @can_undo(old @merges.size)
   claim identical(@encounters[index], Encounter {
@@ -440,7 +435,7 @@ pub fn Register.merge(edit self, index: Size) -> TurtleId {
 
   claim every turtle: TurtleId {
     is_joined = points_to(old @encounters, (old @encounters)[index].sighting.readings, turtle)
-    is_joined == involves(@merges[old @merges.size], turtle)
+    is_joined == @merges[old @merges.size].involves(turtle)
       and if is_joined { Int(result) <= Int(turtle) }
   }
 
@@ -448,8 +443,6 @@ pub fn Register.merge(edit self, index: Size) -> TurtleId {
     readings = (old @encounters)[index].sighting.readings
     if was.status is :filed(turtle) and points_to(old @encounters, readings, turtle) {
       @encounters[i].status == :filed(result)
-        and @encounters[i].before_merge.get(old @merges.size) == turtle
-        and @merges[old @merges.size].joined.has(i)
     } else {
       i == index or identical(@encounters[i], was)
     }
@@ -458,24 +451,32 @@ pub fn Register.merge(edit self, index: Size) -> TurtleId {
   evidence = @encounters[index].sighting
   turtles = @owners(evidence.readings)
   kept = turtles.min_by(turtle => Int(turtle)) else panic("a merge needs turtles")
-  merge = @merges.size
   absorbed = turtles.filter(turtle => turtle != kept)
-  @merges.push(Merge { kept, absorbed, evidence, joined: @positions_under(turtles) })
-  @encounters = @encounters.map(encounter => encounter.merged(merge, turtles, kept))
+  @merges.push(Merge { kept, absorbed, evidence, originals: @encounters_under(turtles) })
+  @encounters = @encounters.map(encounter => encounter.merged(turtles, kept))
   @accept(index)
 }
 
-fn Register.positions_under(self, turtles: [TurtleId]) -> List<Size> {
+fn Register.encounters_under(self, turtles: [TurtleId]) -> Map<Size, Encounter> {
   claim every i, encounter in @encounters {
     result.has(i) == (encounter.status is :filed(turtle) and turtles.has(turtle))
   }
 
-  var positions = List<Size>()
+  claim every i, encounter in result { @encounters.get(i) == encounter }
+
+  var found = Map<Size, Encounter>()
   for index, encounter in @encounters {
-    if encounter.status is :filed(turtle) and turtles.has(turtle) { positions.push(index) }
+    if encounter.status is :filed(turtle) and turtles.has(turtle) { found[index] = encounter }
   }
 
-  positions
+  found
+}
+
+// Its originals are all that its turtles had among these encounters, and nothing else.
+spec fn is_record_of(merge: Merge, encounters: [Encounter]) -> Bool {
+  merge.is_exact
+    and (every i, encounter in encounters { merge.originals.has(i) == merge.is_about(encounter) })
+    and every i, original in merge.originals { encounters.get(i) == original }
 }
 
 spec fn has_same_sightings(before: [Encounter], after: [Encounter]) -> Bool {
@@ -483,75 +484,131 @@ spec fn has_same_sightings(before: [Encounter], after: [Encounter]) -> Bool {
     and every i in 0..before.size { after[i].sighting == before[i].sighting }
 }
 
-spec fn keeps_other_merges(before: [Encounter], after: [Encounter], merge: Int) -> Bool {
-  after.size == before.size and every i in 0..before.size {
-    every other: Size {
-      other == merge or after[i].before_merge.get(other) == before[i].before_merge.get(other)
-    }
-  }
-}
-
-fn Encounter.merged(self, merge: Size, turtles: [TurtleId], kept: TurtleId) -> Encounter {
+fn Encounter.merged(self, turtles: [TurtleId], kept: TurtleId) -> Encounter {
   var moved = copy self
-  if @status is :filed(turtle) and turtles.has(turtle) {
-    moved.status = :filed(kept)
-    moved.before_merge[merge] = turtle
-  }
-
+  if @status is :filed(turtle) and turtles.has(turtle) { moved.status = :filed(kept) }
   moved
 }
 
-spec fn involves(merge: Merge, turtle: TurtleId) -> Bool {
-  merge.kept == turtle or merge.absorbed.has(turtle)
+fn Merge.involves(self, turtle: TurtleId) -> Bool { @kept == turtle or @absorbed.has(turtle) }
+
+// The encounter is filed under one of its turtles.
+fn Merge.is_about(self, encounter: Encounter) -> Bool {
+  encounter.status is :filed(turtle) and @involves(turtle)
 }
 
 spec fn builds_on(later: Merge, earlier: Merge) -> Bool {
-  not later.is_undone and involves(later, earlier.kept)
+  not later.is_undone and later.involves(earlier.kept)
 }
 
 // The latest merge that builds on this one, and so has to be undone first.
 pub fn Register.merge_in_the_way(self, merge: Size) -> Size? {
   kept = @merges[merge].kept
-  latest = try @merges.find_last_where(other => {
-    not other.is_undone and (other.kept == kept or other.absorbed.has(kept))
-  })
-
+  latest = try @merges.find_last_where(other => not other.is_undone and other.involves(kept))
   if latest > merge { latest } else { none }
+}
+
+// One of a merge's originals, by position, or a tag that was on one, and who has it now.
+pub type Taken = encounter(Size, TurtleId) | tag(Tag, TurtleId)
+
+// Undoing the merge would take this from a turtle who had no part in it.
+spec fn would_take(merge: Merge, encounters: [Encounter], taken: Taken) -> Bool {
+  merge.is_exact and match taken {
+    :encounter(index, turtle) => not merge.involves(turtle)
+      and merge.originals.has(index)
+      and encounters.get(index)?.status == :filed(turtle)
+    :tag(tag, turtle) => not merge.involves(turtle)
+      and has_worn(encounters, turtle, tag)
+      and any _, original in merge.originals { original.sighting.has_tag(tag) }
+  }
+}
+
+spec fn takes_nothing(merge: Merge, encounters: [Encounter]) -> Bool {
+  if merge.is_exact {
+    every i, encounter in encounters {
+      if encounter.status is :filed(turtle) and not merge.involves(turtle) {
+        not merge.originals.has(i) and every _, original in merge.originals {
+          not share_a_tag(original.sighting.readings, encounter.sighting.readings)
+        }
+      }
+    }
+  }
+}
+
+// The first thing that undoing a merge would take from another turtle.
+pub fn Register.taken_since(self, merge: Size) -> Taken? {
+  require merge < @merges.size
+
+  claim (result is none) == takes_nothing(@merges[merge], @encounters)
+  claim if result is some(taken) { would_take(@merges[merge], @encounters, taken) }
+
+  made = @merges[merge]
+  if not made.is_exact { return none }  // It only gives back what the merged turtle still has.
+  for index, original in made.originals {
+    if @encounters[index].status is :filed(turtle) and not made.involves(turtle) {
+      return :encounter(index, turtle)
+    }
+
+    for reading in original.sighting.readings {
+      if @owner(reading.tag) is some(turtle) and not made.involves(turtle) {
+        return :tag(reading.tag, turtle)
+      }
+    }
+  }
+
+  none
 }
 
 pub fn Register.can_undo(self, merge: Size) -> Bool {
   claim result
     == (merge < @merges.size
       and not @merges[merge].is_undone
+      and takes_nothing(@merges[merge], @encounters)
       and every later in merge + 1..@merges.size { not builds_on(@merges[later], @merges[merge]) })
 
-  merge < @merges.size and not @merges[merge].is_undone and @merge_in_the_way(merge) is none
+  merge < @merges.size
+    and not @merges[merge].is_undone
+    and @merge_in_the_way(merge) is none
+    and @taken_since(merge) is none
 }
 
-// The encounters that a merge joined, but that undoing it wouldn't give back. A person has since
-// taken each out of the merged turtle's history, or given it other tags.
+// What undoing this merge gives back in place of the encounter that's now at that position. If the
+// values at the merge aren't known, the encounter keeps its own, and only goes back if it's still
+// with the merged turtle and has the same tags.
+fn Merge.given_back(self, index: Size, now: Encounter) -> Encounter? {
+  original = try @originals.get(index)
+  if @is_exact { return original }
+  if now.status != :filed(@kept) or not now.has_same_tags(original.sighting.readings) {
+    return none
+  }
+
+  Encounter { ..now, status: original.status }
+}
+
+// The encounters that a merge joined, but that undoing it wouldn't give back.
 pub fn Register.left_out_of_undo(self, merge: Size) -> List<Size> {
   require merge < @merges.size
 
   claim every i, encounter in @encounters {
-    is_remembered = encounter.before_merge.has(merge)
-    goes_back = is_remembered and encounter.status == :filed(@merges[merge].kept)
-    result.has(i) == ((is_remembered or @merges[merge].joined.has(i)) and not goes_back)
+    made = @merges[merge]
+    was_joined = made.originals.has(i) or made.forgotten.has(i)
+    result.has(i) == (was_joined and made.given_back(i, encounter) is none)
   }
 
-  Merge { kept, joined, .. } = @merges[merge]
+  made = @merges[merge]
   var left_out = List<Size>()
   for index, encounter in @encounters {
-    is_left_out = if encounter.before_merge.has(merge) {
-      encounter.status != :filed(kept)
-    } else {
-      joined.has(index)
-    }
-
-    if is_left_out { left_out.push(index) }
+    was_joined = made.originals.has(index) or made.forgotten.has(index)
+    if was_joined and made.given_back(index, encounter) is none { left_out.push(index) }
   }
 
   left_out
+}
+
+// She has the same encounters in both, with the same values and tags.
+spec fn has_same_history(a: [Encounter], b: [Encounter], turtle: TurtleId) -> Bool {
+  (every i, encounter in a { encounter.status != :filed(turtle) or b.get(i) == encounter })
+    and every i, encounter in b { encounter.status != :filed(turtle) or a.get(i) == encounter }
 }
 
 // Gives each turtle back the history that she had. What was filed under the merged turtle since,
@@ -559,36 +616,42 @@ pub fn Register.left_out_of_undo(self, merge: Size) -> List<Size> {
 pub fn Register.undo_merge(edit self, merge: Size) {
   require @can_undo(merge)
 
-  claim has_same_sightings(old @encounters, @encounters)
-  claim keeps_other_merges(old @encounters, @encounters, merge)
-  claim @merges
-    == (old @merges).with_item_at(merge, Merge { ..(old @merges)[merge], is_undone: true })
-  claim every i, was in old @encounters {
-    if was.status != :filed((old @merges)[merge].kept) {
-      identical(@encounters[i], was)
-    } else if was.before_merge.get(merge) is some(turtle) {
-      @encounters[i].status == :filed(turtle) and not @encounters[i].before_merge.has(merge)
-    } else {
-      @encounters[i].status is :in_review and not @encounters[i].before_merge.has(merge)
+  spec made = (old @merges)[merge]
+  claim @merges == (old @merges).with_item_at(merge, Merge { ..made, is_undone: true })
+  claim @encounters.size == old @encounters.size
+
+  // Each of its turtles has exactly the history that she had just before the merge.
+  claim every before: List<Encounter> {
+    every turtle: TurtleId {
+      if is_record_of(made, before) and made.involves(turtle) {
+        has_same_history(before, @encounters, turtle)
+      }
     }
   }
 
-  kept = @merges[merge].kept
-  @encounters = @encounters.map(encounter => encounter.unmerged(merge, kept))
+  claim every turtle: TurtleId {
+    made.involves(turtle) or has_same_history(old @encounters, @encounters, turtle)
+  }
+
+  claim every i, was in old @encounters {
+    if made.given_back(i, was) is some(original) {
+      @encounters[i] == original
+    } else if made.is_about(was) {
+      @encounters[i] == Encounter { ..was, status: :in_review }
+    } else {
+      @encounters[i] == was
+    }
+  }
+
+  undone = @merges[merge]
+  @encounters =
+    List.filled_by(@encounters.size, index => undone.unmerged(index, @encounters[index]))
   @merges[merge].is_undone = true
 }
 
-fn Encounter.unmerged(self, merge: Size, kept: TurtleId) -> Encounter {
-  var moved = copy self
-  if @status == :filed(kept) {
-    moved.status = if moved.before_merge.swap_remove(merge) is some(turtle) {
-      :filed(turtle)
-    } else {
-      :in_review
-    }
-  }
-
-  moved
+fn Merge.unmerged(self, index: Size, now: Encounter) -> Encounter {
+  if @given_back(index, now) is some(original) { return original }
+  if @is_about(now) { Encounter { ..now, status: :in_review } } else { now }
 }
 
 // Undoing a merge leaves every encounter exactly as it was before.
@@ -600,35 +663,6 @@ pub fn merge_is_reversible(before: Register, index: Size) -> Bool {
   var register = copy before
   _ = register.merge(index)
   register.undo_merge(before.merges.size)
-  prove every i, was in before.encounters { register.encounters[i].status == was.status }
-  prove every i, was in before.encounters {
-    register.encounters[i].before_merge == was.before_merge
-  }
-
-  register.encounters == before.encounters
-}
-
-// So it does if one of hers was meanwhile sent to review, and filed under her again.
-pub fn merge_is_reversible_after_refiling(before: Register, index: Size, refiled: Size) -> Bool {
-  require before.is_in_review(index), refiled < before.encounters.size
-
-  claim result
-
-  var register = copy before
-  kept = register.merge(index)
-  if register.encounters[refiled].status != :filed(kept) { return true }
-  spec merged = register.encounters
-  register.reopen(refiled, register.encounters[refiled].sighting)
-  if register.accept(refiled) != kept { return true }
-
-  // From here it's as if the encounter had never left.
-  prove identical(register.encounters, merged)
-  register.undo_merge(before.merges.size)
-  prove every i, was in before.encounters { register.encounters[i].status == was.status }
-  prove every i, was in before.encounters {
-    register.encounters[i].before_merge == was.before_merge
-  }
-
   register.encounters == before.encounters
 }
 

@@ -71,17 +71,14 @@ test "a merge that builds on another is undone first, and an unrelated one needn
   expect register.encounters == before.encounters
 }
 
-test "an encounter that's filed again with the same tags goes back when the merge is undone" {
+test "an encounter that's filed again goes back as it was when the merge is undone" {
   before = register_of([seen(0, "A1"), seen(1, "B1"), seen(12, "A1/B1")])
-  expect merge_is_reversible_after_refiling(before, 2, each(0..3))
-
   var register = copy before
   _ = register.merge(2)
   register.reopen(1, seen(1, "B1", 90.0))
-  expect register.correct(1, seen(1, "/B1", 99.0)) == :filed(turtle(1))
+  expect register.correct(1, seen(1, each("/B1", "A1/C1"), 99.0)) == :filed(turtle(1))
   register.undo_merge(0)
-  expect register.history(turtle(1)) == [seen(0, "A1")]
-  expect register.history(turtle(2)) == [seen(1, "/B1", 99.0)]
+  expect register.encounters == before.encounters
 }
 
 test "a correction that keeps the tags keeps the turtle" {

@@ -44,3 +44,21 @@ pub fn register_of(sightings: [Sighting]) -> Register {
   for sighting in sightings { _ = register.record(sighting) }
   register
 }
+
+// As the file's first version saved it: a green with A1 on July 1 and a hawksbill with B2 on July
+// 13, merged by both tags on July 25.
+pub const merged_in_version_1 = `
+  {"last_turtle":2,"encounters":[
+  {"sighting":{"night":"2026-07-01","species":"green","scars":[],"nested":"no",
+    "readings":[{"tag":"A1","side":"left","is_new":false}]},
+    "status":{"filed":1},"before_merge":[[0,1]]},
+  {"sighting":{"night":"2026-07-13","species":"hawksbill","scars":[],"nested":"no",
+    "readings":[{"tag":"B2","side":"left","is_new":false}]},
+    "status":{"filed":1},"before_merge":[[0,2]]},
+  {"sighting":{"night":"2026-07-25","species":"green","scars":[],"nested":"no",
+    "readings":[{"tag":"A1","side":"left","is_new":false},{"tag":"B2","side":"left","is_new":false}]},
+    "status":{"filed":1},"before_merge":[]}],
+  "merges":[{"kept":1,"absorbed":[2],"joined":[0,1],"is_undone":false,
+    "evidence":{"night":"2026-07-25","species":"green","scars":[],"nested":"no",
+    "readings":[{"tag":"A1","side":"left","is_new":false},{"tag":"B2","side":"left","is_new":false}]}}]}
+  `
