@@ -4,8 +4,9 @@ import extra/tui { Style }
 import ./app { App }
 import ./assessment_view
 import ./confirm
-import ./register { Encounter, Merge, TurtleId }
+import ./register { Encounter, Merge, Reversal, TurtleId }
 import ./review
+import ./sighting_table
 
 const columns = [
   ui.TableColumn { title: "Merge", width: :fixed(5) },
@@ -14,8 +15,8 @@ const columns = [
   ui.TableColumn { title: "", width: :fixed(6) },
 ]
 
-// The dialog has to fit the screen.
-const most_listed = 8
+// The dialog has to fit the screen, so a longer list scrolls.
+const most_rows = 10
 
 pub fn show(edit app: App) {
   count = app.register().merges.size
@@ -52,30 +53,49 @@ fn undo_dialog(edit app: App, position: Size) {
 
   merge = app.register().merges[position]
   turtles = review.names([merge.kept] + merge.absorbed)
-  left_out = app.register().left_out_of_undo(position)
+  notes = if merge.is_exact {
+    app.register().reversals(position).filter_map(reversal => how_it_changes(reversal))
+  } else {
+    app.register().left_out_of_undo(position).map(index => {
+      encounter = app.register().encounters[index]
+      "The encounter of {encounter.sighting.night} {why_left_out(encounter, merge.kept)}."
+    })
+  }
+
   is_yes = confirm.ask("Undo merge {position + 1}?", "undo", () => {
+    count = notes.size.with_noun("encounter", "encounters")
     if merge.is_exact {
       ui.text("{turtles} get back the histories that they had.")
     } else {
       ui.text("An earlier version saved this merge, so any correction made since is kept.")
-      exception = if left_out.is_empty() { "." } else { ", except:" }
-      ui.text("{turtles} get back the encounters that it recorded{exception}")
-    }
-
-    for index in left_out.first_items(most_listed) {
-      encounter = app.register().encounters[index]
-      text = "The encounter of {encounter.sighting.night} {why_left_out(encounter, merge.kept)}."
-      assessment_view.bullet("!", text, :yellow)
-    }
-
-    if left_out.size > most_listed {
-      assessment_view.bullet("!", "And {left_out.size - most_listed} more.", :yellow)
+      ui.text("{turtles} get back the encounters that it recorded.")
     }
 
     ui.text("The evidence, and any encounter filed since the merge, goes back to review.")
+    if notes.is_empty() { return }
+    effect = if merge.is_exact { "will change back" } else { "won't go back" }
+    ui.text("{count} {effect}. The arrows scroll a long list.", style: Style { bold: true })
+    ui.scroll_list("notes", notes.size, height: :at_most(most_rows), at => {
+      assessment_view.bullet("!", notes[at], :yellow)
+    })
   }) else return
 
   if is_yes { app.undo_merge(position) } else { app.dialog = none }
+}
+
+// It's none if the two only differ in how a file that was edited by hand ordered the sides.
+fn how_it_changes(reversal: Reversal) -> Text? {
+  Reversal { now, original } = reversal
+  :filed(turtle) = original.status else panic("an original is in a history")
+  var changes = sighting_table.changes_back(now.sighting, original.sighting)
+  match now.status {
+    :in_review => changes.insert(0, "comes back from review")
+    :discarded => changes.insert(0, "was discarded, and comes back")
+    :filed(_) => {}
+  }
+
+  if changes.is_empty() { return none }
+  "{original.sighting.night} of {turtle}: {changes.join("; ")}."
 }
 
 fn why_left_out(encounter: Encounter, kept: TurtleId) -> Text {

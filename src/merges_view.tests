@@ -1,8 +1,10 @@
 import io
 import system { FakeDisk }
 import ./driver { Driver, entry, entry_of }
+import ./records { Records }
 import ./register { Status }
 import ./samples { merged_in_version_1, seen, turtle }
+import ./sighting { Sighting }
 
 with Fs, Disk, FileInfo, FileControl = FakeDisk.new()
 
@@ -102,14 +104,49 @@ test "it gives back what the undo of a later merge has brought back" {
   expect user.app.register().history(turtle(2)) == [seen(12, "B2", species: :hawksbill)]
 }
 
-test "a long list of what's left out still fits the dialog" {
-  var user = Driver.new(List.filled(30, seen(0, "A1")) + [seen(12, "B2"), seen(24, "A1 B2")])
+test "all of a long list can be read before the undo, and the dialog still fits" {
+  visits = List.filled_by(30, day => seen(day, "A1"))
+  var user = Driver.new(visits + [seen(42, "B2"), seen(54, "A1 B2")])
   _ = user.press("\x1bray")
-  io.save("t.json", io.read_text("t.json").replace(`"is_exact":true`, `"is_exact":false`))
+  is_exact = each(true, false)
+  io.save("t.json", io.read_text("t.json").replace(`"is_exact":true`, "\"is_exact\":{is_exact}"))
   user = Driver.start()
   for index in 0..30 { user.app.send_to_review(index) }
+
+  var screen = user.press("\x1bmu")
+  expect screen.contains(if is_exact { "30 encounters will change" } else { "30 encounters won't" })
+  for visit in visits {
+    expect screen.contains("{visit.night}") and screen.contains("escape go back")
+    screen = user.press("\x1b[B")
+  }
+
+  expect user.press("y").contains("went back to review.")
+}
+
+test "an undo lists each value that changes back, and no encounter that only changes turtle" {
+  original = Sighting { ..seen(12, "+B2/C3", 101.5, :yes, :olive_ridley), scars: [:left] }
+  var user = Driver.new([seen(0, "A1"), original, seen(24, "A1 B2")])
+  expect not user.press("\x1braymu").contains("change back")
+
+  var records = Records.open("t.json")
+  _ = records.change((edit register) => register.correct(1, seen(13, "A1")))
+  user = Driver.start()
   screen = user.press("\x1bmu")
-  expect screen.contains("And 22 more.") and screen.contains("go back")
+  expect screen.contains("1 encounter will change back.")
+  expect screen.replace("│", " ")
+    .words()
+    .list()
+    .join(" ")
+    .contains(
+      [
+        "2026-07-13 of Turtle 2: night from 2026-07-14 back to 2026-07-13",
+        "species from green back to olive ridley",
+        "left from A1 back to scar +B2",
+        "right from none back to C3",
+        "shell from none back to 101.5 cm",
+        "nested from no back to yes.",
+      ].join("; ")
+    )
 }
 
 test "an undo that can't be saved isn't said to be done" {
@@ -129,18 +166,26 @@ test "an undo reverses a correction that was made to fit the merge, after a rest
   expect user.sightings()[1].species == :green
 
   user = Driver.start()
-  expect user.press("\x1bmuy").contains("The histories are restored.")
+  screen = user.press("\x1bmu")
+  expect screen.contains("1 encounter will change back.")
+  expect screen.contains("2026-07-13 of Turtle 2: species from green back to hawksbill.")
+  expect user.press("y").contains("The histories are restored.")
   expect user.sightings() == before
   expect user.statuses() == [:filed(turtle(1)), :filed(turtle(2)), :in_review]
 }
 
 test "an undo gives back an encounter that was left in review, or discarded as a duplicate" {
   var user = Driver.new([seen(0, "+AA1"), seen(0, "/+BB2"), seen(24, "AA1/BB2")])
-  (keys, status) = each(("xy", Status.in_review), ("xyrxy", :discarded))
+  (keys, status, change) = each(
+    ("xy", Status.in_review, "comes back from review"),
+    ("xyrxy", :discarded, "was discarded, and comes back"),
+  )
+
   _ = user.press("\x1brayt\r\x1b[B{keys}")
   expect user.statuses()[1] == status
 
-  screen = user.press("muy")
+  expect user.press("mu").contains("2026-07-01 of Turtle 2: {change}.")
+  screen = user.press("y")
   expect user.statuses() == [:filed(turtle(1)), :filed(turtle(2)), :in_review]
   expect screen.contains("The histories are restored. 1 encounter went back to review.")
 }
@@ -156,7 +201,8 @@ test "an undo is refused while one of the old tags is another turtle's" {
   expect io.read_text("t.json") == file
 
   expect user.press("t/bb3\r\rc\r\r\x15cc7\x13").contains("Saved under Turtle 4.")
-  expect user.press("muy").contains("The histories are restored.")
+  expect user.press("mu").contains("2026-07-13 of Turtle 2: right from +BB2 back to +BB2 +BB3.")
+  expect user.press("y").contains("The histories are restored.")
   expect user.app.register().history(turtle(2)) == [seen(12, "/+BB2 +BB3")]
   expect user.app.register().history(turtle(4)) == [seen(31, "+CC7")]
 }

@@ -605,6 +605,38 @@ pub fn Register.left_out_of_undo(self, merge: Size) -> List<Size> {
   left_out
 }
 
+// An encounter that an undo would change back, and what it would become.
+pub data Reversal { now: Encounter, original: Encounter }
+
+// There's one for each encounter that would lose a correction, leave review or stop being
+// discarded.
+pub fn Register.reversals(self, merge: Size) -> List<Reversal> {
+  require merge < @merges.size
+
+  claim every i, now in @encounters {
+    if @merges[merge].given_back(i, now) is some(original) {
+      result.has(Reversal { now, original })
+        or (now.status is :filed(_) and now.sighting == original.sighting)
+    }
+  }
+
+  claim every reversal in result {
+    any i, now in @encounters {
+      now == reversal.now and @merges[merge].given_back(i, now) == reversal.original
+    }
+  }
+
+  var reversals = List<Reversal>()
+  for index, now in @encounters {
+    original = @merges[merge].given_back(index, now) else continue
+    if now.status is not :filed(_) or now.sighting != original.sighting {
+      reversals.push(Reversal { now, original })
+    }
+  }
+
+  reversals
+}
+
 // She has the same encounters in both, with the same values and tags.
 spec fn has_same_history(a: [Encounter], b: [Encounter], turtle: TurtleId) -> Bool {
   (every i, encounter in a { encounter.status != :filed(turtle) or b.get(i) == encounter })

@@ -22,6 +22,24 @@ pub fn cell(sighting: Sighting, column: Size) -> Text {
   }
 }
 
+// What happens in each column when a corrected sighting goes back to the original.
+pub fn changes_back(corrected: Sighting, original: Sighting) -> List<Text> {
+  var changes = List<Text>()
+  for at, column in columns {
+    (from, to) = (value(corrected, at), value(original, at))
+    if from != to {
+      changes.push("{column.title.lower_ascii()} from {from} back to {to}")
+    }
+  }
+
+  changes
+}
+
+fn value(sighting: Sighting, column: Size) -> Text {
+  text = cell(sighting, column)
+  if text.is_blank() { "none" } else { text.trim() }
+}
+
 // A plus marks a tag that was put on that night.
 fn flipper(sighting: Sighting, side: Side) -> Text {
   var parts = sighting.tags_on(side, is_new: false).map(code => "{code}")

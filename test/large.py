@@ -51,9 +51,11 @@ try:
     press("r", "Saved for review.")
     press("\x1br", "Turtle 200: green")
     press("ay", "Merged into Turtle 100.")
-    press("muy", "The histories are restored.")
+    press("t/00200\r\r\x1b[Bxy", "is now in review.")
+    press("mu", "comes back from review.")
+    press("y", "The histories are restored.")
     press("t", "Tags, newest first")
-    press("/24680\r\rc", "Correcting an encounter")
+    press("/\x1524680\r\rc", "Correcting an encounter")
     press("\x13", "Saved under Turtle 12340.")
     os.write(terminal, b"q")
     while program.poll() is None and select.select([terminal], [], [], 2)[0]:
