@@ -156,3 +156,27 @@ test "one of two tags that's gone is questioned, unless it left a scar" {
   scarred = Sighting { ..seen(12, "VA1003"), scars: [:left] }
   expect user.press(entry_of(scarred)).contains("Saved under Turtle 1.")
 }
+
+test "a new tag, a second tag and a length are each suggested from her history" {
+  measured = [seen(-1096, "VA1003", 100.0, :yes), seen(0, "VA1003", 108.0, :yes)]
+  (earlier, typed, suggestion) = each<(List<Sighting>, Sighting, Str)>(
+    (
+      [seen(0, "+VA1003", none, :yes)],
+      seen(12, "VA1008", none, :yes),
+      "VA1008 may be VA1003 of Turtle 1: the characters look alike.",
+    ),
+    (
+      [seen(0, "VA1003/VA2004", none, :yes)],
+      seen(12, "VA1003/VA2040", none, :yes),
+      "VA2040 may be VA2004 of Turtle 1: two characters swapped.",
+    ),
+    (
+      measured,
+      seen(12, "VA1003", 103.4, :yes),
+      "103.4 cm may be 108.4 cm, which fits her history.",
+    ),
+  )
+
+  var user = Driver.new(earlier)
+  expect user.press(entry_of(typed)).contains("1 {suggestion}") and user.sightings() == earlier
+}

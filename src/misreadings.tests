@@ -56,6 +56,43 @@ test "a tag that was just put on isn't taken for an old one" {
   expect corrections([seen(0, "+A13")], seen(12, "+A18")).is_empty()
 }
 
+type Position = Int where 0 <= it < 4
+
+test "a slip in any of her tags is mended, however and whenever that tag was recorded" (
+  was_new: [Bool; 4],
+  misread: Position,
+  is_seen_since: Bool,
+) {
+  codes = ["A13", "C43", "E63", "K73"]
+  written = List.filled_by(4, at => if was_new[at] { "+{codes[at]}" } else { "{codes[at]}" })
+  var earlier: List<Sighting> = [seen(0, "Z9")]
+  earlier.push(seen(0, "{written[0]} {written[1]}/{written[2]} {written[3]}"))
+  if is_seen_since { earlier.push(seen(12, codes[(misread + 1) % 4])) }
+
+  meant = seen(24, "A13 C43/E63 K73")
+  var typed = copy meant
+  typed.readings[misread].tag = Tag.of(codes[misread].replace("3", "8")) else panic("that's a tag")
+  expect corrections(earlier, typed) == [meant]
+}
+
+test "a length is mended from her nearest measurement, before or after" {
+  (day, typed, meant) = each<(Int, ShellLength, ShellLength)>(
+    (-1100, 10.1, 101.0),
+    (-20, 10.8, 108.0),
+    (20, 10.8, 108.0),
+    (1100, 11.6, 116.0),
+  )
+
+  earlier = [
+    seen(-1096, "A1", 101.0),
+    seen(0, "A1", 108.0),
+    seen(day + 1, "A1"),
+    seen(1096, "A1", 116.0),
+  ]
+
+  expect corrections(earlier, seen(day, "A1", typed)) == [seen(day, "A1", meant)]
+}
+
 test "a length with a slip in it is mended from her history" {
   earlier = [seen(0, "A1", 108.0)]
   cases: List<(ShellLength, ShellLength)> = [
