@@ -131,6 +131,18 @@ spec fn is_out_of_range(sighting: Sighting) -> Bool {
   sighting.shell is some(length) and (length.units < shortest * 10 or length.units > longest * 10)
 }
 
+// There's a question for each side that lacks tags which she left with on her previous visit.
+spec fn asks_of_lost_tags(asked: [Question], history: [Sighting], sighting: Sighting) -> Bool {
+  every at, previous in history {
+    is_last_before = every later in history[at + 1..] { later.night >= sighting.night }
+    every side: Side {
+      if is_last_before and lacks_tags(sighting, side, previous) {
+        asked.has(:tag_gone(side, previous))
+      }
+    }
+  }
+}
+
 // An ordinary return, or an ordinary first sighting.
 pub spec fn is_ordinary(history: [Sighting], sighting: Sighting) -> Bool {
   not is_out_of_range(sighting)
@@ -154,6 +166,7 @@ pub fn questions(history: [Sighting], sighting: Sighting) -> List<Question> {
     if is_unrecorded(history, found) { result.has(:unrecorded_tag(found)) }
   }
 
+  claim asks_of_lost_tags(result, history, sighting)
   claim if sighting.shell is some(length) and is_out_of_range(sighting) {
     result.has(:unusual_length(length))
   }
@@ -162,16 +175,8 @@ pub fn questions(history: [Sighting], sighting: Sighting) -> List<Question> {
   claim every question in result { is_warranted(question, history, sighting) }
   claim if is_ordinary(history, sighting) { result.is_empty() }
 
-  var asked = conflicts(history, sighting)
+  var asked = conflicts(history, sighting) + lost_tags(history, sighting)
   spec first = asked
-  if previous_visit(history, sighting) is some(previous) {
-    for side in Side.all {
-      invariant every question in first { asked.has(question) }
-
-      if is_tag_gone(side, previous, sighting) { asked.push(:tag_gone(side, previous)) }
-    }
-  }
-
   for reading in sighting.readings {
     invariant every question in first { asked.has(question) }
 
@@ -242,6 +247,16 @@ pub fn conflicts_among(histories: [List<Sighting>]) -> List<Text> {
 
     none
   })
+}
+
+fn lost_tags(history: [Sighting], sighting: Sighting) -> List<Question> {
+  claim asks_of_lost_tags(result, history, sighting)
+  claim every question in result { is_warranted(question, history, sighting) }
+
+  previous = previous_visit(history, sighting) else return []
+  Side.all
+    .filter(side => is_tag_gone(side, previous, sighting))
+    .map(side => Question.tag_gone(side, previous))
 }
 
 // An example of a tag that would be gone from one visit to the next, if these histories were one

@@ -549,10 +549,23 @@ pub fn Register.taken_since(self, merge: Size) -> Taken? {
       return :encounter(index, turtle)
     }
 
-    for reading in original.sighting.readings {
-      if @owner(reading.tag) is some(turtle) and not made.involves(turtle) {
-        return :tag(reading.tag, turtle)
-      }
+    if @tag_taken(made, original.sighting.readings) is some(taken) { return taken }
+  }
+
+  none
+}
+
+// The first of these tags that belongs to a turtle who had no part in the merge.
+fn Register.tag_taken(self, merge: Merge, readings: [Reading]) -> Taken? {
+  claim (result is none) == every encounter in @encounters {
+    if encounter.status is :filed(turtle) and not merge.involves(turtle) {
+      not share_a_tag(readings, encounter.sighting.readings)
+    }
+  }
+
+  for reading in readings {
+    if @owner(reading.tag) is some(turtle) and not merge.involves(turtle) {
+      return :tag(reading.tag, turtle)
     }
   }
 
