@@ -206,3 +206,14 @@ test "an undo is refused while one of the old tags is another turtle's" {
   expect user.app.register().history(turtle(2)) == [seen(12, "/+BB2 +BB3")]
   expect user.app.register().history(turtle(4)) == [seen(31, "+CC7")]
 }
+
+test "an undo takes no tag that another copy gave out while its question was open" {
+  var user = Driver.new([seen(0, "A1"), seen(12, "B2 B3"), seen(24, "A1 B2")])
+  expect user.press("\x1brayt\r\x1b[Bc\r\x15b2\x13rraymu").contains("Undo merge 1?")
+
+  var other = Driver.start()
+  expect other.press(entry("b3")).contains("Saved under Turtle 3.")
+  file = io.read_text("t.json")
+  expect user.press("y").contains("changed elsewhere")
+  expect user.press("u").contains("B3 is now Turtle 3's.") and io.read_text("t.json") == file
+}

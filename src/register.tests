@@ -124,6 +124,33 @@ test "a discarded encounter's tags are nobody's" {
   expect register.record(seen(0, "A1")) == :filed(turtle(2))
 }
 
+test "two merges from the file's first version, one built on the other, can both be undone" {
+  before = register_of(["A1", "B1", "C1", "B1/C1", "A1/C1"].map(tags => seen(0, tags)))
+  remembered: List<List<(Size, TurtleId)>> = [
+    [(1, turtle(1))],
+    [(0, turtle(2)), (1, turtle(2))],
+    [(0, turtle(3)), (1, turtle(2))],
+    [(1, turtle(2))],
+    [],
+  ]
+
+  encounters = List.filled_by(5, at => EncounterV1 {
+    sighting: before.encounters[at].sighting,
+    status: :filed(turtle(1)),
+    before_merge: Map.of_pairs(remembered[at]),
+  })
+
+  merges: List<MergeV1> = [
+    MergeV1 { kept: turtle(2), absorbed: [turtle(3)], evidence: seen(0, "B1/C1") },
+    MergeV1 { kept: turtle(1), absorbed: [turtle(2)], evidence: seen(0, "A1/C1") },
+  ]
+
+  var register = Register.restore(SavedV1 { last_turtle: 3, encounters, merges }.upgraded())
+  expect not register.can_undo(0)
+  for merge in [1, 0] { register.undo_merge(merge) }
+  expect register.encounters == before.encounters
+}
+
 // With so few tags, most steps involve a turtle who's already known.
 type Code = Int where 1 <= it <= 7
 
