@@ -1,19 +1,9 @@
 # Notes
 
 ## Open questions
-- **Are the biological figures right for this beach?** The brief gives none. Those in README.md are
-  typical ones, chosen without a source to hand, and the project's biologist should check them.
-- **Should a correction that joins two turtles be a merge that can be undone?** If a turtle's only
-  encounter is given another turtle's tag as well, it goes to review, and her number is given up.
-  Filing it there isn't listed under Merges.
 - **Should a night that's entered late be questioned if her next visit has fewer tags?** A side is
   only compared with her previous visit. So nothing is asked when a late sheet, or a correction,
   gives her more tags than were found on the visit after it.
-- **Should Ctrl-C ask first, and should a correction survive another copy's save?** Each loses
-  what's on one form. Ctrl-C is kept as a sure way out, and the other copy may have changed the
-  very encounter.
-- **Should a reviewer be able to merge two turtles who share no tags,** say from a photograph? For
-  now a merge needs an encounter that has tags of both.
 
 ## Rules that must always hold
 1. A tag belongs to one turtle only.
@@ -42,11 +32,14 @@
 - After turning back she's expected within 3 nights. If nesting is unsure, it's from the next night
   to her longest gap. Once that passes she's overdue, until 60 days after she was last seen, and
   then she's expected in a later season.
+- A merge needs an encounter that has tags of each turtle.
 - A merged turtle keeps the lowest number. Numbers are never given out again.
 - A merge that a later one builds on can only be undone after that one.
 - A correction that keeps a filed encounter's tags keeps its turtle, unless it makes a found tag a
   new one and she has other encounters. One that keeps a tag of hers and adds another turtle's goes
   to review. Any other is filed afresh, and may get a new number. Only a merge keeps earlier values.
+- If a turtle's only encounter is corrected to have another turtle's tag as well, filing it from
+  review gives up her number. That isn't listed as a merge, and has no undo.
 - An undo puts back each encounter that the turtles had at the merge, with the values and tags that
   it had then, even if it was since corrected, sent to review or discarded. The evidence, and
   whatever else the merged turtle has by then, goes to review as it stands.
