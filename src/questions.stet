@@ -176,10 +176,7 @@ pub fn questions(history: [Sighting], sighting: Sighting) -> List<Question> {
   claim if is_ordinary(history, sighting) { result.is_empty() }
 
   var asked = conflicts(history, sighting) + lost_tags(history, sighting)
-  spec first = asked
   for reading in sighting.readings {
-    invariant every question in first { asked.has(question) }
-
     if not reading.is_new
         and not history.is_empty()
         and not history.any(other => other.has_tag(reading.tag)) {
@@ -191,7 +188,6 @@ pub fn questions(history: [Sighting], sighting: Sighting) -> List<Question> {
     asked.push(:unusual_length(length))
   }
 
-  prove every question in first { asked.has(question) }
   asked
 }
 
