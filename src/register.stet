@@ -80,7 +80,7 @@ spec fn is_numbered_within(encounter: Encounter, last: Int) -> Bool {
 spec fn has_sound_originals(merge: Merge, encounters: Int, last: Int) -> Bool {
   every index, original in merge.originals {
     index < encounters
-      and merge.is_about(original)
+      and is_involved(merge, original)
       and is_numbered_within(original, last)
       and every _, other in merge.originals { agree(original, other) }
   }
@@ -435,7 +435,7 @@ pub fn Register.merge(edit self, index: Size) -> TurtleId {
 
   claim every turtle: TurtleId {
     is_joined = points_to(old @encounters, (old @encounters)[index].sighting.readings, turtle)
-    is_joined == @merges[old @merges.size].involves(turtle)
+    is_joined == involves(@merges[old @merges.size], turtle)
       and if is_joined { Int(result) <= Int(turtle) }
   }
 
@@ -475,7 +475,9 @@ fn Register.encounters_under(self, turtles: [TurtleId]) -> Map<Size, Encounter> 
 // Its originals are all that its turtles had among these encounters, and nothing else.
 spec fn is_record_of(merge: Merge, encounters: [Encounter]) -> Bool {
   merge.is_exact
-    and (every i, encounter in encounters { merge.originals.has(i) == merge.is_about(encounter) })
+    and (every i, encounter in encounters {
+      merge.originals.has(i) == is_involved(merge, encounter)
+    })
     and every i, original in merge.originals { encounters.get(i) == original }
 }
 
@@ -497,8 +499,16 @@ fn Merge.is_about(self, encounter: Encounter) -> Bool {
   encounter.status is :filed(turtle) and @involves(turtle)
 }
 
+spec fn involves(merge: Merge, turtle: TurtleId) -> Bool {
+  merge.kept == turtle or merge.absorbed.has(turtle)
+}
+
+spec fn is_involved(merge: Merge, encounter: Encounter) -> Bool {
+  encounter.status is :filed(turtle) and involves(merge, turtle)
+}
+
 spec fn builds_on(later: Merge, earlier: Merge) -> Bool {
-  not later.is_undone and later.involves(earlier.kept)
+  not later.is_undone and involves(later, earlier.kept)
 }
 
 // The latest merge that builds on this one, and so has to be undone first.
@@ -514,10 +524,10 @@ pub type Taken = encounter(Size, TurtleId) | tag(Tag, TurtleId)
 // Undoing the merge would take this from a turtle who had no part in it.
 spec fn would_take(merge: Merge, encounters: [Encounter], taken: Taken) -> Bool {
   merge.is_exact and match taken {
-    :encounter(index, turtle) => not merge.involves(turtle)
+    :encounter(index, turtle) => not involves(merge, turtle)
       and merge.originals.has(index)
       and encounters.get(index)?.status == :filed(turtle)
-    :tag(tag, turtle) => not merge.involves(turtle)
+    :tag(tag, turtle) => not involves(merge, turtle)
       and has_worn(encounters, turtle, tag)
       and any _, original in merge.originals { original.sighting.has_tag(tag) }
   }
@@ -526,7 +536,7 @@ spec fn would_take(merge: Merge, encounters: [Encounter], taken: Taken) -> Bool 
 spec fn takes_nothing(merge: Merge, encounters: [Encounter]) -> Bool {
   if merge.is_exact {
     every i, encounter in encounters {
-      if encounter.status is :filed(turtle) and not merge.involves(turtle) {
+      if encounter.status is :filed(turtle) and not involves(merge, turtle) {
         not merge.originals.has(i) and every _, original in merge.originals {
           not share_a_tag(original.sighting.readings, encounter.sighting.readings)
         }
@@ -558,7 +568,7 @@ pub fn Register.taken_since(self, merge: Size) -> Taken? {
 // The first of these tags that belongs to a turtle who had no part in the merge.
 fn Register.tag_taken(self, merge: Merge, readings: [Reading]) -> Taken? {
   claim (result is none) == every encounter in @encounters {
-    if encounter.status is :filed(turtle) and not merge.involves(turtle) {
+    if encounter.status is :filed(turtle) and not involves(merge, turtle) {
       not share_a_tag(readings, encounter.sighting.readings)
     }
   }
@@ -668,20 +678,20 @@ pub fn Register.undo_merge(edit self, merge: Size) {
   // Each of its turtles has exactly the history that she had just before the merge.
   claim every before: List<Encounter> {
     every turtle: TurtleId {
-      if is_record_of(made, before) and made.involves(turtle) {
+      if is_record_of(made, before) and involves(made, turtle) {
         has_same_history(before, @encounters, turtle)
       }
     }
   }
 
   claim every turtle: TurtleId {
-    made.involves(turtle) or has_same_history(old @encounters, @encounters, turtle)
+    involves(made, turtle) or has_same_history(old @encounters, @encounters, turtle)
   }
 
   claim every i, was in old @encounters {
     if made.given_back(i, was) is some(original) {
       @encounters[i] == original
-    } else if made.is_about(was) {
+    } else if is_involved(made, was) {
       @encounters[i] == Encounter { ..was, status: :in_review }
     } else {
       @encounters[i] == was
