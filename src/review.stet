@@ -54,6 +54,12 @@ pub fn Review.of(register: Register, index: Size) -> Review {
   candidates = register.owners(sighting.readings)
     .sorted_by(turtle => Int(turtle))
     .map(turtle => Candidate { turtle, history: register.history(turtle) })
+
+  // Sorting loses no turtle. Without this step the proof takes a long search.
+  prove every turtle in register.owners(sighting.readings) {
+    any candidate in candidates { candidate.turtle == turtle }
+  }
+
   histories = candidates.map(candidate => candidate.history)
   together = histories.flat_map(history => history).sorted_by(each => each.night)
 
