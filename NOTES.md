@@ -1,9 +1,10 @@
 # Notes
 
 ## Open questions
-- **Should a night that's entered late be questioned if her next visit has fewer tags?** A side is
-  only compared with her previous visit. So nothing is asked when a late sheet, or a correction,
-  gives her more tags than were found on the visit after it.
+- **Should a row that was skipped stay skipped once the encounter that it repeated is corrected?**
+  As the ticket words it, a typed encounter is only repeated while it's identical. So if it's
+  corrected and the sheet isn't, the next import adds that row, for the first time. It's held if her
+  tags and night are unchanged, but may be filed if the correction was to those.
 
 ## Rules that must always hold
 1. A tag belongs to one turtle only.
@@ -15,6 +16,10 @@
 5. Untagged turtles are never assumed to be the same animal.
 6. A changed species, a shrinking shell or too quick a second nest is questioned before it's filed.
 7. An encounter that the form says is saved isn't lost.
+8. No row is imported twice from one sheet, whatever was corrected, discarded, merged or undone in
+   between.
+9. An import is saved whole or not at all, and changes no encounter that was already there.
+10. An import never files what the form would have asked about.
 
 ## Other rules
 - The latest night changes at 6 p.m. in Costa Rica. A later night, or one before 1900, is refused.
@@ -26,6 +31,8 @@
 - A record that was saved despite a question goes on raising it, until it's corrected.
 - Her previous visit is the latest on an earlier night, and the last one entered if that night has
   two. Before a merge, a tag that's gone from one turtle's visit to the other's is questioned too.
+- A side is only compared with her previous visit. Nothing is asked when a late night, or a
+  correction, gives her more tags than the visit after it found.
 - A turtle's species is the one most often recorded for her, and the earliest in a tie.
 - Up to three tags and one length are suggested, and only ones that fit a turtle's history. A tag
   that differs by any one character is suggested only if another of her tags agrees.
@@ -56,3 +63,16 @@
 - A save that's reported as failed may have reached the file. Trying it again saves it once. Any
   other change then finds the file changed elsewhere, and the failed one is kept.
 - Quitting asks first if the form isn't saved, but Ctrl-C doesn't.
+- Spaces around a sheet's cell or column name don't count. A row is empty if the ten columns are
+  blank, whatever the ignored ones hold. The names have to be in row 1, even if that's empty.
+- A sheet's separator is the one, of comma and semicolon, by which row 1 names more of the ten.
+- A bad row's first mistake is the first in the form's order, whatever order the sheet has.
+- A stray quote in a cell is taken as text. One that leaves it unclear where a row ends refuses the
+  sheet, and the rows after it aren't checked.
+- For repeats, a row is tagged if it has any tag, even a new one. Of identical rows, the first are
+  the repeats. File names that differ in case are different sheets.
+- An untagged row is compared with other encounters as they are now. Review names the identical one
+  for as long as it's identical and isn't discarded.
+- An import that adds nothing still saves, and so makes the records if there are none.
+- `--dry-run` without `--import`, or `--import` with `--export`, is refused with exit 2.
+- An export's lines end in a line feed, and a field's tags are in the order that they were entered.
