@@ -1,4 +1,4 @@
-// turtles FILE
+// turtles FILE [--export]
 //
 // A full-screen form for the turtles that a beach patrol met.
 import cli
@@ -12,6 +12,7 @@ import ./form_view
 import ./records { Records }
 import ./register
 import ./review_view
+import ./sheet
 import ./sighting
 import ./view
 
@@ -25,7 +26,10 @@ claim never uses register.Register.accept except [App.accept]
 claim never uses App.accept except [review_view.show]
 
 // Records turtle encounters in FILE, which is made at the first save.
-data Options { file: cli.File }
+data Options {
+  file: cli.File,
+  export: Bool,  // print the records as CSV
+}
 
 Options is cli.Cli { file as "FILE" }
 
@@ -50,11 +54,22 @@ fn run_on_screen(edit app: App) -> ui.Ending {
   ending
 }
 
+fn export(records: Records) -> u8 {
+  if not records.has_file() { return io.report(1, "turtles: there are no such records") }
+  io.write_stdout(sheet.export(records.register)) catch e {
+    return io.report(1, "turtles: can't print the records: {e}")
+  }
+
+  0
+}
+
 fn main() -> u8 {
   options = cli.read<Options>("turtles") catch e { return cli.report(e) }
   records = Records.open(options.file.path()) catch e {
     return io.report(1, "turtles: can't read the records: {system.unquoted_line(e.reason)}")
   }
+
+  if options.export { return export(records) }
 
   var app = App.new(records, sighting.latest_night(Clock.now()))
   ending = run_on_screen(edit app) catch e {

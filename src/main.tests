@@ -5,8 +5,11 @@ import system { FakeDisk, FakeEnv, FakeLog, FakeStdin, FakeStdout }
 import tasks
 import unix { FakeTerminal }
 import extra/tui
-import server/scenarios { HostProcess, becomes_true, read_file, run_command, start_command }
+import server/scenarios {
+  CommandResult, HostProcess, becomes_true, read_file, run_command, start_command,
+}
 import ./register
+import ./samples { columns, merged_in_version_1 }
 
 fn screen(program: HostProcess) -> Text {
   var pane = tui.Pane.new(80, 24, 0)
@@ -113,4 +116,31 @@ test "the terminal is put back after a quit or a SIGTERM"
   Signals.after(1s, :term)
   _ = main()
   expect Terminal.mode is :normal and Signals.exit_signal == :term
+}
+
+test "records are exported with no terminal, and left as they are" with scenarios {
+  scenarios.run(main, autostart: false, files: [("t.json", merged_in_version_1)], () => {
+    expect run_command("t.json --export") == CommandResult {
+      stdout: """
+        turtle,{columns}
+        1,2026-07-01,green,A1,,no,,,no,,no
+        1,2026-07-13,hawksbill,B2,,no,,,no,,no
+        1,2026-07-25,green,"A1, B2",,no,,,no,,no
+
+        """,
+    }
+
+    expect read_file("t.json") == merged_in_version_1
+  })
+}
+
+test "records that are missing or damaged aren't exported" with scenarios {
+  scenarios.run(main, autostart: false, files: [("bad.json", "[")], () => {
+    for (name, reason) in [("t.json", "no such records"), ("bad.json", "can't read the records")] {
+      refused = run_command("{name} --export")
+      expect refused.exit_code == 1 and refused.stdout == "" and refused.stderr.contains(reason)
+    }
+
+    expect read_file("t.json") is none
+  })
 }

@@ -36,6 +36,8 @@ pub fn Records.open(take path: Path) -> Records {
   Records { path, register: Frozen.of(decode(contents)), last_seen: sha256.sha256(contents) }
 }
 
+pub fn Records.has_file(self) -> Bool { @last_seen is not none }
+
 fn decode(contents: [u8]) -> Register {
   saved = json.decode_saved<Saved>(contents) catch e { fail Unreadable { reason: "{e}" } }
   Register.restore(saved) catch damage { fail Unreadable { reason: "{damage}" } }

@@ -62,3 +62,7 @@ pub const merged_in_version_1 = `
     "evidence":{"night":"2026-07-25","species":"green","scars":[],"nested":"no",
     "readings":[{"tag":"A1","side":"left","is_new":false},{"tag":"B2","side":"left","is_new":false}]}}]}
   `
+
+// Row 1 of a sheet.
+pub const columns =
+  "night,species,left_found,left_new,left_scar,right_found,right_new,right_scar,shell,nested"
