@@ -1,7 +1,10 @@
 // Encounters as the rows of a spreadsheet, in CSV.
 import csv
-import ./draft { Draft }
+import time { Date }
+import ./draft { Draft, Field, Flipper }
 import ./register { Register }
+import ./sighting { Nesting, Sighting }
+import ./species { Species }
 
 // These are in the form's order.
 pub type Column =
@@ -15,6 +18,180 @@ pub type Column =
   | right_scar
   | shell
   | nested
+
+// `number` is the one that a spreadsheet shows beside it.
+pub data Row { number: Size, sighting: Sighting }
+
+// `ignored` has the names of the other columns.
+pub data Sheet { rows: List<Row>, ignored: List<Text> }
+
+// There's a line for each wrong column, or else for each bad row.
+pub data BadSheet { mistakes: List<Text> }
+
+// A note that was written by hand may have a stray quote or carriage return.
+const leniency = csv.Leniency {
+  quotes: :allow_stray,
+  trim_around_quotes: true,
+  allow_lone_cr: true,
+}
+
+pub fn Sheet.parse(contents: [u8], latest_night: Date) -> Sheet {
+  // Notes may be in any encoding. A byte that isn't UTF-8 is still a mistake in the ten columns.
+  decoded = contents.utf8_lossy()
+  text = decoded.trim_prefix("\u{feff}")
+  separator: csv.Separator = if columns_named(text, ';') > columns_named(text, ',') {
+    ';'
+  } else {
+    ','
+  }
+
+  (all_cells, broken) = split(text, separator)
+  names = all_cells.first() else fail BadSheet { mistakes: [broken else "it's empty"] }
+  positions = find_columns(names)
+
+  var rows = List<Row>(), mistakes = List<Text>()
+  for at, cells in all_cells {
+    number = at + 1
+    if at == 0 or cells.all(cell => cell.is_blank()) { continue }
+    if cells.size != names.size {
+      mistakes.push("row {number}: {cells.size.with_noun("cell", "cells")}, not {names.size}")
+      continue
+    }
+
+    values = positions.map(position => cells[position].trim())
+    if values.all(value => value.is_empty()) { continue }
+    sighting = read_sighting(values, latest_night) catch bad {
+      mistakes.push("row {number}, {bad.column.name}: {bad.reason}")
+      continue
+    }
+
+    rows.push(Row { number, sighting })
+  }
+
+  if broken is some(mistake) { mistakes.push(mistake) }
+  if not mistakes.is_empty() { fail BadSheet { mistakes } }
+  Sheet { rows, ignored: other_columns(names) }
+}
+
+// The cells of each row, even an empty one, up to any that can't be split, and what's wrong there.
+fn split(text: Str, separator: csv.Separator) -> (List<List<Text>>, Text?) {
+  repaired = csv.repair(text, separator, leniency)
+  var reader = csv.reader_with_blank_lines(repaired, separator), rows = List<List<Text>>()
+  loop {
+    has_row = reader.next() catch e {
+      return (rows, "row {rows.size + 1}: {e.kind.message()}, so no later row could be read")
+    }
+
+    if not has_row { return (rows, none) }
+    rows.push(reader.row)
+  }
+}
+
+fn column_named(name: Str) -> Column? { Column.from_name(name.trim().lower_ascii()) }
+
+// How many of the ten row 1 names, if this is the separator.
+fn columns_named(text: Str, separator: csv.Separator) -> Int {
+  (rows, _) = split(text, separator)
+  names = rows.first() else return 0
+  names.count(name => column_named(name) is not none)
+}
+
+// Where each of the ten is in row 1.
+fn find_columns(names: [Text]) -> List<Size> {
+  var positions = List<Size>(), mistakes = List<Text>()
+  for column in Column.all {
+    if names.find_where(name => column_named(name) == column) is some(position) {
+      positions.push(position)
+      if names[position + 1..].any(name => column_named(name) == column) {
+        mistakes.push("row 1 names the column {column.name} more than once")
+      }
+    } else {
+      mistakes.push("row 1 has no column {column.name}")
+    }
+  }
+
+  if not mistakes.is_empty() { fail BadSheet { mistakes } }
+  positions
+}
+
+fn other_columns(names: [Text]) -> List<Text> {
+  var others = List<Text>()
+  for at, name in names {
+    if column_named(name) is none {
+      others.push(if name.is_blank() { "unnamed column {at + 1}" } else { name.trim() })
+    }
+  }
+
+  others
+}
+
+data BadCell { column: Column, reason: Text }
+
+// `values` has a cell for each of the ten. They're put on a form, so that its rules apply.
+fn read_sighting(values: [Str], latest_night: Date) -> Sighting {
+  [
+    night,
+    species,
+    left_found,
+    left_new,
+    left_scar,
+    right_found,
+    right_new,
+    right_scar,
+    shell,
+    nested,
+  ] = values else panic("there are ten columns")
+  form = Draft {
+    night,
+    species: Species.all.first_where(kind => species.equals_no_case_ascii(kind.title)),
+    left: Flipper { found: left_found, added: left_new, has_scar: read_scar(left_scar) == true },
+    right: Flipper {
+      found: right_found,
+      added: right_new,
+      has_scar: read_scar(right_scar) == true,
+    },
+    shell,
+    nested: Nesting.from_name(nested.lower_ascii()),
+  }
+
+  // The form has no way to get a scar wrong.
+  bad_scar = [Column.left_scar, :right_scar]
+    .first_where(column => read_scar(values[Int(column)]) is none)
+    .map(column => BadCell { column, reason: "Write yes or no, or leave it blank." })
+
+  sighting = form.sighting(latest_night) catch mistake {
+    bad = BadCell.of(mistake.field, mistake.message)
+    fail if bad_scar is some(scar) and Int(scar.column) < Int(bad.column) { scar } else { bad }
+  }
+
+  if bad_scar is some(scar) { fail scar }
+  sighting
+}
+
+fn read_scar(value: Str) -> Bool? {
+  match value.lower_ascii() {
+    "yes" => true
+    "no" | "" => false
+    else => none
+  }
+}
+
+// The form's own message will do, except where it offers a choice.
+fn BadCell.of(field: Field, message: Str) -> BadCell {
+  match field {
+    :night => BadCell { column: :night, reason: message }
+    :species => BadCell {
+      column: :species,
+      reason: "Write one of {Species.all.map(kind => kind.title).join(", ")}.",
+    }
+    :found(:left) => BadCell { column: :left_found, reason: message }
+    :added(:left) => BadCell { column: :left_new, reason: message }
+    :found(:right) => BadCell { column: :right_found, reason: message }
+    :added(:right) => BadCell { column: :right_new, reason: message }
+    :shell => BadCell { column: :shell, reason: message }
+    :nested => BadCell { column: :nested, reason: "Write yes, no or unsure." }
+  }
+}
 
 // Every encounter that isn't discarded, by night and then in order of entry.
 pub fn export(register: Register) -> Text {

@@ -1,5 +1,129 @@
-import ./samples { columns, register_of, seen }
-import ./sighting { Sighting }
+import ./samples { columns, night, register_of, seen }
+import ./sighting { Night, Reading, ShellLength, Side }
+import ./tag { Tag }
+
+fn parsed(contents: [u8]) -> Sheet { Sheet.parse(contents, night(100)) }
+
+fn mistakes(contents: [u8]) -> List<Text> {
+  _ = parsed(contents) catch bad { return bad.mistakes }
+  []
+}
+
+test "cells are read by the form's rules, in any case" {
+  ending = each("\n", "\r\n", "\r")
+  row = `2026-07-13, OLIVE ridley ,"b-2, a 1",,No,,c3, YES,"65,5",Unsure`
+  expected = Sighting { ..seen(12, "B2 A1/+C3", 65.5, :unsure, :olive_ridley), scars: [:right] }
+  expect parsed("{columns}{ending}{row}{each("", ending)}")
+    == Sheet { rows: [Row { number: 2, sighting: expected }], ignored: [] }
+}
+
+test "rows have a spreadsheet's numbers, past empty rows and line breaks in cells" {
+  row = "2026-07-01,green,,,,,,,,no"
+  sheet = parsed("{columns},note\n\n{row},\"a\nb\"\n,,\n \n,,,,,,,,,,no patrol\n{row},\n")
+  expect sheet.rows.map(each => each.number) == [3, 7]
+}
+
+test "the separator is the one between row 1's names" {
+  (separator, other) = each((",", ";"), (";", ","))
+  note = "a{other}".repeat(20)
+  names = columns.replace(",", separator)
+  row = "2026-07-01,green,,,,,,,,no".replace(",", separator)
+  expect parsed(
+    "\u{feff}\"{note}\"{separator}{names}{separator}{note}\n{separator}{row}{separator}"
+  ) == Sheet { rows: [Row { number: 2, sighting: seen(0, "") }], ignored: [note, note] }
+}
+
+test "another column may hold any bytes in quotes" (note: List<u8>) {
+  quoted = concat(["\"", note.replace("\"", "\"\""), "\""])
+  row = ",2026-07-01,green,A1,,,,,,,no\r\n"
+  sheet = parsed(concat(["note,{columns}\r\n", quoted, row, quoted, row]))
+  expect sheet.rows == [2, 3].map(number => Row { number, sighting: seen(0, "A1") })
+}
+
+test "another column may be in another encoding, or have stray quotes" {
+  note = each<List<u8>>(
+    ['a', 0xf1, 'o'],
+    [0xe1],
+    [0, 0x1b, 0xff],
+    concat([`5" of rain`]),
+    concat([`"boca" end`]),
+    concat([` "boca"`]),
+    concat(["a\rb"]),
+  )
+
+  sheet =
+    parsed(concat(["A", [0xf1], "o,{columns},\n", note, ",2026-07-01,green,,,,,,,,no,", note]))
+  expect sheet.rows == [Row { number: 2, sighting: seen(0, "") }]
+  expect sheet.ignored == ["A\u{fffd}o", "unnamed column 12"]
+}
+
+test "each missing or doubled column is named" {
+  expect mistakes("{columns.replace("right_new", " Night")}\nnonsense")
+    == ["row 1 names the column night more than once", "row 1 has no column right_new"]
+  expect mistakes("") == ["it's empty"]
+  expect mistakes("\n{columns}").size == 10
+}
+
+test "a bad row's mistake is its first" {
+  good = ["2026-07-01", "green", "A1", "B2", "no", "C3", "D4", "yes", "100", "no"]
+  bad = ["2026-10-10", "olive_ridley", "none", "B2 C3", "y", "0", "\u{fffd}1", "1", "300.1", ""]
+  (first, second) = (each(0..10), each(0..10))
+  cells = List.filled_by(10, at => if at == first or at == second { bad[at] } else { good[at] })
+  [only] = mistakes("{columns}\n{cells.join(",")}") else panic("one row is bad")
+  expect only.starts_with("row 2, {Column.all[min(first, second)].name}: ")
+}
+
+test "every bad row is listed, until a quote leaves it unclear where they end" {
+  rows = """
+    2026-07-01,green,A1,,,a1,,,,no
+    2026-07-01,green,,,,,,,no
+    2026-07-01,green,,,,,,,,no
+    2026-07-01,green,"A1,,,,,,,no
+    2026-07-01
+    """
+
+  expect mistakes("{columns}\n{rows}") == [
+    "row 2, right_found: A1 is entered twice.",
+    "row 3: 9 cells, not 10",
+    "row 5: a quote isn't closed, so no later row could be read",
+  ]
+}
+
+type Piece = comma | semicolon | quote | line_feed | carriage_return | space | word | byte(u8)
+
+test "whatever follows row 1, it's read or refused" (pieces: List<Piece>) {
+  rest = pieces.map(piece => match piece {
+    :comma => u8(',')
+    :semicolon => ';'
+    :quote => '"'
+    :line_feed => '\n'
+    :carriage_return => '\r'
+    :space => ' '
+    :word => 'a'
+    :byte(any_byte) => any_byte
+  })
+
+  expect mistakes(concat(["{columns}\n", rest])).all(line => line.starts_with("row "))
+}
+
+test "an exported encounter is read back as it was" (
+  date: Night,
+  species: Species,
+  places: List<(Side, Bool)>,
+  has_scar: (Bool, Bool),
+  shell: ShellLength?,
+  nested: Nesting,
+) {
+  var readings = List<Reading>()
+  for number, (side, is_new) in places.sorted_by(((side, is_new)) => (Int(side), is_new)) {
+    readings.push(Reading { tag: Tag.of("A{number + 1}") else panic("a tag"), side, is_new })
+  }
+
+  scars = Side.all.filter(side => if side is :left { has_scar.0 } else { has_scar.1 })
+  sighting = Sighting { night: date, species, readings, scars, shell, nested }
+  expect Sheet.parse(export(register_of([sighting])), date)
+    == Sheet { rows: [Row { number: 2, sighting }], ignored: ["turtle"] }
+}
 
 test "an export has each encounter that isn't discarded, by night and then as entered" {
   var register = register_of([
