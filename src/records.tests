@@ -142,3 +142,28 @@ test "a file that can't be read isn't taken for an empty one" {
   io.make_folders("t.json")
   expect Records.open("t.json") fails Unreadable { .. }
 }
+
+test "where an encounter came from is saved, and outlasts a correction" {
+  var records = Records.open("t.json")
+  records.add(seen(0, ""))
+  _ = records.change((edit r) => r.import_row("north.csv", seen(0, "B2 A1"), each(false, true)))
+  _ = records.change((edit r) => r.correct(1, seen(1, "C3")))
+  origin = register.Origin { sheet: "north.csv", row: seen(0, "A1 B2").values() }
+  expect Records.open("t.json").register.origins == Map.of_pairs([(Size(1), origin)])
+
+  io.save("t.json", io.read_text("t.json").replace(`"origins":[[1,`, `"origins":[[2,`))
+  expect Records.open("t.json") fails Unreadable { .. }
+}
+
+test "a file from before imports opens, and its encounters count as typed" {
+  io.save(
+    "t.json",
+    `
+      {"stet_version":2,"last_turtle":1,"encounters":[{"sighting":{"night":"2026-07-01",
+      "species":"green","readings":[],"scars":[],"nested":"no"},"status":{"filed":1}}],"merges":[]}
+      `,
+  )
+
+  records = Records.open("t.json")
+  expect records.sightings() == [seen(0, "")] and records.register.origins.is_empty()
+}

@@ -4,7 +4,7 @@
 part register_file, register_upgrade
 
 import json { Json }
-import ./sighting { Reading, Sighting, is_in_order_of_night }
+import ./sighting { Reading, Sighting, Values, is_in_order_of_night }
 import ./tag { Tag }
 
 pub type TurtleId = distinct Int
@@ -34,15 +34,25 @@ pub data Merge {
   is_undone: Bool = false,
 }
 
+// The row that an encounter was imported from, and the file name of its sheet.
+pub data Origin { sheet: Text, row: Values }
+
 pub type Register {
   pub readonly encounters: List<Encounter> = [],
   pub readonly merges: List<Merge> = [],
+  // By the encounter's position. One that was typed has none.
+  pub readonly origins: Map<Size, Origin> = Map(),
   last_turtle: Size = 0,
 }
   // A tag belongs to one turtle only.
   claim all_agree(@encounters)
   claim every encounter in @encounters { is_numbered_within(encounter, @last_turtle) }
   claim every merge in @merges { has_sound_originals(merge, @encounters.size, @last_turtle) }
+  claim every index, _ in @origins { index < @encounters.size }
+  // Whatever becomes of an encounter, it's known which row it came from.
+  claim every method {
+    every index in 0..old @encounters.size { @origins.get(index) == (old @origins).get(index) }
+  }
   // No encounter is ever removed, and a number that was given out stays taken.
   claim every method {
     @encounters.size >= old @encounters.size and @last_turtle >= old @last_turtle
@@ -236,6 +246,23 @@ pub fn Register.hold(edit self, sighting: Sighting) {
   claim @merges == old @merges
 
   @encounters.push(Encounter { sighting })
+}
+
+// Adds an encounter from a sheet, as `record` does, or as `hold` does if `is_held`.
+pub fn Register.import_row(edit self, sheet: Str, sighting: Sighting, is_held: Bool) -> Status {
+  claim @encounters == old @encounters + [Encounter { sighting, status: result }]
+  claim @origins.get(old @encounters.size) == Origin { sheet, row: sighting.values() }
+  claim @merges == old @merges
+  claim if is_held {
+    result is :in_review
+  } else {
+    is_filed_by_tags(old @encounters, sighting.readings, result)
+  }
+
+  index = @encounters.size
+  if is_held { @hold(sighting) } else { _ = @record(sighting) }
+  @origins[index] = Origin { sheet, row: sighting.values() }
+  @encounters[index].status
 }
 
 spec fn is_filed_by_tags(others: [Encounter], readings: [Reading], status: Status) -> Bool {

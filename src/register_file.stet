@@ -2,7 +2,12 @@
 part of register
 
 // The register as it's written in a file, where it may have been edited by hand.
-pub data Saved { last_turtle: Size, encounters: List<Encounter>, merges: List<Merge> = [] }
+pub data Saved {
+  last_turtle: Size,
+  encounters: List<Encounter>,
+  merges: List<Merge> = [],
+  origins: Map<Size, Origin> = Map(),
+}
 
 pub Saved is Json {
   is_saved = true
@@ -24,15 +29,17 @@ pub Damage is Shown {
 pub fn Register.to_saved(self) -> Saved {
   claim result.encounters == @encounters
     and result.merges == @merges
+    and result.origins == @origins
     and result.last_turtle == @last_turtle
   claim is_sound(result)
 
-  Saved { last_turtle: @last_turtle, encounters: @encounters, merges: @merges }
+  Saved { last_turtle: @last_turtle, encounters: @encounters, merges: @merges, origins: @origins }
 }
 
 spec fn is_sound(saved: Saved) -> Bool {
   all_agree(saved.encounters)
     and (every encounter in saved.encounters { is_numbered_within(encounter, saved.last_turtle) })
+    and (every index, _ in saved.origins { index < saved.encounters.size })
     and every merge in saved.merges {
       has_sound_originals(merge, saved.encounters.size, saved.last_turtle)
     }
@@ -42,20 +49,22 @@ pub fn Register.restore(take saved: Saved) -> Register {
   claim if succeeds {
     result.encounters == saved.encounters
       and result.merges == saved.merges
+      and result.origins == saved.origins
       and result.last_turtle == saved.last_turtle
   }
 
   // So whatever the program saves is accepted again.
   claim succeeds == is_sound(saved)
 
-  Saved { last_turtle, encounters, merges } = take saved
+  Saved { last_turtle, encounters, merges, origins } = take saved
   if not encounters.all(encounter => encounter.has_known_number(last_turtle)) {
     fail Damage.unknown_number
   }
 
+  if not origins.all((index, _) => index < encounters.size) { fail Damage.unknown_number }
   check_tags(encounters)
   for merge in merges { check_originals(merge, encounters.size, last_turtle) }
-  Register { encounters, merges, last_turtle }
+  Register { encounters, merges, origins, last_turtle }
 }
 
 fn Encounter.has_known_number(self, last_turtle: Int) -> Bool {

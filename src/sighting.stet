@@ -35,6 +35,17 @@ pub fn Sighting.tags_on(self, side: Side, is_new: Bool) -> List<Tag> {
   @readings.filter(each => each.side == side and each.is_new == is_new).map(each => each.tag)
 }
 
+// A sighting with its tags and scars in a fixed order. Two are identical if their values are equal.
+pub type Values = distinct Sighting
+
+pub fn Sighting.values(self) -> Values {
+  Values(Sighting {
+    ..self,
+    readings: @readings.sorted_by(each => (Int(each.side), each.is_new, each.tag[..])),
+    scars: Side.all.filter(side => @scars.has(side)),
+  })
+}
+
 pub fn Sighting.shell_text(self) -> Text {
   if @shell is some(length) { "{length} cm" } else { "" }
 }
