@@ -3,7 +3,9 @@ import time { Date }
 import ./draft { Draft }
 import ./misreadings { Suggestion, has_only_known_tags }
 import ./questions { is_implausible, is_ordinary, questions }
-import ./register { Encounter, Identity, Register, TurtleId, is_history_of, is_stranger, is_surely }
+import ./register {
+  Doubt, Encounter, Identity, Register, TurtleId, is_history_of, is_stranger, is_surely,
+}
 import ./sighting { Reading, Sighting, is_in_order_of_night }
 
 pub data Assessment {
@@ -19,6 +21,20 @@ pub data Assessment {
 
 pub fn Assessment.needs_confirming(self) -> Bool {
   @identity is :doubtful(_) or not @questions.is_empty() or not @suggestions.is_empty()
+}
+
+pub table explanation(doubt: Doubt) -> Str {
+  :several_turtles => "Her tags belong to different turtles."
+  :new_tag_in_use  => "A tag that's entered as new already belongs to a turtle."
+  :tag_in_review   => "Her tag is on an encounter that's in review."
+}
+
+// A line for each thing that the form would ask about.
+pub fn Assessment.reasons(self) -> List<Text> {
+  claim result.is_empty() == not @needs_confirming()
+
+  doubts: List<Text> = if @identity is :doubtful(doubt) { [explanation(doubt)] } else { [] }
+  doubts + @questions + @suggestions.map(suggestion => suggestion.wording)
 }
 
 // Nothing that's filed under this turtle speaks against the sighting.
@@ -84,21 +100,39 @@ pub fn assess(
     }
   }
 
-  readings = draft.readings()
+  // A complete form is judged just as a row of a sheet is.
+  claim if succeeds and draft.sighting(latest_night) returns sighting {
+    result == assess_sighting(register, sighting, kept)
+  }
+
+  sighting = draft.sighting(latest_night) catch _ {
+    return assess_tags(register, draft.readings(), kept)
+  }
+
+  assess_sighting(register, sighting, kept)
+}
+
+pub fn assess_sighting(
+  register: Register,
+  sighting: Sighting,
+  kept: TurtleId? = none,
+) -> Assessment {
+  var assessment = assess_tags(register, sighting.readings, kept)
+  assessment.questions = questions(assessment.history, sighting).map(each => each.wording(sighting))
+  assessment.suggestions = misreadings.suggest(register, assessment.history, sighting)
+  assessment
+}
+
+fn assess_tags(register: Register, readings: [Reading], kept: TurtleId?) -> Assessment {
   identity: Identity = if kept is some(turtle) {
     :known(turtle)
   } else {
     register.identify(readings)
   }
 
-  var assessment = Assessment {
+  Assessment {
     tags: readings.map(reading => (reading, kept else register.owner(reading.tag))),
     identity,
     history: if identity is :known(turtle) { register.history(turtle) } else { [] },
   }
-
-  sighting = draft.sighting(latest_night) catch _ { return assessment }
-  assessment.questions = questions(assessment.history, sighting).map(each => each.wording(sighting))
-  assessment.suggestions = misreadings.suggest(register, assessment.history, sighting)
-  assessment
 }

@@ -1,14 +1,7 @@
 // Says who a turtle is, how the records know, and what doesn't fit.
 import extra/term_ui as ui
 import extra/tui { Style }
-import ./assessment { Assessment }
-import ./register { Doubt }
-
-table explanation(doubt: Doubt) -> Str {
-  :several_turtles => "Her tags belong to different turtles."
-  :new_tag_in_use  => "A tag that's entered as new already belongs to a turtle."
-  :tag_in_review   => "Her tag is on an encounter that's in review."
-}
+import ./assessment { Assessment, explanation }
 
 pub fn show(assessment: Assessment) {
   identity(assessment)

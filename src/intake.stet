@@ -1,0 +1,42 @@
+// Takes the rows of a sheet into the register, and says what became of them.
+import ./assessment { assess_sighting }
+import ./register { Register }
+import ./sheet { Row }
+
+// A row that's held for review, by its number, and why.
+pub data Held { number: Size, reasons: List<Text> }
+
+pub data Report { filed: Size = 0, held: List<Held> = [], repeats: Size = 0, new_turtles: Size = 0 }
+
+// `name` is the sheet's file name.
+pub fn import_rows(edit register: Register, name: Str, rows: [Row]) -> Report {
+  var report = Report {}
+  for row in rows.sorted_by(each => each.sighting.night) {
+    add_row(edit register, edit report, name, row)
+  }
+
+  report
+}
+
+fn add_row(edit register: Register, edit report: Report, name: Str, row: Row) {
+  assessment = assess_sighting(register, row.sighting)
+  reasons = assessment.reasons()
+  _ = register.import_row(name, row.sighting, is_held: not reasons.is_empty())
+  if reasons.is_empty() {
+    report.filed += 1
+    if assessment.identity is :new { report.new_turtles += 1 }
+  } else {
+    report.held.push(Held { number: row.number, reasons })
+  }
+}
+
+pub fn Report.lines(self) -> List<Text> {
+  var lines =
+    @held.sorted_by(each => each.number).map(each => "row {each.number}: {each.reasons.join(" ")}")
+
+  lines.push(
+    "filed {@filed}, for review {@held.size}, repeats {@repeats}, new turtles {@new_turtles}"
+  )
+
+  lines
+}

@@ -1,0 +1,42 @@
+import ./samples { register_of, seen, turtle }
+import ./sighting { Sighting }
+
+// The sightings are rows 2 and on. Returns the report's lines.
+fn imported(edit register: Register, sightings: [Sighting], name: Str = "a.csv") -> List<Text> {
+  rows = List.filled_by(sightings.size, at => Row { number: at + 2, sighting: sightings[at] })
+  import_rows(edit register, name, rows).lines()
+}
+
+test "rows are taken in order of night, and in the sheet's order within a night" {
+  rows = [seen(12, "A1"), seen(0, "+Z9"), seen(0, "+A1")]
+  var register = Register.new()
+  expect imported(edit register, rows) == ["filed 3, for review 0, repeats 0, new turtles 2"]
+  expect register.encounters == register_of([rows[1], rows[2], rows[0]]).encounters
+}
+
+test "whatever the form would ask about is held as it was written, and the report says why" {
+  (row, reason) = each(
+    (seen(12, "A13/B2"), "Her tags belong to different turtles."),
+    (seen(12, "+A13"), "A tag that's entered as new already belongs to a turtle."),
+    (seen(12, "W7"), "Her tag is on an encounter that's in review."),
+    (seen(12, "A18"), "A18 may be A13 of Turtle 1: the characters look alike."),
+    (seen(12, "", 140.0), "Is 140.0 cm right? Nesting greens are 65 to 130 cm."),
+    (seen(12, "A13 K55"), "K55 isn't in her history. Was it put on elsewhere, or misread?"),
+  )
+
+  var register = register_of([seen(0, "A13"), seen(0, "/B2")])
+  register.hold(seen(0, "W7"))
+  var expected = copy register
+  expected.hold(row)
+  expect imported(edit register, [row])
+    == ["row 2: {reason}", "filed 0, for review 1, repeats 0, new turtles 0"]
+  expect register.encounters == expected.encounters and register.merges.is_empty()
+}
+
+test "held rows are reported in the sheet's order, each with all of its reasons" {
+  var register = register_of([seen(0, "A1", 100.0)])
+  lines = imported(edit register, [seen(9, "A1", 90.0, species: :hawksbill), seen(0, "A1")])
+  expect lines[0].starts_with("row 2: Species changed") and lines[0].contains(". Shell shrank")
+  expect lines[1].starts_with("row 3: She's already entered")
+  expect register.history(turtle(1)).size == 1
+}
