@@ -1,6 +1,7 @@
 // Takes the rows of a sheet into the register, and says what became of them.
 import ./assessment { assess_sighting }
 import ./register { Register }
+import ./repeats
 import ./sheet { Row }
 
 // A row that's held for review, by its number, and why.
@@ -11,8 +12,17 @@ pub data Report { filed: Size = 0, held: List<Held> = [], repeats: Size = 0, new
 // `name` is the sheet's file name.
 pub fn import_rows(edit register: Register, name: Str, rows: [Row]) -> Report {
   var report = Report {}
+
+  // Each encounter that's there already is repeated by one of the rows that are identical.
+  var unrepeated = repeats.counts(register, name)
   for row in rows.sorted_by(each => each.sighting.night) {
-    add_row(edit register, edit report, name, row)
+    values = row.sighting.values()
+    if unrepeated.get(values) is some(left) and left > 0 {
+      unrepeated[values] = left - 1
+      report.repeats += 1
+    } else {
+      add_row(edit register, edit report, name, row)
+    }
   }
 
   report

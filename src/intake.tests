@@ -40,3 +40,50 @@ test "held rows are reported in the sheet's order, each with all of its reasons"
   expect lines[1].starts_with("row 3: She's already entered")
   expect register.history(turtle(1)).size == 1
 }
+
+fn summary(edit register: Register, sightings: [Sighting], name: Str = "a.csv") -> Text {
+  imported(edit register, sightings, name).last() else panic("a report has a last line")
+}
+
+test "a tagged row repeats a typed encounter, even one in review or discarded" {
+  var register = register_of([seen(0, "+A1 +A2")])
+  match each(0..3) {
+    0 => register.reopen(0, seen(0, "+A1 +A2"))
+    1 => register.discard(0)
+    else => {}
+  }
+
+  before = register.to_saved()
+  expect summary(edit register, [seen(0, "+A2 +A1")])
+    == "filed 0, for review 0, repeats 1, new turtles 0"
+  expect register.to_saved() == before
+}
+
+test "a corrected encounter is repeated by its old row and by its new values, from any sheet" {
+  var register = Register.new()
+  _ = imported(edit register, [seen(0, "A1")])
+  _ = register.correct(0, seen(1, "B2"))
+  expect summary(edit register, [seen(0, "A1"), seen(1, "B2")], each("a.csv", "b.csv"))
+    == "filed 0, for review 0, repeats 2, new turtles 0"
+}
+
+test "identical rows add only as many as they exceed the encounters that they repeat" {
+  row = seen(0, "A1")
+  var register = Register.new()
+  _ = imported(edit register, [row])
+  register.hold(row)
+  expect imported(edit register, [row, row, row]) == [
+    "row 4: She's already entered for 2026-07-01. Did she come ashore twice?",
+    "filed 0, for review 1, repeats 2, new turtles 0",
+  ]
+}
+
+test "an untagged row repeats what its own sheet brought in, whatever became of that" {
+  var register = Register.new()
+  _ = imported(edit register, [seen(0, "")])
+  if each(false, true) { register.discard(0) } else { _ = register.correct(0, seen(1, "")) }
+  expect summary(edit register, [seen(0, ""), seen(1, "")])
+    == "filed 1, for review 0, repeats 1, new turtles 1"
+  expect summary(edit register, [seen(0, "")], "b.csv")
+    == "filed 1, for review 0, repeats 0, new turtles 1"
+}

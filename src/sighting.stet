@@ -46,6 +46,9 @@ pub fn Sighting.values(self) -> Values {
   })
 }
 
+// A tag that was put on that night counts too.
+pub fn Values.has_tags(self) -> Bool { not @value.readings.is_empty() }
+
 pub fn Sighting.shell_text(self) -> Text {
   if @shell is some(length) { "{length} cm" } else { "" }
 }
