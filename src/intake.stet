@@ -15,22 +15,25 @@ pub fn import_rows(edit register: Register, name: Str, rows: [Row]) -> Report {
 
   // Each encounter that's there already is repeated by one of the rows that are identical.
   var unrepeated = repeats.counts(register, name)
+  lookalikes = repeats.lookalikes(register, name)
   for row in rows.sorted_by(each => each.sighting.night) {
     values = row.sighting.values()
     if unrepeated.get(values) is some(left) and left > 0 {
       unrepeated[values] = left - 1
       report.repeats += 1
     } else {
-      add_row(edit register, edit report, name, row)
+      add_row(edit register, edit report, name, row, repeats.question(lookalikes, values))
     }
   }
 
   report
 }
 
-fn add_row(edit register: Register, edit report: Report, name: Str, row: Row) {
+// `doubt` is a reason to hold it that the form wouldn't have.
+fn add_row(edit register: Register, edit report: Report, name: Str, row: Row, doubt: Text?) {
   assessment = assess_sighting(register, row.sighting)
-  reasons = assessment.reasons()
+  var reasons = assessment.reasons()
+  if doubt is some(line) { reasons.push(line) }
   _ = register.import_row(name, row.sighting, is_held: not reasons.is_empty())
   if reasons.is_empty() {
     report.filed += 1

@@ -87,3 +87,20 @@ test "an untagged row repeats what its own sheet brought in, whatever became of 
   expect summary(edit register, [seen(0, "")], "b.csv")
     == "filed 1, for review 0, repeats 0, new turtles 1"
 }
+
+test "an untagged row is held if it's identical to one that was typed or is from another sheet" {
+  (is_typed, whence) = each((true, "was typed"), (false, "came from b.csv"))
+  var register = register_of(if is_typed { [seen(0, "")] } else { List<Sighting>() })
+  if not is_typed { _ = imported(edit register, [seen(0, "")], "b.csv") }
+  if each(false, true) { register.reopen(0, seen(0, "")) }
+  expect imported(edit register, [seen(0, ""), seen(0, "", 100.0)]) == [
+    "row 2: An identical untagged encounter {whence}. Is this a copy, or another turtle?",
+    "filed 1, for review 1, repeats 0, new turtles 1",
+  ]
+}
+
+test "it isn't held for one that's discarded" {
+  var register = register_of([seen(0, "")])
+  register.discard(0)
+  expect summary(edit register, [seen(0, "")]) == "filed 1, for review 0, repeats 0, new turtles 1"
+}

@@ -19,3 +19,33 @@ pub fn counts(register: Register, sheet: Str) -> Map<Values, Int> {
 
   repeated
 }
+
+// The untagged encounters that a row of this sheet may be a second copy of, by their values. Each
+// was typed, which is none, or came from the other sheet that's named.
+pub type Lookalikes = Map<Values, Text?>
+
+pub fn lookalikes(register: Register, sheet: Str) -> Lookalikes {
+  var found: Lookalikes = Map()
+  for index, encounter in register.encounters {
+    if encounter.status is :discarded or not encounter.sighting.readings.is_empty() { continue }
+    source = register.origins.get(index)?.sheet
+    if source != sheet { found[encounter.sighting.values()] = source }
+  }
+
+  found
+}
+
+// What to ask about a sighting that's identical to one of those.
+pub fn question(others: Lookalikes, values: Values) -> Text? {
+  source = try others.get(values)
+  whence = if source is some(sheet) { "came from {sheet}" } else { "was typed" }
+  "An identical untagged encounter {whence}. Is this a copy, or another turtle?"
+}
+
+// The same, about an encounter that was imported.
+pub fn question_about(register: Register, index: Size) -> Text? {
+  require index < register.encounters.size
+
+  origin = try register.origins.get(index)
+  question(lookalikes(register, origin.sheet), register.encounters[index].sighting.values())
+}

@@ -4,6 +4,7 @@ import ./questions {
   Conflict, conflicts_among, is_conflict, is_worded, questions, raises, tag_gone_among,
 }
 import ./register { Register, TurtleId, arrived_with_tag_of, is_history_of, points_to }
+import ./repeats
 import ./sighting { Sighting }
 
 pub data Candidate { turtle: TurtleId, history: List<Sighting> }
@@ -70,6 +71,7 @@ pub fn Review.of(register: Register, index: Size) -> Review {
   spec about_new_tags = asked
   asked.append(conflicts_among(histories))
   if tag_gone_among(histories, sighting) is some(line) { asked.push(line) }
+  if repeats.question_about(register, index) is some(line) { asked.push(line) }
   raised = questions(together, sighting)
   for at, question in raised {
     // No line that's already there is lost. Without these steps the proof takes a long search.

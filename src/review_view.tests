@@ -1,3 +1,5 @@
+import io
+import json
 import system { FakeDisk }
 import ./driver { Driver, entry }
 import ./samples { seen, turtle }
@@ -130,4 +132,15 @@ test "a merge is questioned if a tag would be gone from one turtle's visit to th
     Driver.new([seen(0, "+A1"), Sighting { ..seen(12, "/+B2"), scars }, seen(day, "A1/B2")])
   dialog = user.press("\x1bra").cut_text("and Turtle 2?").1 else panic("it asks first")
   expect dialog.contains("had A1 on 2026-07-01, but fewer tags and no scar on") == is_asked
+}
+
+test "the reviewer is told why an untagged row was held, and can file it as another turtle" {
+  var register = samples.register_of([seen(0, "")])
+  _ = register.import_row("north.csv", seen(0, ""), is_held: true)
+  io.save("t.json", json.encode(register.to_saved()))
+  var user = Driver.start()
+  question = "? An identical untagged encounter was typed."
+  expect user.press("\x1br").contains(question)
+  dialog = user.press("a").cut_text("File as a new turtle?").1 else panic("it asks first")
+  expect dialog.contains(question) and user.press("y").contains("Filed under Turtle 2.")
 }
