@@ -1,4 +1,4 @@
-// turtles FILE [--export]
+// turtles FILE [--import SHEET [--dry-run] | --export]
 //
 // A full-screen form for the turtles that a beach patrol met.
 import cli
@@ -8,16 +8,18 @@ import system
 import terminal
 import extra/term_ui as ui
 import ./app { App }
+import ./commands
 import ./form_view
+import ./intake
 import ./records { Records }
 import ./register
 import ./review_view
-import ./sheet
 import ./sighting
 import ./view
 
 // An encounter is only filed or merged by way of these, which have claims on what's asked first.
-claim never uses register.Register.record except [app.store]
+claim never uses register.Register.record except [app.store, register.Register.import_row]
+claim never uses register.Register.import_row except [intake.add_row]
 claim never uses register.Register.correct except [app.store]
 claim never uses app.store except [App.save_draft]
 claim never uses App.save_draft except [App.submit, form_view.confirm_dialog]
@@ -28,10 +30,14 @@ claim never uses App.accept except [review_view.show]
 // Records turtle encounters in FILE, which is made at the first save.
 data Options {
   file: cli.File,
-  export: Bool,  // print the records as CSV
+  sheet: cli.File?,  // add the encounters in this CSV file
+  dry_run: Bool,     // report what an import would do, and save nothing
+  export: Bool,      // print the records as CSV
 }
+  where sheet is none or not export, "--import and --export can't be given together",
+    sheet is not none or not dry_run, "--dry-run needs --import"
 
-Options is cli.Cli { file as "FILE" }
+Options is cli.Cli { file as "FILE", sheet as "--import SHEET" }
 
 // How long the program has to finish after a signal such as SIGTERM.
 const time_to_stop = 5s
@@ -54,24 +60,19 @@ fn run_on_screen(edit app: App) -> ui.Ending {
   ending
 }
 
-fn export(records: Records) -> u8 {
-  if not records.has_file() { return io.report(1, "turtles: there are no such records") }
-  io.write_stdout(sheet.export(records.register)) catch e {
-    return io.report(1, "turtles: can't print the records: {e}")
-  }
-
-  0
-}
-
 fn main() -> u8 {
   options = cli.read<Options>("turtles") catch e { return cli.report(e) }
   records = Records.open(options.file.path()) catch e {
     return io.report(1, "turtles: can't read the records: {system.unquoted_line(e.reason)}")
   }
 
-  if options.export { return export(records) }
+  if options.export { return commands.export(records) }
+  latest_night = sighting.latest_night(Clock.now())
+  if options.sheet is some(sheet) {
+    return commands.import_sheet(records, sheet.path(), options.dry_run, latest_night)
+  }
 
-  var app = App.new(records, sighting.latest_night(Clock.now()))
+  var app = App.new(records, latest_night)
   ending = run_on_screen(edit app) catch e {
     return io.report(1, "turtles: can't use the terminal: {e}")
   }

@@ -3,10 +3,11 @@ import json
 import sockets { FakeSignals }
 import system { FakeDisk, FakeEnv, FakeLog, FakeStdin, FakeStdout }
 import tasks
+import time
 import unix { FakeTerminal }
 import extra/tui
 import server/scenarios {
-  CommandResult, HostProcess, becomes_true, read_file, run_command, start_command,
+  CommandResult, HostProcess, becomes_true, read_file, run_command, start_command, write_file,
 }
 import ./register
 import ./samples { columns, merged_in_version_1 }
@@ -142,5 +143,78 @@ test "records that are missing or damaged aren't exported" with scenarios {
     }
 
     expect read_file("t.json") is none
+  })
+}
+
+fn write_sheet(path: Str, rows: Str) { write_file(path, "{columns}\n{rows}\n") }
+
+// Returns the report.
+fn import_sheet(path: Str, options: Str = "") -> Text {
+  done = run_command("t.json --import {path}{options}")
+  expect done.exit_code == 0 and done.stderr == ""
+  done.stdout
+}
+
+// Returns what's said on standard error.
+fn refused_import(path: Str) -> Text {
+  before = read_file("t.json")
+  refused = run_command("t.json --import {path}")
+  expect refused.exit_code == 1 and refused.stdout == "" and read_file("t.json") == before
+  refused.stderr
+}
+
+// Runs the scene once the season of 2026 is over.
+fn after_the_season(scene: fn()) {
+  scenarios.run(main, autostart: false, () => {
+    scenarios.move_clock((time.parse("2027-01-07T18:00:00Z") else panic("a time")) - Clock.now())
+    scene()
+  })
+}
+
+test "a dry run prints the same report as an import, and saves nothing" with scenarios {
+  after_the_season(() => {
+    write_file("a.csv", "{columns},Notes,\"\x1b[2J\nx\"\n2026-07-01,green,,,,,,,140,no,,")
+    report = """
+      ignored columns: Notes, \u{fffd}[2J\u{fffd}x
+      row 2: Is 140.0 cm right? Nesting greens are 65 to 130 cm.
+      filed 0, for review 1, repeats 0, new turtles 0
+
+      """
+
+    expect import_sheet("a.csv", " --dry-run")
+      == "This is a dry run, so nothing is saved.\n{report}"
+    expect read_file("t.json") is none
+    expect import_sheet("a.csv") == report
+  })
+}
+
+test "a sheet is known by its file name, whatever folder it's in" with scenarios {
+  after_the_season(() => {
+    for path in ["a.csv", "old/a.csv"] { write_sheet(path, "2026-07-01,green,,,,,,,,no") }
+    expect import_sheet("a.csv") == "filed 1, for review 0, repeats 0, new turtles 1\n"
+    expect import_sheet("./old/a.csv") == "filed 0, for review 0, repeats 1, new turtles 0\n"
+  })
+}
+
+test "an unreadable sheet, a night to come or damaged records save nothing" with scenarios {
+  after_the_season(() => {
+    write_sheet("old/a.csv", "2027-01-06,green,,,,,,,,no")
+    write_sheet("early.csv", "2027-01-07,green,,,,,,,,no")
+    for path in ["missing.csv", "old", "."] {
+      expect refused_import(path).contains("can't read the sheet")
+    }
+
+    expect refused_import("early.csv").contains("row 2, night: The night of 2027-01-07 hasn't")
+    write_file("t.json", "[")
+    expect refused_import("old/a.csv").contains("can't read the records")
+  })
+}
+
+test "options that make no sense together are refused" with scenarios {
+  after_the_season(() => {
+    write_sheet("a.csv", "2026-07-01,green,,,,,,,,no")
+    for options in ["--dry-run", "--export --dry-run", "--import a.csv --export", "--import"] {
+      expect run_command("t.json {options}").exit_code == 2 and read_file("t.json") is none
+    }
   })
 }
