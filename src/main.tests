@@ -218,3 +218,200 @@ test "options that make no sense together are refused" with scenarios {
     }
   })
 }
+
+fn summary(path: Str, options: Str = "") -> Text {
+  import_sheet(path, options).lines().last() else panic("a report has a last line")
+}
+
+fn exported() -> Text { run_command("t.json --export").stdout }
+
+// Types the keys, and waits for the screen to show the text.
+fn press(program: HostProcess, keys: Str, text: Str) {
+  program.type_text(keys)
+  expect shows(program, text)
+}
+
+fn quit(program: HostProcess) {
+  program.type_text("\x11")
+  expect program.wait_for_exit(1s) == 0
+}
+
+test "a chain of tags is followed through a sheet that's out of order" with scenarios {
+  after_the_season(() => {
+    write_sheet(
+      "a.csv",
+      """
+        2026-07-25,green,,,yes,VA2004,,,104,yes
+        2026-07-13,Green,va-1003,,,,VA2004,,,yes
+        2026-07-01,green,,VA1003,,,,,104.5,yes
+        """,
+    )
+
+    expect summary("a.csv", " --dry-run") == "filed 3, for review 0, repeats 0, new turtles 1"
+    expect read_file("t.json") is none
+    expect summary("a.csv") == "filed 3, for review 0, repeats 0, new turtles 1"
+    expect exported() == """
+      turtle,night,species,left_found,left_new,left_scar,right_found,right_new,right_scar,shell,nested
+      1,2026-07-01,green,,VA1003,no,,,no,104.5,yes
+      1,2026-07-13,green,VA1003,,no,,VA2004,no,,yes
+      1,2026-07-25,green,,,yes,VA2004,,no,104.0,yes
+
+      """
+  })
+}
+
+const doubtful_rows = """
+  2026-07-01,green,,VA1003,,,,,100.0,yes
+  2026-07-01,green,,,,,BB2,,,yes
+  2026-07-04,green,VA1003,,,,,,,yes
+  2026-07-13,hawksbill,,,,BB2,,,,yes
+  2026-07-25,green,VA1003,,,BB2,,,,yes
+  2026-07-26,green,VA1003,,,,,,96.0,no
+  2026-08-07,green,VA1008,,,,,,,yes
+  """
+
+test "doubtful rows are reported, and wait on the Review screen" with scenarios {
+  after_the_season(() => {
+    write_sheet("a.csv", doubtful_rows)
+    expect import_sheet("a.csv").lines() == [
+      "row 4: Nests 3 days apart, on 2026-07-01 and 2026-07-04. She needs 9 or more.",
+      "row 5: Species changed: green on 2026-07-01, hawksbill on 2026-07-13.",
+      "row 6: Her tags belong to different turtles.",
+      "row 7: Shell shrank: 100.0 cm on 2026-07-01, 96.0 cm on 2026-07-26. 96.0 cm may be 99.0 cm, which fits her history.",
+      "row 8: VA1008 may be VA1003 of Turtle 1: the characters look alike.",
+      "filed 2, for review 5, repeats 0, new turtles 2",
+    ]
+
+    program = open_form()
+    press(program, "\x1br", "Waiting for review")
+    for text in ["Review (5)", "07-04", "07-13", "07-25", "07-26", "08-07"] {
+      expect screen(program).contains(text)
+    }
+
+    press(program, "m", "No turtles have been merged")
+  })
+}
+
+test "no row comes in again after a discard, a merge, a correction or an undo" with scenarios {
+  after_the_season(() => {
+    write_sheet("a.csv", doubtful_rows)
+    _ = import_sheet("a.csv")
+    first = open_form()
+    press(first, "\x1brx", "Discard the encounter of 2026-07-04?")
+    press(first, "y\x1b[Bay", "Merged into Turtle 1.")
+    press(first, "t\r\x1b[Bc", "Correcting an encounter")
+    press(first, "\r\r\r\r\r\r\r90.0\x13", "Check before saving")
+    press(first, "s", "Saved under Turtle 1.")
+    quit(first)
+    expect exported().contains("\n1,2026-07-01,green,,,no,,BB2,no,90.0,yes\n")
+    expect summary("a.csv") == "filed 0, for review 0, repeats 7, new turtles 0"
+
+    second = open_form()
+    press(second, "\x1bmuy", "The histories are restored.")
+    quit(second)
+    expect summary("a.csv") == "filed 0, for review 0, repeats 7, new turtles 0"
+    write_sheet("a.csv", "2026-08-09,olive ridley,,CC7,,,,,65.0,yes\n{doubtful_rows}")
+    expect summary("a.csv") == "filed 1, for review 0, repeats 7, new turtles 1"
+  })
+}
+
+test "identical untagged rows are counted for each sheet" with scenarios {
+  after_the_season(() => {
+    row = "2026-07-01,green,,,,,,,,no\n"
+    write_sheet("north.csv", row.repeat(2))
+    expect summary("north.csv") == "filed 2, for review 0, repeats 0, new turtles 2"
+    write_sheet("north.csv", row.repeat(3))
+    expect summary("north.csv") == "filed 1, for review 0, repeats 2, new turtles 1"
+    write_sheet("south.csv", row)
+    expect summary("south.csv") == "filed 0, for review 1, repeats 0, new turtles 0"
+    expect summary("south.csv") == "filed 0, for review 0, repeats 1, new turtles 0"
+    press(open_form(), "\x1br", "An identical untagged encounter came from north.csv.")
+  })
+}
+
+test "a row that was typed is a repeat, and so are the rows of an export" with scenarios {
+  after_the_season(() => {
+    program = open_form()
+    press(program, "\x1b[A\x152026-07-01\rg\r\rAA1, AA2\r\r\r\r\r\ry\x13", "Saved under Turtle 1.")
+    quit(program)
+    write_sheet(
+      "a.csv",
+      """
+        2026-07-01,green,,"aa2, AA1",no,,,no,,yes
+        2026-07-13,green,"AA1,AA2",,,,,,,no
+        2026-07-13,green,"AA1,AA2",,,,,,,no
+        """,
+    )
+
+    expect import_sheet("a.csv").lines() == [
+      "row 4: She's already entered for 2026-07-13. Did she come ashore twice?",
+      "filed 1, for review 1, repeats 1, new turtles 0",
+    ]
+
+    expect exported().ends_with("\nreview,2026-07-13,green,\"AA1, AA2\",,no,,,no,,no\n")
+    write_file("out.csv", exported())
+    expect import_sheet("out.csv").lines()
+      == ["ignored columns: turtle", "filed 0, for review 0, repeats 3, new turtles 0"]
+  })
+}
+
+test "a sheet is read as a Spanish spreadsheet writes it" with scenarios {
+  after_the_season(() => {
+    lines = """
+      \u{feff}Notes;Nested;Night;Species;Left_Found;Left_New;Left_Scar;Right_Found;Right_New;Right_Scar;Shell
+      "near the ""boca""; rain
+      all night";UNSURE;2026-07-01;Olive Ridley;;aa 1;;;;Yes;65,5
+      ;;;;;;;;;;
+
+      """
+
+    write_file("a.csv", lines.replace("\n", "\r\n"))
+    expect import_sheet("a.csv").lines()
+      == ["ignored columns: Notes", "filed 1, for review 0, repeats 0, new turtles 1"]
+    expect exported() == "turtle,{columns}\n1,2026-07-01,olive ridley,,AA1,no,,,yes,65.5,unsure\n"
+  })
+}
+
+test "a sheet with bad rows or a missing column makes no records" with scenarios {
+  after_the_season(() => {
+    write_sheet(
+      "a.csv",
+      """
+        2026-07-01,green,,AA1,,,,,,yes
+        2026-02-30,green,,BB2,,,,,,yes
+
+        2026-07-02,green,none,,,,,,,yes
+        2026-07-03,green,,CC3,,,,,104,5,yes
+        2026-07-04,,,DD4,,,,,,yes
+        """,
+    )
+
+    expect refused_import("a.csv").lines() == [
+      "turtles: nothing is saved, since a.csv needs mending:",
+      "row 3, night: Write the night as a date, like 2027-01-06.",
+      `row 5, left_found: "none" isn't a tag number. Leave it out if there was none, or it was unreadable.`,
+      "row 6: 11 cells, not 10",
+      "row 7, species: Write one of green, leatherback, olive ridley, hawksbill, loggerhead.",
+    ]
+
+    write_file("a.csv", "{columns.replace("right_new,", "")}\n2026-07-01,green,,AA1,,,,,yes\n")
+    expect refused_import("a.csv").contains("row 1 has no column right_new")
+    expect read_file("t.json") is none
+  })
+}
+
+test "a form that was left open finds what was imported meanwhile" with scenarios {
+  after_the_season(() => {
+    program = open_form()
+    press(program, "\x1b[A\x152026-07-01\rg\r\rAA1\r\r\r\r\r\ry\x13", "Saved under Turtle 1.")
+    write_sheet("a.csv", "2026-07-02,green,,BB2,,,,,,yes")
+    _ = import_sheet("a.csv")
+    press(program, "\x1b[A\x152026-07-14\r{entry("BB2")}", "the file was changed elsewhere")
+    press(program, "\x13", "Saved under Turtle 2.")
+    expect exported().lines()[1..] == [
+      "1,2026-07-01,green,,AA1,no,,,no,,yes",
+      "2,2026-07-02,green,,BB2,no,,,no,,yes",
+      "2,2026-07-14,green,BB2,,no,,,no,,yes",
+    ]
+  })
+}
