@@ -415,3 +415,37 @@ test "a form that was left open finds what was imported meanwhile" with scenario
     ]
   })
 }
+
+const two_rows = "2026-07-02,green,,BB2,,,,,,yes\n2026-07-02,green,,,,,,,,no"
+
+test "whatever fails, an import is saved whole or not at all" with scenarios {
+  after_the_season(() => {
+    write_file("t.json", merged_in_version_1)
+    write_sheet("a.csv", two_rows)
+    scenarios.check_all_or_nothing("t.json --import a.csv", reads: ["t.json --export"])
+  })
+}
+
+test "of two imports at once, one gives way and saves nothing" with scenarios {
+  after_the_season(() => {
+    write_sheet("a.csv", two_rows)
+    write_sheet("b.csv", "{two_rows}\n2026-07-03,green,,CC3,,,,,,yes")
+    scenarios.check_concurrent(
+      "t.json --import a.csv",
+      "t.json --import {each("a.csv", "b.csv")}",
+      reads: ["t.json --export"],
+      // One that's paused in the middle of its save outlasts the other's wait for a turn.
+      busy: ["changed elsewhere", "it's busy"],
+    )
+  })
+}
+
+test "an import that can't be saved says so, and reports nothing as filed" with scenarios {
+  after_the_season(() => {
+    write_sheet("a.csv", two_rows)
+    scenarios.set_disk_fault(:full)
+    expect refused_import("a.csv").contains("can't save the records")
+    scenarios.set_disk_fault(:ok)
+    expect summary("a.csv") == "filed 2, for review 0, repeats 0, new turtles 2"
+  })
+}
