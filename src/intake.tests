@@ -1,3 +1,6 @@
+import ./assessment { assess }
+import ./draft { Draft }
+import ./review
 import ./samples { register_of, seen, turtle }
 import ./sighting { Sighting }
 
@@ -103,4 +106,113 @@ test "it isn't held for one that's discarded" {
   var register = register_of([seen(0, "")])
   register.discard(0)
   expect summary(edit register, [seen(0, "")]) == "filed 1, for review 0, repeats 0, new turtles 1"
+}
+
+// There are so few sightings that rows are often identical, or about the same turtle.
+const drawn_tags = ["", "", "+A13", "A13", "A18", "A13 B2", "B2 A13", "B2"]
+
+type TagChoice = Int where 0 <= it < 8
+type Position = Int where 0 <= it < 12
+
+data Drawn { is_later: Bool, tags: TagChoice }
+
+fn Drawn.sighting(self) -> Sighting {
+  seen(if @is_later { 12 } else { 0 }, drawn_tags[@tags])
+}
+
+type Step =
+  // Adds the rows to one of two sheets, and imports all of it.
+  | extend(is_north: Bool, [Drawn?; 4])
+  | enter(Drawn)
+  | correct(Position, Drawn)
+  | discard(Position)
+  | accept(Position)
+  | undo
+
+// The ticket's rules, done slowly. `sources` has the sheet and row of each imported encounter.
+data Model { register: Register, sources: Map<Size, (Text, Sighting)> }
+
+fn is_identical(a: Sighting, b: Sighting) -> Bool {
+  Sighting { ..a, readings: b.readings } == b and Set.of(a.readings) == Set.of(b.readings)
+}
+
+fn Model.import_sheet(edit self, name: Str, rows: [Sighting]) -> Text {
+  var filed = 0, held = 0, skipped = 0, new_turtles = 0, taken = List<Sighting>()
+  for row in rows.sorted_by(each => each.night) {
+    is_tagged = not row.readings.is_empty()
+    var repeated = 0, has_lookalike = false
+    for index, encounter in @register.encounters {
+      source = @sources.get(index)
+      is_now = is_identical(encounter.sighting, row)
+      was = source is some((_, imported)) and is_identical(imported, row)
+      is_from_here = source is some((sheet, _)) and sheet == name
+      if if is_tagged { is_now or was } else { was and is_from_here } { repeated += 1 }
+      if not is_tagged and is_now and encounter.status is not :discarded and not is_from_here {
+        has_lookalike = true
+      }
+    }
+
+    taken.push(row)
+    if taken.count(each => is_identical(each, row)) <= repeated {
+      skipped += 1
+      continue
+    }
+
+    @sources[@register.encounters.size] = (name, row)
+    if has_lookalike or assess(@register, Draft.of(row), row.night).needs_confirming() {
+      @register.hold(row)
+      held += 1
+    } else {
+      if @register.owners(row.readings).is_empty() { new_turtles += 1 }
+      _ = @register.record(row)
+      filed += 1
+    }
+  }
+
+  "filed {filed}, for review {held}, repeats {skipped}, new turtles {new_turtles}"
+}
+
+fn work_on_screen(edit register: Register, step: Step) {
+  size = register.encounters.size
+  match step {
+    :enter(drawn) => _ = register.record(drawn.sighting())
+    :correct(at, drawn) if size > 0 => _ = register.correct(at % size, drawn.sighting())
+    :discard(at) if size > 0 => register.discard(at % size)
+    :accept(at) => {
+      waiting = review.queue(register)
+      if waiting.is_empty() { return }
+      index = waiting[at % waiting.size]
+      is_merge = register.has_several_owners(register.encounters[index].sighting.readings)
+      _ = if is_merge { register.merge(index) } else { register.accept(index) }
+    }
+    :undo => for merge in reverse 0..register.merges.size {
+      if register.can_undo(merge) { return register.undo_merge(merge) }
+    }
+    else => {}
+  }
+}
+
+test "imports agree with a plain model, whatever is done between them" (steps: List<Step>) {
+  var register = register_of([seen(-12, "A13"), seen(-12, "B2")])
+  var model = Model { register, sources: Map() }, sheets = Map<Text, List<Sighting>>()
+  for step in steps.first_items(30) {
+    :extend(is_north, added) = step else {
+      work_on_screen(edit register, step)
+      work_on_screen(edit model.register, step)
+      continue
+    }
+
+    name = if is_north { "north.csv" } else { "south.csv" }
+    edit rows = sheets.get_or_insert(name, [])
+    rows.append(added.filter_map(drawn => drawn?.sighting()))
+    expect summary(edit register, rows, name) == model.import_sheet(name, rows)
+    expect register.encounters == model.register.encounters
+
+    // However often it's imported, a sheet has brought in no more copies of a row than it has.
+    brought_in = model.sources.values().filter(source => source.0 == name)
+    for row in rows {
+      expect brought_in.count(source => is_identical(source.1, row))
+        <= rows.count(each => is_identical(each, row))
+    }
+  }
 }
