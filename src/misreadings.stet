@@ -89,12 +89,9 @@ fn likely_tags(register: Register, history: [Sighting], sighting: Sighting) -> L
 fn near_tags(register: Register, sighting: Sighting, index: Size) -> List<NearTag> {
   typed = sighting.readings[index].tag
   var found = List<NearTag>()
-  for encounter in register.encounters {
-    :filed(turtle) = encounter.status else continue
-    for known in encounter.sighting.readings {
-      if slips.between(typed, known.tag) is some(slip) and not sighting.has_tag(known.tag) {
-        found.push_unique(NearTag { index, tag: known.tag, turtle, slip })
-      }
+  for known, turtle in register.known_tags() {
+    if slips.between(typed, known) is some(slip) and not sighting.has_tag(known) {
+      found.push(NearTag { index, tag: known, turtle, slip })
     }
   }
 

@@ -1,7 +1,7 @@
 // Every encounter, and which turtle it's filed under. A turtle is nothing but her encounters, and a
 // tag is hers if it's on one of them. So a chain of old and replacement tags needs no links of its
 // own: the encounter that has both tags is the link.
-part register_file, register_upgrade
+part register_file, register_index, register_upgrade
 
 import json { Json }
 import ./sighting { Reading, Sighting, Values, is_in_order_of_night }
@@ -43,11 +43,13 @@ pub type Register {
   // By the encounter's position. One that was typed has none.
   pub readonly origins: Map<Size, Origin> = Map(),
   last_turtle: Size = 0,
+  index: Index = Index {},
 }
   // A tag belongs to one turtle only.
   claim all_agree(@encounters)
   claim every encounter in @encounters { is_numbered_within(encounter, @last_turtle) }
   claim every merge in @merges { has_sound_originals(merge, @encounters.size, @last_turtle) }
+  claim is_index_of(@index, @encounters)
   claim every index, _ in @origins { index < @encounters.size }
   // Whatever becomes of an encounter, it's known which row it came from.
   claim every method {
@@ -152,12 +154,11 @@ pub fn Register.new() -> Register { Register {} }
 pub fn Register.owner(self, tag: Tag) -> TurtleId? {
   claim every turtle: TurtleId { (result == turtle) == has_worn(@encounters, turtle, tag) }
 
-  for encounter in @encounters {
-    if encounter.status is :filed(turtle) and encounter.sighting.has_tag(tag) { return turtle }
-  }
-
-  none
+  @index.owners.get(tag)
 }
+
+// Every tag that has an owner, in the order that they first appear among the filed encounters.
+pub fn Register.known_tags(self) -> read Owners { @index.owners }
 
 // The turtles that these tags belong to, each once.
 pub fn Register.owners(self, readings: [Reading]) -> List<TurtleId> {
@@ -220,12 +221,8 @@ pub fn Register.identify(self, readings: [Reading]) -> Identity {
     return if arrived_tagged { :known(turtle) } else { :doubtful(:new_tag_in_use) }
   }
 
-  is_waiting = @encounters.any(encounter => {
-    encounter.status is :in_review
-      and readings.any(reading => encounter.sighting.has_tag(reading.tag))
-  })
-
-  if is_waiting { :doubtful(:tag_in_review) } else { :new }
+  is_in_review = readings.any(reading => @index.waiting.has(reading.tag))
+  if is_in_review { :doubtful(:tag_in_review) } else { :new }
 }
 
 // Adds an encounter, and files it unless her tags leave a doubt.
@@ -236,6 +233,7 @@ pub fn Register.record(edit self, sighting: Sighting) -> Status {
   claim if result is :filed(turtle) { is_known_or_next(old self, sighting.readings, turtle) }
 
   status = @status_for(sighting.readings)
+  @index.add(@encounters.size, Encounter { sighting, status })
   @encounters.push(Encounter { sighting, status })
   status
 }
@@ -245,6 +243,7 @@ pub fn Register.hold(edit self, sighting: Sighting) {
   claim @encounters == old @encounters + [Encounter { sighting, status: :in_review }]
   claim @merges == old @merges
 
+  @index.add(@encounters.size, Encounter { sighting })
   @encounters.push(Encounter { sighting })
 }
 
@@ -324,6 +323,7 @@ pub fn Register.accept(edit self, index: Size) -> TurtleId {
   if turtles.size > 1 { panic("only a merge can file the tags of several turtles") }
   turtle = turtles.first() else @new_turtle()
   @encounters[index].status = :filed(turtle)
+  @index = Index.of(@encounters)
   turtle
 }
 
@@ -412,12 +412,14 @@ pub fn Register.correct(edit self, index: Size, sighting: Sighting) -> Status {
 
   if @turtle_kept(index, sighting.readings) is some(turtle) {
     @encounters[index].sighting = sighting
+    @index = Index.of(@encounters)
     return :filed(turtle)
   }
 
   @discard(index)
   status = @status_for(sighting.readings)
   @encounters[index] = Encounter { sighting, status }
+  @index = Index.of(@encounters)
   status
 }
 
@@ -429,6 +431,7 @@ pub fn Register.reopen(edit self, index: Size, sighting: Sighting) {
   claim @encounters[index].sighting == sighting and @encounters[index].status is :in_review
 
   @encounters[index] = Encounter { sighting }
+  @index = Index.of(@encounters)
 }
 
 pub spec fn with_discarded(encounters: [Encounter], index: Int) -> [Encounter] {
@@ -444,6 +447,7 @@ pub fn Register.discard(edit self, index: Size) {
   claim @encounters[index].status is :discarded
 
   @encounters[index].status = :discarded
+  @index = Index.of(@encounters)
 }
 
 // Makes one turtle of all those that a reviewed encounter's tags point to, and files it under her.
@@ -481,6 +485,7 @@ pub fn Register.merge(edit self, index: Size) -> TurtleId {
   absorbed = turtles.filter(turtle => turtle != kept)
   @merges.push(Merge { kept, absorbed, evidence, originals: @encounters_under(turtles) })
   @encounters = @encounters.map(encounter => encounter.merged(turtles, kept))
+  @index = Index.of(@encounters)
   @accept(index)
 }
 
@@ -729,6 +734,7 @@ pub fn Register.undo_merge(edit self, merge: Size) {
   @encounters =
     List.filled_by(@encounters.size, index => undone.unmerged(index, @encounters[index]))
   @merges[merge].is_undone = true
+  @index = Index.of(@encounters)
 }
 
 fn Merge.unmerged(self, index: Size, now: Encounter) -> Encounter {
@@ -772,8 +778,8 @@ pub fn Register.history(self, turtle: TurtleId) -> List<Sighting> {
 
   claim is_in_order_of_night(result)
 
-  @encounters
-    .filter(encounter => encounter.status == :filed(turtle))
-    .map(encounter => encounter.sighting)
-    .sorted_by(sighting => sighting.night)
+  positions = @index.visits.get(turtle) else return []
+  var history = positions.map(at => @encounters[at].sighting)
+  history.sort_by(sighting => sighting.night)
+  history
 }

@@ -296,6 +296,8 @@ test "whatever is done after merges, undoing them restores each history" (steps:
   for step in [Step.accept(0), :accept(0)] + steps {
     take_step(edit register, edit snapshots, step)
     expect Register.restore(register.to_saved()).encounters == register.encounters
+    expect register.index == Index.of(register.encounters)
+    expect register.known_tags().keys() == Index.of(register.encounters).owners.keys()
   }
 
   for merge in reverse snapshots.keys().sorted() {

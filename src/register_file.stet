@@ -64,7 +64,8 @@ pub fn Register.restore(take saved: Saved) -> Register {
   if not origins.all((index, _) => index < encounters.size) { fail Damage.unknown_number }
   check_tags(encounters)
   for merge in merges { check_originals(merge, encounters.size, last_turtle) }
-  Register { encounters, merges, origins, last_turtle }
+  index = Index.of(encounters)
+  Register { encounters, merges, origins, last_turtle, index }
 }
 
 fn Encounter.has_known_number(self, last_turtle: Int) -> Bool {
@@ -83,8 +84,6 @@ fn check_originals(merge: Merge, encounters: Int, last_turtle: Int) {
   if not has_known_numbers { fail Damage.unknown_number }
   check_tags(merge.originals.values())
 }
-
-type Owners = Map<Tag, TurtleId>
 
 spec fn is_noted(owners: Owners, readings: [Reading], turtle: TurtleId) -> Bool {
   every reading in readings { owners.get(reading.tag) == turtle }
