@@ -2,7 +2,7 @@
 import ./questions {
   Conflict, days_apart, is_implausible, is_ordinary, is_usual, measuring_error, possible_conflicts,
 }
-import ./register { Register, TurtleId }
+import ./register { Owners, Register, TurtleId }
 import ./sighting { Centimeters, ShellLength, Sighting }
 import ./slips { Slip }
 import ./tag { Tag }
@@ -88,14 +88,27 @@ fn likely_tags(register: Register, history: [Sighting], sighting: Sighting) -> L
 
 fn near_tags(register: Register, sighting: Sighting, index: Size) -> List<NearTag> {
   typed = sighting.readings[index].tag
+  owners = register.known_tags()
   var found = List<NearTag>()
-  for known, turtle in register.known_tags() {
+  for at in worth_comparing(owners, typed) {
+    known = owners.key_at(at)
     if slips.between(typed, known) is some(slip) and not sighting.has_tag(known) {
-      found.push(NearTag { index, tag: known, turtle, slip })
+      found.push(NearTag { index, tag: known, turtle: owners.value_at(at), slip })
     }
   }
 
   found
+}
+
+// The positions, in order, of the known tags that may be one slip from this one. They're looked up,
+// unless it's so long or they're so few that it's quicker to compare them all.
+fn worth_comparing(owners: Owners, typed: Tag) -> List<Int> {
+  var positions = List<Int>()
+  is_looked_up = slips.each_near(typed, owners.size, code => {
+    if code.utf8() is some(text) and owners.position(text) is some(at) { positions.push_unique(at) }
+  })
+
+  if is_looked_up { positions.sorted() } else { List.filled_by(owners.size, at => at) }
 }
 
 // A length that's one telling slip from a doubtful one, and agrees with her nearest measurement.

@@ -109,3 +109,10 @@ test "a length with a slip in it is mended from her history" {
 test "a length isn't nudged to fit" {
   expect corrections([seen(0, "A1", 100.5)], seen(12, "A1", each(98.3, 92.2, 99.0))).is_empty()
 }
+
+test "among many tags, the same ones are suggested, and the earliest first" {
+  near = ["VA1284", "VA7234", "VAIZ34", "VA1239", "VA2134", "VA123"].map(tag => seen(0, tag))
+  earlier = near[each(0..near.size)..].reversed()
+  others = List.filled_by(1000, at => seen(0, "KK{at + 1}"))
+  expect suggested(earlier + others, seen(12, "VA1234")) == suggested(earlier, seen(12, "VA1234"))
+}

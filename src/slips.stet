@@ -41,3 +41,62 @@ pub fn between(a: [u8], b: [u8]) -> Slip? {
   if a[at] == b[at + 1] and a[at + 1] == b[at] and a[at + 2..] == b[at + 2..] { return :swapped }
   none
 }
+
+const characters = "0123456789ABCDEFGHIJKLMNOPQRSTUVWXYZ"
+
+fn twin_of(character: u8) -> u8? {
+  pair = try twins.first_where(each => each.has(character))
+  if pair[0] == character { pair[1] } else { pair[0] }
+}
+
+// Passes on every code that's one slip from this one, some of them twice, and a few that aren't. If
+// that would be more than `most`, it passes on none, and returns false.
+pub fn each_near(code: [u8], most: Size, visit: fn([u8])) -> Bool {
+  var spellings = 1
+  for character in code {
+    if twin_of(character) is not none { spellings *= 2 }
+    if spellings + (code.size + 1) * 2 * (characters.size + 1) > most { return false }
+  }
+
+  var near = copy code
+  for at in 0..code.size {
+    for character in characters.bytes {
+      near[at] = character
+      visit(near)
+    }
+
+    _ = near.remove(at)
+    visit(near)
+    near.insert(at, code[at])
+    if at > 0 {
+      near.swap(at - 1, at)
+      visit(near)
+      near.swap(at - 1, at)
+    }
+  }
+
+  for at in 0..=code.size {
+    near.insert(at, ' ')
+    for character in characters.bytes {
+      near[at] = character
+      visit(near)
+    }
+
+    _ = near.remove(at)
+  }
+
+  // Each bit of `choice` says whether one character is written as its twin.
+  with_twins = List.filled_by(code.size, at => twin_of(code[at]))
+  for choice in 1..spellings {
+    var bits = choice
+    for at, has_twin in with_twins {
+      twin = has_twin else continue
+      near[at] = if bits % 2 == 1 { twin } else { code[at] }
+      bits /= 2
+    }
+
+    visit(near)
+  }
+
+  true
+}
