@@ -46,8 +46,8 @@ pub fn Conflict.is_between(self, a: Sighting, b: Sighting) -> Bool {
 
 fn is_put_on_later(tag: Tag, earlier: Sighting, later: Sighting) -> Bool {
   earlier.night < later.night
+    and later.readings.any(reading => reading.is_new and reading.tag == tag)
     and earlier.has_tag(tag)
-    and later.readings.any(reading => reading.tag == tag and reading.is_new)
 }
 
 fn has_shrunk(earlier: Sighting, later: Sighting) -> Bool {
