@@ -233,8 +233,8 @@ pub fn Register.record(edit self, sighting: Sighting) -> Status {
   claim if result is :filed(turtle) { is_known_or_next(old self, sighting.readings, turtle) }
 
   status = @status_for(sighting.readings)
-  @index.add(@encounters.size, Encounter { sighting, status })
   @encounters.push(Encounter { sighting, status })
+  @index.add_last(@encounters)
   status
 }
 
@@ -243,8 +243,8 @@ pub fn Register.hold(edit self, sighting: Sighting) {
   claim @encounters == old @encounters + [Encounter { sighting, status: :in_review }]
   claim @merges == old @merges
 
-  @index.add(@encounters.size, Encounter { sighting })
   @encounters.push(Encounter { sighting })
+  @index.add_last(@encounters)
 }
 
 // Adds an encounter from a sheet, as `record` does, or as `hold` does if `is_held`.
@@ -778,8 +778,17 @@ pub fn Register.history(self, turtle: TurtleId) -> List<Sighting> {
 
   claim is_in_order_of_night(result)
 
-  positions = @index.visits.get(turtle) else return []
-  var history = positions.map(at => @encounters[at].sighting)
+  var history = List<Sighting>()
+  if @index.visits.get(turtle) is some(positions) {
+    history = positions.map(at => @encounters[at].sighting)
+  }
+
+  // The index gives what a search of every encounter would.
+  spec hers = @encounters.filter(each => each.status == :filed(turtle))
+  prove identical(history, hers.map(each => each.sighting)) by {
+    positions_are_hers(@encounters, turtle)
+  }
+
   history.sort_by(sighting => sighting.night)
   history
 }

@@ -33,31 +33,87 @@ spec fn lists_waiting(waiting: Set<Tag>, encounters: [Encounter]) -> Bool {
   every tag: Tag { waiting.has(tag) == is_waiting(encounters, tag) }
 }
 
+spec fn positions_of(encounters: [Encounter], turtle: TurtleId) -> [Int] {
+  claim every at in result { 0 <= at < encounters.size }
+
+  last = encounters.last() else return []
+  earlier = positions_of(encounters[..encounters.size - 1], turtle)
+  if last.status == :filed(turtle) { earlier + [encounters.size - 1] } else { earlier }
+}
+
+spec fn lists_visits(visits: Map<TurtleId, List<Size>>, encounters: [Encounter]) -> Bool {
+  every turtle: TurtleId {
+    if visits.get(turtle) is some(positions) {
+      positions == positions_of(encounters, turtle)
+    } else {
+      positions_of(encounters, turtle).size == 0
+    }
+  }
+}
+
 spec fn is_index_of(index: Index, encounters: [Encounter]) -> Bool {
-  lists_owners(index.owners, encounters) and lists_waiting(index.waiting, encounters)
+  lists_owners(index.owners, encounters)
+    and lists_waiting(index.waiting, encounters)
+    and lists_visits(index.visits, encounters)
+}
+
+// Going by her positions finds just what a search would.
+proof fn positions_are_hers(encounters: [Encounter], turtle: TurtleId) {
+  claim positions_of(encounters, turtle).map(at => encounters[at].sighting)
+    == encounters.filter(each => each.status == :filed(turtle)).map(each => each.sighting)
+
+  if encounters.size > 0 {
+    positions_are_hers(encounters[..encounters.size - 1], turtle)
+  }
 }
 
 fn Index.of(encounters: [Encounter]) -> Index {
   claim is_index_of(result, encounters)
 
   var index = Index {}
-  for at, encounter in encounters {
+  for at in 0..encounters.size {
     invariant is_index_of(index, encounters[..at])
 
-    index.add(at, encounter)
+    index.add_last(encounters[..at + 1])
   }
 
   index
 }
 
-// `at` comes after every position that's been added.
-fn Index.add(edit self, at: Size, encounter: Encounter) {
-  match encounter.status {
+fn Index.add_last(edit self, encounters: [Encounter]) {
+  require encounters.size > 0
+  proved require is_index_of(self, encounters[..encounters.size - 1])
+
+  claim is_index_of(self, encounters)
+
+  at = encounters.size - 1
+  Encounter { sighting, status } = encounters[at]
+  match status {
     :filed(turtle) => {
-      for reading in encounter.sighting.readings { @owners[reading.tag] = turtle }
+      set_owner(edit @owners, sighting.readings, turtle)
       @visits.get_or_insert(turtle, []).push(at)
     }
-    :in_review => for reading in encounter.sighting.readings { @waiting.add(reading.tag) }
+    :in_review => add_tags(edit @waiting, sighting.readings)
     :discarded => {}
   }
+}
+
+fn set_owner(edit owners: Owners, readings: [Reading], turtle: TurtleId) {
+  claim every tag: Tag {
+    if any reading in readings { reading.tag == tag } {
+      owners.get(tag) == turtle
+    } else {
+      owners.get(tag) == (old owners).get(tag)
+    }
+  }
+
+  for reading in readings { owners[reading.tag] = turtle }
+}
+
+fn add_tags(edit tags: Set<Tag>, readings: [Reading]) {
+  claim every tag: Tag {
+    tags.has(tag) == ((old tags).has(tag) or any reading in readings { reading.tag == tag })
+  }
+
+  for reading in readings { tags.add(reading.tag) }
 }
