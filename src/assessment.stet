@@ -117,6 +117,12 @@ pub fn assess_sighting(
   sighting: Sighting,
   kept: TurtleId? = none,
 ) -> Assessment {
+  claim result.needs_confirming()
+    or (kept is none and is_stranger(register.encounters, sighting.readings))
+    or (result.identity is :known(turtle)
+      and is_hers(register, sighting, kept, turtle)
+      and suits(register.encounters, turtle, sighting))
+
   var assessment = assess_tags(register, sighting.readings, kept)
   assessment.questions = questions(assessment.history, sighting).map(each => each.wording(sighting))
   assessment.suggestions = misreadings.suggest(register, assessment.history, sighting)

@@ -5,7 +5,7 @@ import ./samples { register_of, seen, turtle }
 import ./sighting { Sighting }
 
 // The sightings are rows 2 and on. Returns the report's lines.
-fn imported(edit register: Register, sightings: [Sighting], name: Str = "a.csv") -> List<Text> {
+fn report_on(edit register: Register, sightings: [Sighting], name: Str = "a.csv") -> List<Text> {
   rows = List.filled_by(sightings.size, at => Row { number: at + 2, sighting: sightings[at] })
   import_rows(edit register, name, rows).lines()
 }
@@ -13,7 +13,7 @@ fn imported(edit register: Register, sightings: [Sighting], name: Str = "a.csv")
 test "rows are taken in order of night, and in the sheet's order within a night" {
   rows = [seen(12, "A1"), seen(0, "+Z9"), seen(0, "+A1")]
   var register = Register.new()
-  expect imported(edit register, rows) == ["filed 3, for review 0, repeats 0, new turtles 2"]
+  expect report_on(edit register, rows) == ["filed 3, for review 0, repeats 0, new turtles 2"]
   expect register.encounters == register_of([rows[1], rows[2], rows[0]]).encounters
 }
 
@@ -31,21 +31,21 @@ test "whatever the form would ask about is held as it was written, and the repor
   register.hold(seen(0, "W7"))
   var expected = copy register
   expected.hold(row)
-  expect imported(edit register, [row])
+  expect report_on(edit register, [row])
     == ["row 2: {reason}", "filed 0, for review 1, repeats 0, new turtles 0"]
   expect register.encounters == expected.encounters and register.merges.is_empty()
 }
 
 test "held rows are reported in the sheet's order, each with all of its reasons" {
   var register = register_of([seen(0, "A1", 100.0)])
-  lines = imported(edit register, [seen(9, "A1", 90.0, species: :hawksbill), seen(0, "A1")])
+  lines = report_on(edit register, [seen(9, "A1", 90.0, species: :hawksbill), seen(0, "A1")])
   expect lines[0].starts_with("row 2: Species changed") and lines[0].contains(". Shell shrank")
   expect lines[1].starts_with("row 3: She's already entered")
   expect register.history(turtle(1)).size == 1
 }
 
 fn summary(edit register: Register, sightings: [Sighting], name: Str = "a.csv") -> Text {
-  imported(edit register, sightings, name).last() else panic("a report has a last line")
+  report_on(edit register, sightings, name).last() else panic("a report has a last line")
 }
 
 test "a tagged row repeats a typed encounter, even one in review or discarded" {
@@ -64,7 +64,7 @@ test "a tagged row repeats a typed encounter, even one in review or discarded" {
 
 test "a corrected encounter is repeated by its old row and by its new values, from any sheet" {
   var register = Register.new()
-  _ = imported(edit register, [seen(0, "A1")])
+  _ = report_on(edit register, [seen(0, "A1")])
   _ = register.correct(0, seen(1, "B2"))
   expect summary(edit register, [seen(0, "A1"), seen(1, "B2")], each("a.csv", "b.csv"))
     == "filed 0, for review 0, repeats 2, new turtles 0"
@@ -73,9 +73,9 @@ test "a corrected encounter is repeated by its old row and by its new values, fr
 test "identical rows add only as many as they exceed the encounters that they repeat" {
   row = seen(0, "A1")
   var register = Register.new()
-  _ = imported(edit register, [row])
+  _ = report_on(edit register, [row])
   register.hold(row)
-  expect imported(edit register, [row, row, row]) == [
+  expect report_on(edit register, [row, row, row]) == [
     "row 4: She's already entered for 2026-07-01. Did she come ashore twice?",
     "filed 0, for review 1, repeats 2, new turtles 0",
   ]
@@ -83,7 +83,7 @@ test "identical rows add only as many as they exceed the encounters that they re
 
 test "an untagged row repeats what its own sheet brought in, whatever became of that" {
   var register = Register.new()
-  _ = imported(edit register, [seen(0, "")])
+  _ = report_on(edit register, [seen(0, "")])
   if each(false, true) { register.discard(0) } else { _ = register.correct(0, seen(1, "")) }
   expect summary(edit register, [seen(0, ""), seen(1, "")])
     == "filed 1, for review 0, repeats 1, new turtles 1"
@@ -94,9 +94,9 @@ test "an untagged row repeats what its own sheet brought in, whatever became of 
 test "an untagged row is held if it's identical to one that was typed or is from another sheet" {
   (is_typed, whence) = each((true, "was typed"), (false, "came from b.csv"))
   var register = register_of(if is_typed { [seen(0, "")] } else { List<Sighting>() })
-  if not is_typed { _ = imported(edit register, [seen(0, "")], "b.csv") }
+  if not is_typed { _ = report_on(edit register, [seen(0, "")], "b.csv") }
   if each(false, true) { register.reopen(0, seen(0, "")) }
-  expect imported(edit register, [seen(0, ""), seen(0, "", 100.0)]) == [
+  expect report_on(edit register, [seen(0, ""), seen(0, "", 100.0)]) == [
     "row 2: An identical untagged encounter {whence}. Is this a copy, or another turtle?",
     "filed 1, for review 1, repeats 0, new turtles 1",
   ]
@@ -140,20 +140,20 @@ fn Model.import_sheet(edit self, name: Str, rows: [Sighting]) -> Text {
   var filed = 0, held = 0, skipped = 0, new_turtles = 0, taken = List<Sighting>()
   for row in rows.sorted_by(each => each.night) {
     is_tagged = not row.readings.is_empty()
-    var repeated = 0, has_lookalike = false
+    var matches = 0, has_lookalike = false
     for index, encounter in @register.encounters {
       source = @sources.get(index)
       is_now = is_identical(encounter.sighting, row)
-      was = source is some((_, imported)) and is_identical(imported, row)
+      was = source is some((_, original)) and is_identical(original, row)
       is_from_here = source is some((sheet, _)) and sheet == name
-      if if is_tagged { is_now or was } else { was and is_from_here } { repeated += 1 }
+      if if is_tagged { is_now or was } else { was and is_from_here } { matches += 1 }
       if not is_tagged and is_now and encounter.status is not :discarded and not is_from_here {
         has_lookalike = true
       }
     }
 
     taken.push(row)
-    if taken.count(each => is_identical(each, row)) <= repeated {
+    if taken.count(each => is_identical(each, row)) <= matches {
       skipped += 1
       continue
     }

@@ -264,7 +264,7 @@ pub fn Register.import_row(edit self, sheet: Str, sighting: Sighting, is_held: B
   @encounters[index].status
 }
 
-spec fn is_filed_by_tags(others: [Encounter], readings: [Reading], status: Status) -> Bool {
+pub spec fn is_filed_by_tags(others: [Encounter], readings: [Reading], status: Status) -> Bool {
   if is_stranger(others, readings) {
     status is :filed(turtle) and is_unused(others, turtle)
   } else {
