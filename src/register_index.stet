@@ -71,11 +71,7 @@ fn Index.of(encounters: [Encounter]) -> Index {
   claim is_index_of(result, encounters)
 
   var index = Index {}
-  for at in 0..encounters.size {
-    invariant is_index_of(index, encounters[..at])
-
-    index.add_last(encounters[..at + 1])
-  }
+  for at in 0..encounters.size { index.add_last(encounters[..at + 1]) }
 
   index
 }
