@@ -36,7 +36,8 @@ pub fn import_sheet(take records: Records, path: Path, is_dry_run: Bool, latest_
   }
 
   if not ignored.is_empty() { lines.push("ignored columns: {ignored.join(", ")}") }
-  print("{safe_to_show(lines + report.lines())}\n", "the report")
+  what = if is_dry_run { "the report" } else { "the report, though the import is saved" }
+  print("{safe_to_show(lines + report.lines())}\n", what)
 }
 
 pub fn export(records: Records) -> u8 {

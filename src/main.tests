@@ -449,3 +449,13 @@ test "an import that can't be saved says so, and reports nothing as filed" with 
     expect summary("a.csv") == "filed 2, for review 0, repeats 0, new turtles 2"
   })
 }
+
+test "an import whose report is lost says that it's saved" with scenarios {
+  after_the_season(() => {
+    write_sheet("a.csv", two_rows)
+    program = start_command("t.json --import a.csv", has_piped_output: true)
+    program.close_output()
+    expect program.wait_for_exit(10s) == 1 and program.stderr().contains("the import is saved")
+    expect saved_tags() == ["BB2"]
+  })
+}
