@@ -87,6 +87,11 @@ pub fn Review.of(register: Register, index: Size) -> Review {
     every other in history { together.has(other) }
   }
 
+  // Without this step, the next takes a long search.
+  prove every question in raised {
+    if question is :conflict(kind, _) { is_worded(asked, kind, sighting) }
+  }
+
   // Each question that was raised is among the lines, which makes the last claim quick to prove.
   prove every conflict: Conflict {
     if raises(raised, conflict) { is_worded(asked, conflict, sighting) }
