@@ -1,10 +1,12 @@
 # Notes
 
 ## Open questions
-- **Should a row that was skipped stay skipped once the encounter that it repeated is corrected?**
-  As the ticket words it, a typed encounter is only repeated while it's identical. So if it's
-  corrected and the sheet isn't, the next import adds that row, for the first time. It's held if her
-  tags and night are unchanged, but may be filed if the correction was to those.
+- **Should `s` file a small shrink that has a suggested tag?** The ticket only says that a suggested
+  length makes no difference. A suggested tag asks whether she's another turtle, and the list
+  wouldn't show it, so such an encounter goes on waiting.
+- **What should `s` do with two small shrinks that don't fit each other?** Each may have no other
+  question while both wait, yet filing both could put two nests days apart in a history unasked
+  (rule 6), or give two turtles one new tag (rule 1). So the earlier is listed, and the other waits.
 
 ## Rules that must always hold
 1. A tag belongs to one turtle only.
@@ -20,6 +22,8 @@
    between.
 9. An import is saved whole or not at all, and changes no encounter that was already there.
 10. An import never files what the form would have asked about.
+11. A yes to `s` in Review files exactly the encounters that were listed, all of them or none.
+12. Filing small shrinks changes no length or other value.
 
 ## Other rules
 - The latest night changes at 6 p.m. in Costa Rica. A later night, or one before 1900, is refused.
@@ -76,3 +80,6 @@
 - An import that adds nothing still saves, and so makes the records if there are none.
 - `--dry-run` without `--import`, or `--import` with `--export`, is refused with exit 2.
 - An export's lines end in a line feed, and a field's tags are in the order that they were entered.
+- Small shrinks are listed by night, and then in order of entry. One is left out if it would have
+  any other question, or a shrink of over 5.0 cm, once those listed before it were filed.
+- An encounter whose other question is only answered by filing the list waits for the next `s`.
