@@ -327,6 +327,41 @@ pub fn Register.accept(edit self, index: Size) -> TurtleId {
   turtle
 }
 
+// Encounters in review, by position, and the turtle that each is to be filed under.
+pub type Filings = Map<Size, TurtleId>
+
+// Notes that these tags will be hers. If one is already promised to another turtle, it notes
+// nothing and returns false.
+pub fn promise_tags(edit promised: Owners, readings: [Reading], turtle: TurtleId) -> Bool {
+  if readings.any(reading => promised.get(reading.tag) is some(other) and other != turtle) {
+    return false
+  }
+
+  set_owner(edit promised, readings, turtle)
+  true
+}
+
+// Each is surely that turtle's, and no two of them would give one tag to different turtles.
+pub fn Register.can_accept_all(self, filings: Filings) -> Bool {
+  var promised: Owners = Map()
+  for index, turtle in filings {
+    if not @is_in_review(index) { return false }
+    readings = @encounters[index].sighting.readings
+    if @identify(readings) != :known(turtle) { return false }
+    if not promise_tags(edit promised, readings, turtle) { return false }
+  }
+
+  true
+}
+
+// Files many reviewed encounters. Calling `accept` for each would build the index each time.
+pub fn Register.accept_all(edit self, filings: Filings) {
+  require @can_accept_all(filings)
+
+  for index, turtle in filings { @encounters[index].status = :filed(turtle) }
+  @index = Index.of(@encounters)
+}
+
 spec fn is_same_except(before: [Encounter], after: [Encounter], index: Int) -> Bool {
   after.size == before.size
     and every i in 0..before.size { i == index or identical(after[i], before[i]) }

@@ -42,6 +42,27 @@ test "a reviewed encounter is filed by whatever its tags point to by then" {
   expect register.accept(3) == turtle(2)
 }
 
+test "several reviewed encounters are filed at once, and their tags then count" {
+  var register = register_of([seen(0, "A1"), seen(0, "B1")])
+  for sighting in [seen(12, "A1/+C1"), seen(12, "B1"), seen(24, "A1/+C1"), seen(24, "B1")] {
+    register.hold(sighting)
+  }
+
+  register.accept_all(Map.of_pairs([(4, turtle(1)), (3, turtle(2)), (2, turtle(1))]))
+  expect register.history(turtle(1)) == [seen(0, "A1"), seen(12, "A1/+C1"), seen(24, "A1/+C1")]
+  expect register.history(turtle(2)) == [seen(0, "B1"), seen(12, "B1")]
+  expect register.owner("C1") == turtle(1) and register.is_in_review(5)
+}
+
+test "they can't be filed at once unless each is surely hers, and no tag gets two owners" {
+  var register = register_of([seen(0, "A1"), seen(0, "B1")])
+  for tags in ["A1/+C1", "B1/+C1", "A1/B1", "+A1", ""] { register.hold(seen(12, tags)) }
+  expect register.can_accept_all(Map.of_pairs([(2, turtle(1))]))
+  expect register.can_accept_all(Map.of_pairs([(3, turtle(2))]))
+  expect not register.can_accept_all(Map.of_pairs([(2, turtle(1)), (3, turtle(2))]))
+  expect not register.can_accept_all(Map.of_pairs([(each<Size>(0, 3, 4, 5, 6, 7), turtle(1))]))
+}
+
 test "a merge joins every turtle that the evidence points to, and no other" {
   var register = register_of([seen(0, "A1"), seen(1, "B1"), seen(2, "C1"), seen(3, "D1")])
   _ = register.record(seen(12, "D1 C1/A1"))
