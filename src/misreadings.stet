@@ -46,7 +46,11 @@ fn fits(history: [Sighting], sighting: Sighting) -> Bool {
 data NearTag { index: Size, tag: Tag, turtle: TurtleId, slip: Slip }
 
 // A tag is only suggested if it would make the sighting one turtle's, and fit her history.
-fn likely_tags(register: Register, history: [Sighting], sighting: Sighting) -> List<Suggestion> {
+pub fn likely_tags(
+  register: Register,
+  history: [Sighting],
+  sighting: Sighting,
+) -> List<Suggestion> {
   claim if is_ordinary(history, sighting) and has_only_known_tags(register, sighting) {
     result.is_empty()
   }

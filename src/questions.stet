@@ -35,7 +35,7 @@ pub fn Conflict.is_between(self, a: Sighting, b: Sighting) -> Bool {
 
   match self {
     :species_changed => a.species != b.species
-    :shell_shrank => has_shrunk(a, b) or has_shrunk(b, a)
+    :shell_shrank => shrinks_by_over(measuring_error, a, b)
     :nested_too_soon => a.nested is :yes
       and b.nested is :yes
       and days_apart(a, b) < max(a.species.min_gap, b.species.min_gap)
@@ -50,11 +50,16 @@ fn is_put_on_later(tag: Tag, earlier: Sighting, later: Sighting) -> Bool {
     and earlier.has_tag(tag)
 }
 
-fn has_shrunk(earlier: Sighting, later: Sighting) -> Bool {
+// The two may be in either order.
+pub fn shrinks_by_over(limit: Centimeters, a: Sighting, b: Sighting) -> Bool {
+  has_shrunk(limit, a, b) or has_shrunk(limit, b, a)
+}
+
+fn has_shrunk(limit: Centimeters, earlier: Sighting, later: Sighting) -> Bool {
   earlier.night <= later.night
     and earlier.shell is some(before)
     and later.shell is some(after)
-    and before - after > measuring_error
+    and before - after > limit
 }
 
 pub fn days_apart(a: Sighting, b: Sighting) -> Int { time.days_between(a.night, b.night).abs() }

@@ -1,0 +1,110 @@
+import ./samples { register_of, seen, turtle }
+import ./sighting { ShellLength }
+
+fn with_waiting(filed: [Sighting], waiting: [Sighting]) -> Register {
+  var register = register_of(filed)
+  for sighting in waiting { register.hold(sighting) }
+  register
+}
+
+// The positions among `waiting` of those that are listed.
+fn listed(filed: [Sighting], waiting: [Sighting]) -> List<Int> {
+  find(with_waiting(filed, waiting)).keys().map(index => index - filed.size)
+}
+
+test "a shrink is small from over 2.0 cm to 5.0 cm, before or after her other night" {
+  (day, shell, is_listed) = each<(Int, ShellLength?, Bool)>(
+    (12, none, false),
+    (12, 98.0, false),
+    (12, 97.9, true),
+    (12, 95.0, true),
+    (12, 94.9, false),
+    (12, 104.0, false),
+    (-12, 102.0, false),
+    (-12, 102.1, true),
+    (-12, 105.0, true),
+    (-12, 105.1, false),
+    (-12, 96.0, false),
+  )
+
+  expect listed([seen(0, "A1", 100.0)], [seen(day, "A1", shell)]).is_empty() != is_listed
+}
+
+test "every length of hers counts, and not just the nearest" {
+  history = [seen(0, "A1", 104.0), seen(12, "A1", 102.0)]
+  expect listed(history, [seen(24, "A1", 98.5)]) == []
+  expect listed(history, [seen(24, "A1", 99.0)]) == [0]
+  expect listed(history, [seen(-12, "A1", 107.1)]) == []
+  expect listed(history, [seen(-12, "A1", 107.0)]) == [0]
+}
+
+test "any other question leaves it waiting" {
+  filed = [seen(0, "+A1 +A2", 100.0, :yes), seen(0, "B7"), seen(0, "C9", 66.0)]
+  expect listed(filed, [seen(12, "A1 A2/+D4", 97.0, :yes)]) == [0]
+  doubtful = each(
+    seen(12, "A1 A2", 97.0, species: :loggerhead),
+    seen(8, "A1 A2", 97.0, :yes),
+    seen(0, "A1 A2", 97.0),
+    seen(-12, "A1 A2", 103.0),
+    seen(12, "A1", 97.0),
+    seen(12, "A1 A2/Z5", 97.0),
+    seen(12, "A1 A2/B7", 97.0),
+    seen(12, "A1 A2/+B7", 97.0),
+    Sighting { ..seen(12, "+A1", 97.0), scars: [:left] },
+    seen(12, "C9", 63.0),
+    seen(12, "", 97.0),
+  )
+
+  expect listed(filed, [doubtful]) == []
+}
+
+test "so does a new tag that's all that points to her" {
+  expect listed([seen(12, "A1", 100.0)], [seen(0, "+A1", 103.0)]) == []
+  expect listed([seen(12, "A1", 100.0)], [seen(0, "A1", 103.0)]) == [0]
+}
+
+test "a suggested length makes no difference, but a suggested tag does" {
+  shrunk = seen(12, "A13", 96.0)
+  alone = with_waiting([seen(0, "A13", 100.0)], [shrunk])
+  expect review.Review.of(alone, 1).suggestions[0].wording.contains("may be 99.0 cm")
+  expect find(alone) == Map.of_pairs([(Size(1), turtle(1))])
+
+  beside = with_waiting([seen(0, "A13", 100.0), seen(0, "A18", 96.0)], [shrunk])
+  expect review.Review.of(beside, 2).suggestions[0].wording.contains("A13 may be A18")
+  expect find(beside).is_empty()
+}
+
+test "several of one turtle's are listed, in order of night" {
+  waiting = [seen(36, "A1", 95.0, :yes), seen(12, "A1", 97.9, :yes), seen(24, "A1", 96.0, :yes)]
+  expect listed([seen(0, "A1", 100.0, :yes)], waiting) == [1, 2, 0]
+}
+
+test "of two that don't fit each other, only the earlier is listed" {
+  filed = [seen(0, "A1", 100.0), seen(60, "A1", 100.0), seen(0, "B7", 100.0)]
+  (earlier, later) = each(
+    (seen(12, "A1", 97.0, :yes), seen(15, "A1", 97.0, :yes)),
+    (seen(12, "A1", 103.0), seen(24, "A1", 97.9)),
+    (seen(12, "A1/+C3", 97.0), seen(24, "A1", 97.0)),
+    (seen(12, "A1/+C3", 97.0), Sighting { ..seen(24, "A1/+C3", 97.0), scars: [:right] }),
+    (seen(12, "A1/+C3", 97.0), seen(24, "B7/+C3", 97.0)),
+  )
+
+  expect listed(filed, [later]) == [0]
+  expect listed(filed, [later, earlier]) == [1]
+}
+
+test "of two for one night, only the first entered is listed" {
+  expect listed([seen(0, "A1", 100.0)], [seen(12, "A1", 97.0), seen(12, "A1", 97.0)]) == [0]
+}
+
+test "one that's left out keeps no other from the list" {
+  filed = [seen(0, "A1", 100.0), seen(0, "B7", 100.0)]
+  waiting = [seen(12, "A1", 97.0, :yes), seen(15, "A1/+C3", 97.0, :yes), seen(24, "B7/+C3", 97.0)]
+  expect listed(filed, waiting + [seen(21, "A1", 97.0, :yes)]) == [0, 3, 2]
+}
+
+test "what's asked of an encounter before the list is filed counts too" {
+  filed = [seen(0, "A1", 100.0)]
+  expect listed(filed, [seen(12, "A1/+C3", 97.0), seen(24, "A1/C3", 97.0)]) == [0]
+  expect listed(filed, [seen(-24, "A1", 104.0), seen(-12, "A1", 100.0)]) == [0]
+}
