@@ -8,12 +8,13 @@ import ./outlook { Outlook, outlook }
 import ./questions { is_implausible }
 import ./records { Records }
 import ./register {
-  Encounter, Register, Status, Taken, TurtleId, is_stranger, is_surely, keeps_turtle,
+  Encounter, Filings, Register, Status, Taken, TurtleId, is_stranger, is_surely, keeps_turtle,
   points_to_several, with_discarded,
 }
 import ./review { Review }
 import ./roster { Profile }
 import ./sighting { Sighting, is_untagged }
+import ./small_shrinks
 
 // A line about the last thing that the user did.
 pub data Notice { text: Text, is_problem: Bool = false }
@@ -23,6 +24,7 @@ pub type Feedback = assessed(Assessment) | mistaken(Mistake)
 pub type Dialog =
   | confirm_save(Assessment)
   | confirm_accept
+  | confirm_small_shrinks(Frozen<Filings>)
   | confirm_reopen(Size)
   | confirm_discard
   | confirm_undo(Size)
@@ -320,6 +322,20 @@ pub fn App.accept(edit self, reviewed: Review) {
 
   done = if reviewed.is_merge() { "Merged into" } else { "Filed under" }
   @notice = Notice { text: "{done} {turtle}. Next expected: {@outlook(turtle)}." }
+}
+
+pub fn App.ask_about_small_shrinks(edit self) {
+  found = small_shrinks.find(@register())
+  if found.is_empty() {
+    @notice = Notice { text: "No small shrinks to file." }
+  } else {
+    @dialog = :confirm_small_shrinks(Frozen.of(found))
+  }
+}
+
+pub fn App.accept_all(edit self, listed: Filings) {
+  if @save((edit register) => register.accept_all(listed)) is none { return }
+  @notice = Notice { text: "Filed {listed.size.with_noun("encounter", "encounters")}." }
 }
 
 pub fn App.ask_to_undo(edit self, merge: Size) {

@@ -13,9 +13,9 @@ import ./view
 
 pub data Driver { app: App, session: ui.Session }
 
-// The latest night is 2026-10-09.
-pub fn Driver.new(sightings: [Sighting] = []) -> Driver {
-  io.save("t.json", json.encode(register_of(sightings).to_saved()))
+// The latest night is 2026-10-09. Those that are `held` wait for review, whatever their tags say.
+pub fn Driver.new(sightings: [Sighting] = [], held: [Sighting] = []) -> Driver {
+  io.save("t.json", json.encode(register_of(sightings, held).to_saved()))
   Driver.start()
 }
 

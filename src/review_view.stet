@@ -5,9 +5,13 @@ import ./app { App }
 import ./assessment_view
 import ./confirm
 import ./outlook
+import ./register { Filings }
 import ./review { Review }
 import ./roster
 import ./sighting_table
+
+// The dialog has to fit the screen, so a longer list scrolls.
+const most_rows = 12
 
 pub fn show(edit app: App) {
   // Nothing is filed or merged without a yes.
@@ -28,7 +32,15 @@ pub fn show(edit app: App) {
     app.select(selected)
   })
 
-  open = (copy app.review) else return ui.spacer()
+  if (copy app.review) is some(open) { weigh(edit app, open) } else { ui.spacer() }
+  if ui.is_pressed(:char('s'), help: "small shrinks") { app.ask_about_small_shrinks() }
+  if (copy app.dialog) is some(:confirm_small_shrinks(listed)) {
+    small_shrinks_dialog(edit app, listed)
+  }
+}
+
+// The evidence about the selected encounter, and the keys that act on it.
+fn weigh(edit app: App, open: Review) {
   ui.panel("Her tags point to", height: :fill, padding: (1, 0), () => evidence(open))
   if ui.is_pressed(:char('a'), help: if open.is_merge() { "merge" } else { "file" }) {
     app.dialog = :confirm_accept
@@ -54,6 +66,23 @@ fn discard_dialog(edit app: App, index: Size) {
   }) else return
 
   if is_yes { app.discard(index) } else { app.dialog = none }
+}
+
+fn small_shrinks_dialog(edit app: App, listed: Filings) {
+  title = "File {listed.size.with_noun("encounter", "encounters")} with a small shrink?"
+  is_yes = confirm.ask(title, "file", () => {
+    ui.scroll_list("listed", listed.size, height: :at_most(most_rows), at => {
+      sighting = app.register().encounters[listed.key_at(at)].sighting
+      turtle = "{listed.value_at(at)}"
+      ui.label("{sighting.night}  {turtle.pad_end(12)}  {sighting.shell_text().pad_start(8)}")
+    })
+
+    if listed.size > most_rows {
+      ui.text("The arrows scroll the list.", style: ui.theme().muted)
+    }
+  }) else return
+
+  if is_yes { app.accept_all(listed) } else { app.dialog = none }
 }
 
 fn evidence(open: Review) {

@@ -144,3 +144,72 @@ test "the reviewer is told why an untagged row was held, and can file it as anot
   dialog = user.press("a").cut_text("File as a new turtle?").1 else panic("it asks first")
   expect dialog.contains(question) and user.press("y").contains("Filed under Turtle 2.")
 }
+
+// Two small shrinks, with a large one between them.
+fn with_shrinks() -> Driver {
+  Driver.new([seen(0, "A1", 100.0), seen(0, "B2", 110.0), seen(0, "C3", 105.0)], held: [
+    seen(13, "B2", 105.0),
+    seen(14, "C3", 99.9),
+    seen(12, "A1", 96.0),
+  ])
+}
+
+// The words on each line of the open dialog, after its title.
+fn dialog_lines(screen: Str, title: Str) -> List<Text> {
+  dialog = screen.cut_text(title).1 else panic("it asks first")
+  dialog.lines().filter_map(line => line.split_text("││").get(1)?.words().list().join(" "))
+}
+
+test "small shrinks are listed whichever is selected, and filed as they are after a yes" {
+  var user = with_shrinks()
+  (sightings, statuses) = (user.sightings(), user.statuses())
+  expect user.press("\x1br" + "\x1b[B".repeat(each(0..3))).contains("s small shrinks")
+  expect dialog_lines(user.press("s"), "File 2 encounters with a small shrink?").first_items(3)
+    == ["2026-07-13 Turtle 1 96.0 cm", "2026-07-14 Turtle 2 105.0 cm", ""]
+
+  // No other key answers it.
+  expect not user.press("\raxc\x1by").contains("with a small shrink?")
+  expect user.statuses() == statuses
+
+  expect user.press("sy").contains("Filed 2 encounters.")
+  expect user.statuses() == statuses[..3] + [:filed(turtle(2)), :in_review, :filed(turtle(1))]
+  expect user.sightings() == sightings and Driver.start().statuses() == user.statuses()
+}
+
+test "with nothing to list, it only says so" {
+  var user = Driver.new([seen(0, "A1", 100.0)], each<List<Sighting>>([], [seen(12, "A1", 99.0)]))
+  statuses = user.statuses()
+  expect user.press("\x1brs").contains("No small shrinks to file.") and user.app.dialog is none
+  _ = user.press("y")
+  expect user.statuses() == statuses
+}
+
+test "a long list of small shrinks scrolls, below its question and above its keys" {
+  var user = Driver.new(
+    List.filled_by(40, at => seen(0, "A{at + 1}", 100.0)),
+    held: List.filled_by(40, at => seen(12, "A{at + 1}", 97.0)),
+  )
+
+  title = "File 40 encounters with a small shrink?"
+  expect dialog_lines(user.press("\x1brs"), title)[0].contains("Turtle 1 ")
+  scrolled = user.press(each("\x1b[F", "\x1b[6~".repeat(4), "\x1b[B".repeat(40)))
+  expect dialog_lines(scrolled, title).any(line => line.contains("Turtle 40 "))
+  expect scrolled.contains("y file") and scrolled.contains("go back")
+  expect user.press("y").contains("Nothing needs review.")
+}
+
+test "if the save fails, no small shrink is filed, and trying again files them all" {
+  var user = with_shrinks()
+  statuses = user.statuses()
+  filed = statuses[..3] + [:filed(turtle(2)), :in_review, :filed(turtle(1))]
+  Fs.failing_changes = [each(0..12)]
+  screen = user.press("\x1brsy")
+  Fs.failing_changes = []
+  if not screen.contains("Filed 2 encounters.") {
+    expect screen.contains("Not saved: ") and user.statuses() == statuses
+    expect [statuses, filed].has(Driver.start().statuses())
+    expect user.press("sy").contains("Filed 2 encounters.")
+  }
+
+  expect Driver.start().statuses() == filed
+}

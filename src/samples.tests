@@ -39,9 +39,10 @@ pub fn seen(
 
 pub fn turtle(number: Int) -> TurtleId { TurtleId(number) }
 
-pub fn register_of(sightings: [Sighting]) -> Register {
+pub fn register_of(sightings: [Sighting], held: [Sighting] = []) -> Register {
   var register = Register.new()
   for sighting in sightings { _ = register.record(sighting) }
+  for sighting in held { register.hold(sighting) }
   register
 }
 

@@ -1,15 +1,9 @@
 import ./samples { register_of, seen, turtle }
 import ./sighting { ShellLength }
 
-fn with_waiting(filed: [Sighting], waiting: [Sighting]) -> Register {
-  var register = register_of(filed)
-  for sighting in waiting { register.hold(sighting) }
-  register
-}
-
 // The positions among `waiting` of those that are listed.
 fn listed(filed: [Sighting], waiting: [Sighting]) -> List<Int> {
-  find(with_waiting(filed, waiting)).keys().map(index => index - filed.size)
+  find(register_of(filed, waiting)).keys().map(index => index - filed.size)
 }
 
 test "a shrink is small from over 2.0 cm to 5.0 cm, before or after her other night" {
@@ -65,11 +59,11 @@ test "so does a new tag that's all that points to her" {
 
 test "a suggested length makes no difference, but a suggested tag does" {
   shrunk = seen(12, "A13", 96.0)
-  alone = with_waiting([seen(0, "A13", 100.0)], [shrunk])
+  alone = register_of([seen(0, "A13", 100.0)], [shrunk])
   expect review.Review.of(alone, 1).suggestions[0].wording.contains("may be 99.0 cm")
   expect find(alone) == Map.of_pairs([(Size(1), turtle(1))])
 
-  beside = with_waiting([seen(0, "A13", 100.0), seen(0, "A18", 96.0)], [shrunk])
+  beside = register_of([seen(0, "A13", 100.0), seen(0, "A18", 96.0)], [shrunk])
   expect review.Review.of(beside, 2).suggestions[0].wording.contains("A13 may be A18")
   expect find(beside).is_empty()
 }

@@ -17,6 +17,8 @@ table Move    | keys: Str {
   review      | "\x1br"
   merges      | "\x1bm"
   accept      | "ay"
+  shrinks     | "s"
+  file_all    | "sy"
   undo        | "uy"
   remove      | "xy"
   correct     | "c"
@@ -33,7 +35,8 @@ test "whatever is pressed, nothing crashes and the file has what the screen has"
   steps: List<Step>,
 ) {
   set_time_limit(120s)
-  var user = Driver.new(["A13", "A18", "B2", "A13/B2", "A18/B2"].map(tags => seen(0, tags)))
+  tangle = ["A13", "A18", "B2", "A13/B2", "A18/B2"].map(tags => seen(0, tags))
+  var user = Driver.new(tangle + [seen(0, "C7", 100.0)], held: [seen(12, "C7", 97.0)])
   var is_stale = false
   for step in steps.first_items(30) {
     match step {
