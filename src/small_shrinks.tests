@@ -102,3 +102,68 @@ test "what's asked of an encounter before the list is filed counts too" {
   expect listed(filed, [seen(12, "A1/+C3", 97.0), seen(24, "A1/C3", 97.0)]) == [0]
   expect listed(filed, [seen(-24, "A1", 104.0), seen(-12, "A1", 100.0)]) == [0]
 }
+
+// The ticket's words, applied to what the Review screen shows of one encounter.
+fn reads_as_small_shrink(register: Register, index: Size) -> Bool {
+  shown = review.Review.of(register, index)
+  [candidate] = shown.candidates else return false
+  if shown.questions.is_empty() { return false }
+  if not shown.questions.all(line => line.starts_with("Shell shrank")) { return false }
+
+  sighting = register.encounters[index].sighting
+  length = sighting.shell else panic("it shrank")
+  candidate.history.all(other => {
+    theirs = other.shell else return true
+    if other.night < sighting.night { theirs - length <= 5.0 } else { length - theirs <= 5.0 }
+  })
+}
+
+// Few values, so that they often meet. Most have nothing odd about them.
+table Tags  | text: Str {
+  first     | "A13"
+  second    | "B7"
+  with_new  | "A13/+C4"
+  same_new  | "B7/+C4"
+  with_both | "A13/C4"
+}
+
+type Day = Int where 0 <= it < 12
+type Step = Int where 0 <= it < 12
+
+data Drawn { day: Day, tags: Tags, step: Step, nested: Bool, has_scar: Bool }
+
+fn Drawn.sighting(self) -> Sighting {
+  shell = ShellLength.of(Centimeters.units(945 + 10 * @step))
+  Sighting {
+    ..seen(5 * @day + 5, @tags.text, shell, if @nested { :yes } else { :no }),
+    scars: if @has_scar { [:right] } else { [] },
+  }
+}
+
+test "the list is what a reviewer would file one at a time, by night" (waiting: List<Drawn>) {
+  filed = [
+    seen(0, "A13", 100.0),
+    seen(0, "B7", 100.0),
+    seen(32, "A13", 99.5),
+    seen(32, "A18", 95.0),
+  ]
+  before = register_of(filed, waiting.first_items(20).map(drawn => drawn.sighting()))
+
+  var model = copy before, accepted = List<(Size, TurtleId)>()
+  for index in review.queue(before).sorted_by(at => before.encounters[at].sighting.night) {
+    has_suggested_tag = review.Review.of(before, index).suggestions.any(each => {
+      each.corrected.readings != before.encounters[index].sighting.readings
+    })
+
+    if reads_as_small_shrink(before, index)
+        and not has_suggested_tag
+        and reads_as_small_shrink(model, index) {
+      accepted.push((index, model.accept(index)))
+    }
+  }
+
+  expect find(before).into_list() == accepted
+  var register = copy before
+  register.accept_all(find(before))
+  expect register.to_saved() == model.to_saved()
+}
