@@ -334,6 +334,11 @@ pub fn App.ask_about_small_shrinks(edit self) {
 }
 
 pub fn App.accept_all(edit self, listed: Filings) {
+  // The whole list is one change, so it's saved whole or not at all.
+  claim before Register.accept_all(_, filings) { identical(filings, listed) }
+  claim io.update.calls.size <= 1
+  claim @notice is some(notice) and (notice.is_problem or io.update returned _)
+
   if @save((edit register) => register.accept_all(listed)) is none { return }
   @notice = Notice { text: "Filed {listed.size.with_noun("encounter", "encounters")}." }
 }

@@ -25,7 +25,9 @@ claim never uses app.store except [App.save_draft]
 claim never uses App.save_draft except [App.submit, form_view.confirm_dialog]
 claim never uses register.Register.merge except [App.accept]
 claim never uses register.Register.accept except [App.accept]
-claim never uses App.accept except [review_view.show]
+claim never uses App.accept except [review_view.weigh]
+claim never uses register.Register.accept_all except [App.accept_all]
+claim never uses App.accept_all except [review_view.small_shrinks_dialog]
 
 // Records turtle encounters in FILE, which is made at the first save.
 data Options {

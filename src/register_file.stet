@@ -85,7 +85,7 @@ fn check_originals(merge: Merge, encounters: Int, last_turtle: Int) {
   check_tags(merge.originals.values())
 }
 
-spec fn is_noted(owners: Owners, readings: [Reading], turtle: TurtleId) -> Bool {
+pub spec fn is_noted(owners: Owners, readings: [Reading], turtle: TurtleId) -> Bool {
   every reading in readings { owners.get(reading.tag) == turtle }
 }
 

@@ -14,9 +14,6 @@ import ./sighting_table
 const most_rows = 12
 
 pub fn show(edit app: App) {
-  // Nothing is filed or merged without a yes.
-  claim before App.accept(_, _) { last confirm.ask returned some(true) }
-
   queue = copy app.queue
   ui.panel("Waiting for review", height: :percent(35), padding: (1, 0), () => {
     if queue.is_empty() { return ui.label("Nothing needs review.") }
@@ -41,6 +38,9 @@ pub fn show(edit app: App) {
 
 // The evidence about the selected encounter, and the keys that act on it.
 fn weigh(edit app: App, open: Review) {
+  // Nothing is filed or merged without a yes.
+  claim before App.accept(_, _) { last confirm.ask returned some(true) }
+
   ui.panel("Her tags point to", height: :fill, padding: (1, 0), () => evidence(open))
   if ui.is_pressed(:char('a'), help: if open.is_merge() { "merge" } else { "file" }) {
     app.dialog = :confirm_accept
@@ -69,6 +69,10 @@ fn discard_dialog(edit app: App, index: Size) {
 }
 
 fn small_shrinks_dialog(edit app: App, listed: Filings) {
+  claim before App.accept_all(_, filings) {
+    identical(filings, listed) and last confirm.ask returned some(true)
+  }
+
   title = "File {listed.size.with_noun("encounter", "encounters")} with a small shrink?"
   is_yes = confirm.ask(title, "file", () => {
     ui.scroll_list("listed", listed.size, height: :at_most(most_rows), at => {
