@@ -81,5 +81,6 @@
 - `--dry-run` without `--import`, or `--import` with `--export`, is refused with exit 2.
 - An export's lines end in a line feed, and a field's tags are in the order that they were entered.
 - Small shrinks are listed by night, and then in order of entry. One is left out if it would have
-  any other question, or a shrink of over 5.0 cm, once those listed before it were filed.
+  any other question, or a shrink of over 5.0 cm, once those listed before it were filed. Suggested
+  tags only go by the records as they are.
 - An encounter whose other question is only answered by filing the list waits for the next `s`.
