@@ -606,3 +606,42 @@ test "whatever fails, the small shrinks are all filed or none is" with scenarios
     expect exported() == filed or (exported() == before and not is_acknowledged)
   })
 }
+
+test "a sheet whose quotes may have swallowed rows is refused, and makes no records"
+    with scenarios {
+  after_the_season(() => {
+    (notes, number) = each((["rain", `"`, `"`], 3), ([`"big one`, "", `track 30"`], 2))
+    rows = """
+      {columns},notes
+      2026-07-01,green,,AA1,,,,,100.0,yes,{notes[0]}
+      2026-07-02,green,,AA2,,,,,100.0,yes,{notes[1]}
+      2026-07-03,green,,AA3,,,,,100.0,yes,{notes[2]}
+
+      """
+
+    for separator in [",", ";"] {
+      write_file("a.csv", rows.replace(",", separator))
+      for options in ["", " --dry-run"] {
+        [_, mistake] = refused_import("a.csv{options}").lines() else panic("one row is bad")
+        expect mistake.starts_with("row {number}: a quote may have swallowed rows")
+      }
+    }
+
+    expect read_file("t.json") is none
+  })
+}
+
+test "a note of two lines, or with a quote in it, is still read" with scenarios {
+  after_the_season(() => {
+    rows = [
+      "{columns},notes",
+      `2026-07-01,green,,AA1,,,,,100.0,yes,"rain, wind`,
+      `and a high tide"`,
+      `2026-07-02,green,,AA2,,,,,100.0,yes,""""`,
+      `2026-07-03,green,,AA3,,,,,100.0,yes,track 30"`,
+    ]
+
+    write_file("a.csv", rows.join("\n"))
+    expect summary("a.csv") == "filed 3, for review 0, repeats 0, new turtles 3"
+  })
+}
