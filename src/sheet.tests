@@ -106,6 +106,55 @@ test "whatever follows row 1, it's read or refused" (pieces: List<Piece>) {
   expect mistakes(concat(["{columns}\n", rest])).all(line => line.starts_with("row "))
 }
 
+// What somebody might type under notes, with no thought for CSV.
+table Note | text: Str {
+  blank    | ""
+  plain    | "rain"
+  ditto    | `"`
+  indented | ` "`
+  opened   | `"big one`
+  inches   | `track 30"`
+  doubled  | `""`
+  quoted   | `"boca" end`
+}
+
+table Ending | text: Str {
+  lf         | "\n"
+  cr_lf      | "\r\n"
+  cr         | "\r"
+}
+
+type Place = Int where 0 <= it <= 10
+
+// Each line has a note at each of the two places, and an ending.
+test "a sheet that isn't refused gives every row that was written" (
+  lines: List<(Note, Note, Ending)>,
+  places: (Place, Place),
+  has_semicolons: Bool,
+  has_mixed_endings: Bool,
+) {
+  var text = "", written = List<Row>()
+  for at, (first, second, ending) in lines {
+    line = if at == 0 { "{columns}" } else { "2026-07-01,green,A{at},,,,,,,no" }
+    var cells = line.split(',').map(cell => "{cell}")
+    cells.insert(places.0, first.text)
+    cells.insert(places.1, second.text)
+    text.add(cells.join(if has_semicolons { ";" } else { "," }))
+    text.add(if has_mixed_endings { ending.text } else { lines[0].2.text })
+    if at > 0 {
+      written.push(Row { number: at + 1, sighting: seen(0, "A{at}") })
+    }
+  }
+
+  sheet = parsed(text) catch _ {
+    has_quote = text.contains(`"`)
+    expect has_quote or has_mixed_endings or lines.is_empty()
+    return
+  }
+
+  expect sheet.rows == written
+}
+
 test "an exported encounter is read back as it was" (
   date: Night,
   species: Species,
