@@ -1,12 +1,11 @@
 # Notes
 
 ## Open questions
-- **Should `s` file a small shrink that has a suggested tag?** The ticket only says that a suggested
-  length makes no difference. A suggested tag asks whether she's another turtle, and the list
-  wouldn't show it, so such an encounter goes on waiting.
-- **What should `s` do with two small shrinks that don't fit each other?** Each may have no other
-  question while both wait, yet filing both could put two nests days apart in a history unasked
-  (rule 6), or give two turtles one new tag (rule 1). So the earlier is listed, and the other waits.
+- **Should any line break in row 1 refuse a sheet?** The limit on a cell misses a stray quote that
+  opens in row 1 and closes further left in row 2, as in `…,nested,notes,"who` and then
+  `…,yes,track 30",Ana`. That reads as a longer row 1, so any ordinary row after it has too few
+  cells and refuses the sheet. But with no such row, the import succeeds without row 2, and only
+  names its values among the ignored columns. The ticket asks for one rule, so there's no second.
 
 ## Rules that must always hold
 1. A tag belongs to one turtle only.
@@ -24,6 +23,8 @@
 10. An import never files what the form would have asked about.
 11. A yes to `s` in Review files exactly the encounters that were listed, all of them or none.
 12. Filing small shrinks changes no length or other value.
+13. An import that succeeds has filed, held or counted as a repeat every row of the sheet that isn't
+    empty.
 
 ## Other rules
 - The latest night changes at 6 p.m. in Costa Rica. A later night, or one before 1900, is refused.
@@ -71,8 +72,10 @@
   blank, whatever the ignored ones hold. The names have to be in row 1, even if that's empty.
 - A sheet's separator is the one, of comma and semicolon, by which row 1 names more of the ten.
 - A bad row's first mistake is the first in the form's order, whatever order the sheet has.
-- A stray quote in a cell is taken as text. One that leaves it unclear where a row ends refuses the
-  sheet, and the rows after it aren't checked.
+- A stray quote in a cell is taken as text, unless it opens the cell and a later one closes it. One
+  that leaves it unclear where a row ends refuses the sheet, and the rows after it aren't checked.
+- A cell that may have swallowed rows is its row's first mistake, even if the row is otherwise
+  empty. Rows are numbered as a spreadsheet shows them, so all of that cell's lines are one row.
 - For repeats, a row is tagged if it has any tag, even a new one. Of identical rows, the first are
   the repeats. File names that differ in case are different sheets.
 - An untagged row is compared with other encounters as they are now. Review names the identical one

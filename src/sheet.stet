@@ -47,12 +47,22 @@ pub fn Sheet.parse(contents: [u8], latest_night: Date) -> Sheet {
 
   (all_cells, broken) = split(text, separator)
   names = all_cells.first() else fail BadSheet { mistakes: [broken else "it's empty"] }
+  dividers = names.size - 1
+  if may_hide_rows(names, separator, dividers) {
+    fail BadSheet { mistakes: ["row 1: {swallowed_rows}"] }
+  }
+
   positions = find_columns(names)
 
   var rows = List<Row>(), mistakes = List<Text>()
   for at, cells in all_cells {
     number = at + 1
     if at == 0 or cells.all(cell => cell.is_blank()) { continue }
+    if may_hide_rows(cells, separator, dividers) {
+      mistakes.push("row {number}: {swallowed_rows}")
+      continue
+    }
+
     if cells.size != names.size {
       mistakes.push("row {number}: {cells.size.with_noun("cell", "cells")}, not {names.size}")
       continue
@@ -85,6 +95,17 @@ fn split(text: Str, separator: csv.Separator) -> (List<List<Text>>, Text?) {
     if not has_row { return (rows, none) }
     rows.push(reader.row)
   }
+}
+
+const swallowed_rows =
+  "a quote may have swallowed rows, since a cell has a line break and a whole row's separators"
+
+// Two stray quotes make one cell of all that's between them, which is also how a note of several
+// lines is written. `dividers` is the number of separators between row 1's columns.
+fn may_hide_rows(cells: [Text], separator: csv.Separator, dividers: Int) -> Bool {
+  cells.any(cell => {
+    (cell.has('\n') or cell.has('\r')) and cell.bytes.count(byte => byte == separator) >= dividers
+  })
 }
 
 fn column_named(name: Str) -> Column? { Column.from_name(name.trim().lower_ascii()) }

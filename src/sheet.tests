@@ -36,8 +36,29 @@ test "the separator is the one between row 1's names" {
 test "another column may hold any bytes in quotes" (note: List<u8>) {
   quoted = concat(["\"", note.replace("\"", "\"\""), "\""])
   row = ",2026-07-01,green,A1,,,,,,,no\r\n"
-  sheet = parsed(concat(["note,{columns}\r\n", quoted, row, quoted, row]))
-  expect sheet.rows == [2, 3].map(number => Row { number, sighting: seen(0, "A1") })
+  contents = concat(["note,{columns}\r\n", quoted, row, quoted, row])
+  if note.count(byte => byte == ',') >= 10 and note.any(byte => byte is '\n' | '\r') {
+    expect mistakes(contents) == ["row 2: {swallowed_rows}", "row 3: {swallowed_rows}"]
+  } else {
+    expect parsed(contents).rows == [2, 3].map(number => Row { number, sighting: seen(0, "A1") })
+  }
+}
+
+test "a cell in any row is refused for a line break and as many separators as row 1 has" {
+  (separator, other) = each((",", ";"), (";", ","))
+  (count, line_break, number) = (each(10, 11, 12), each("", "\n", "\r\n", "\r"), each(1..=3))
+  lines = ["{columns},a,", "2026-07-01,green,,,,,,,,no,,", ",,,,,,,,,,,"]
+  var text = ""
+  for at, line in lines {
+    note = "\"{other.repeat(20)}{line_break}{separator.repeat(count)}\""
+    text.add("{line.replace(",", separator)}{if at + 1 == number { note } else { "" }}\n")
+  }
+
+  if count >= 11 and line_break != "" {
+    expect mistakes(text) == ["row {number}: {swallowed_rows}"]
+  } else {
+    expect parsed(text).rows == [Row { number: 2, sighting: seen(0, "") }]
+  }
 }
 
 test "another column may be in another encoding, or have stray quotes" {
@@ -125,34 +146,45 @@ table Ending | text: Str {
 }
 
 type Place = Int where 0 <= it <= 10
+type LineCount = Int where 2 <= it <= 5
 
 // Each line has a note at each of the two places, and an ending.
 test "a sheet that isn't refused gives every row that was written" (
-  lines: List<(Note, Note, Ending)>,
+  lines: [(Note, Note, Ending); 5],
+  count: LineCount,
   places: (Place, Place),
   has_semicolons: Bool,
   has_mixed_endings: Bool,
 ) {
   var text = "", written = List<Row>()
-  for at, (first, second, ending) in lines {
+  for at, (first, second, ending) in lines[..count] {
     line = if at == 0 { "{columns}" } else { "2026-07-01,green,A{at},,,,,,,no" }
     var cells = line.split(',').map(cell => "{cell}")
     cells.insert(places.0, first.text)
     cells.insert(places.1, second.text)
     text.add(cells.join(if has_semicolons { ";" } else { "," }))
-    text.add(if has_mixed_endings { ending.text } else { lines[0].2.text })
+
+    // Unless row 1 ends with one, a lone carriage return is part of a cell.
+    can_differ = has_mixed_endings and ending is not :cr
+    text.add(if can_differ { ending.text } else { lines[0].2.text })
     if at > 0 {
       written.push(Row { number: at + 1, sighting: seen(0, "A{at}") })
     }
   }
 
   sheet = parsed(text) catch _ {
-    has_quote = text.contains(`"`)
-    expect has_quote or has_mixed_endings or lines.is_empty()
+    expect text.contains(`"`)
     return
   }
 
-  expect sheet.rows == written
+  // A quote that opens in row 1, and closes further left, is read as a row 1 with more columns.
+  is_in_row_1 = sheet.ignored.size > 2 and sheet.ignored.any(name => name.contains("2026-07-01"))
+  expect sheet.rows == written or is_in_row_1
+}
+
+test "a ditto mark is refused in a first column too" {
+  rows = ["A1", "A2"].map(tag => "\",2026-07-01,green,{tag},,,,,,,no")
+  expect mistakes("notes,{columns}\n{rows.join("\n")}") == ["row 2: {swallowed_rows}"]
 }
 
 test "an exported encounter is read back as it was" (
