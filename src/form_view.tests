@@ -180,3 +180,14 @@ test "a new tag, a second tag and a length are each suggested from her history" 
   var user = Driver.new(earlier)
   expect user.press(entry_of(typed)).contains("1 {suggestion}") and user.sightings() == earlier
 }
+
+test "taking a suggested tag doesn't answer the question about a small shrink" {
+  var user = Driver.new([seen(0, "+VA1003", 100.0, :yes)])
+  expect user.press(entry_of(seen(12, "VA1OO3", 97.9, :yes)))
+    .contains("1 VA1OO3 may be VA1003 of Turtle 1")
+
+  screen = user.press("1\x13")
+  expect screen.contains("Check before saving") and user.sightings().size == 1
+  expect screen.contains("Shell shrank: 100.0 cm on 2026-07-01, 97.9 cm on 2026-07-13.")
+  expect user.press("s").contains("Saved under Turtle 1.")
+}

@@ -645,3 +645,30 @@ test "a note of two lines, or with a quote in it, is still read" with scenarios 
     expect summary("a.csv") == "filed 3, for review 0, repeats 0, new turtles 3"
   })
 }
+
+test "a misread tag is suggested despite a small shrink, and isn't filed by s" with scenarios {
+  after_the_season(() => {
+    rows = """
+      2026-07-01,green,,VA1003,,,,,100.0,yes
+      2026-07-13,green,VA1OO3,,,,,,{each("97.9", "95.0")},yes
+      """
+
+    write_sheet("a.csv", rows)
+    expect import_sheet("a.csv").lines() == [
+      "row 3: VA1OO3 may be VA1003 of Turtle 1: the characters look alike.",
+      "filed 1, for review 1, repeats 0, new turtles 1",
+    ]
+
+    program = open_form()
+    press(program, "\x1br", "VA1OO3 may be VA1003 of Turtle 1")
+    press(program, "s", "No small shrinks to file.")
+  })
+}
+
+test "after a larger shrink, she's a new turtle" with scenarios {
+  after_the_season(() => {
+    rows = "2026-07-01,green,,VA1003,,,,,100.0,yes\n2026-07-13,green,VA1OO3,,,,,,94.9,yes"
+    write_sheet("a.csv", rows)
+    expect summary("a.csv") == "filed 2, for review 0, repeats 0, new turtles 2"
+  })
+}
