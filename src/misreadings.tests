@@ -1,3 +1,4 @@
+import ./questions { questions }
 import ./samples { register_of, seen }
 
 fn suggested(earlier: [Sighting], sighting: Sighting) -> List<Suggestion> {
@@ -73,6 +74,43 @@ test "a slip in any of her tags is mended, however and whenever that tag was rec
   var typed = copy meant
   typed.readings[misread].tag = Tag.of(codes[misread].replace("3", "8")) else panic("that's a tag")
   expect corrections(earlier, typed) == [meant]
+}
+
+// From 94.0 to 106.0 cm.
+type Millimeters = Int where 940 <= it <= 1060
+
+fn measured(day: Int, tags: Str, millimeters: Millimeters?) -> Sighting {
+  seen(day, tags, ShellLength.of(Centimeters.units(millimeters else return seen(day, tags))))
+}
+
+table Misread | tag: Str {
+  lookalike   | "VA1OO3"
+  swapped     | "VA1030"
+  dropped     | "VA103"
+}
+
+test "only a shrink of over 5.0 cm, or another conflict, hides whose an unknown tag may be" (
+  before: (Millimeters?, Millimeters?),
+  now: Millimeters,
+  after: Millimeters?,
+  misread: Misread,
+  is_anothers: Bool,
+) {
+  history = [
+    measured(0, "VA1003", before.0),
+    measured(12, "VA1003", before.1),
+    measured(36, "VA1003", after),
+  ]
+
+  meant = measured(24, "VA1003", now)
+  shrinks = [(before.0 else now) - now, (before.1 else now) - now, now - (after else now)]
+  is_hidden = shrinks.any(shrink => shrink > if is_anothers { 20 } else { 50 })
+    or questions(history, meant).any(question => question is not :conflict(:shell_shrank, _))
+
+  // The tag is doubted either way, since its turtle would be of another species.
+  other = seen(0, if is_anothers { misread.tag } else { "Z9" }, species: :hawksbill)
+  expect corrections(history + [other], measured(24, misread.tag, now))
+    == if is_hidden { List<Sighting>() } else { [meant] }
 }
 
 test "a length is mended from her nearest measurement, before or after" {
