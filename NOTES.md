@@ -39,8 +39,8 @@
 - A side is only compared with her previous visit. Nothing is asked when a late night, or a
   correction, gives her more tags than the visit after it found.
 - A turtle's species is the one most often recorded for her, and the earliest in a tie.
-- Up to three tags and one length are suggested, and only ones that fit a turtle's history. A tag
-  that differs by any one character is suggested only if another of her tags agrees.
+- Up to three tags and one length are suggested. A tag that differs by any one character is
+  suggested only if another of her tags agrees. A small shrink doesn't move a tag down the list.
 - After turning back she's expected within 3 nights. If nesting is unsure, it's from the next night
   to her longest gap. Once that passes she's overdue, until 60 days after she was last seen, and
   then she's expected in a later season.

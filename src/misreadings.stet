@@ -1,6 +1,7 @@
 // Suggests what a patroller may really have seen. Nothing here changes a sighting by itself.
 import ./questions {
-  Conflict, days_apart, is_implausible, is_ordinary, is_usual, measuring_error, possible_conflicts,
+  Conflict, days_apart, is_implausible, is_ordinary, is_usual, largest_small_shrink,
+  measuring_error, possible_conflicts, shrinks_by_over,
 }
 import ./register { Owners, Register, TurtleId }
 import ./sighting { Centimeters, ShellLength, Sighting }
@@ -42,6 +43,14 @@ fn fits(history: [Sighting], sighting: Sighting) -> Bool {
   not history.any(other => possible.any(conflict => conflict.is_between(other, sighting)))
 }
 
+fn fits_but_for_small_shrink(history: [Sighting], sighting: Sighting) -> Bool {
+  possible = possible_conflicts(sighting).filter(conflict => conflict is not :shell_shrank)
+  not history.any(other => {
+    shrinks_by_over(largest_small_shrink, other, sighting)
+      or possible.any(conflict => conflict.is_between(other, sighting))
+  })
+}
+
 // A tag on record that the reading at `index` could be a slip for.
 data NearTag { index: Size, tag: Tag, turtle: TurtleId, slip: Slip }
 
@@ -79,9 +88,18 @@ pub fn likely_tags(
     if suggestions.size == most_tags_suggested { break }
     var corrected = copy sighting
     corrected.readings[near.index].tag = near.tag
-    if register.identify(corrected.readings) == :known(near.turtle)
-        and fits(register.history(near.turtle), corrected) {
-      typed = sighting.readings[near.index].tag
+    if register.identify(corrected.readings) != :known(near.turtle) { continue }
+
+    // With no suggestion, a tag that no turtle has could make a second turtle unasked.
+    typed = sighting.readings[near.index].tag
+    hers = register.history(near.turtle)
+    is_likely = if register.owner(typed) is none {
+      fits_but_for_small_shrink(hers, corrected)
+    } else {
+      fits(hers, corrected)
+    }
+
+    if is_likely {
       wording = "{typed} may be {near.tag} of {near.turtle}: {near.slip.wording}."
       suggestions.push(Suggestion { wording, corrected })
     }

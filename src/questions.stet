@@ -8,6 +8,9 @@ import ./tag { Tag }
 // Two tapes over one shell can differ by this much.
 pub const measuring_error: Centimeters = 2.0
 
+// A shrink of up to this much is questioned, but is likelier a slack tape than another turtle.
+pub const largest_small_shrink: Centimeters = 5.0
+
 // A reason to doubt that two sightings are both right, and of one animal.
 pub type Conflict =
   | species_changed

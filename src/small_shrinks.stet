@@ -1,14 +1,12 @@
 // Finds the encounters in review whose only question is a shell that shrank a little.
 import ./misreadings
-import ./questions { is_conflict, questions, shrinks_by_over }
+import ./questions { is_conflict, largest_small_shrink, questions, shrinks_by_over }
 import ./register {
   Encounter, Filings, Owners, Register, TurtleId, can_be_filed, is_noted, is_surely, promise_tags,
 }
 import ./review
-import ./sighting { Centimeters, Sighting }
+import ./sighting { Sighting }
 import ./tag { Tag }
-
-const largest_shrink: Centimeters = 5.0
 
 // The two conflict in nothing but the shell, and that didn't shrink by over 5.0 cm.
 spec fn nearly_agree(a: Sighting, b: Sighting) -> Bool {
@@ -121,5 +119,5 @@ fn is_small_shrink(history: [Sighting], sighting: Sighting) -> Bool {
   }
 
   questions(history, sighting) is [:conflict(:shell_shrank, _)]
-    and not history.any(other => shrinks_by_over(largest_shrink, other, sighting))
+    and not history.any(other => shrinks_by_over(largest_small_shrink, other, sighting))
 }

@@ -1,5 +1,5 @@
 import ./samples { register_of, seen, turtle }
-import ./sighting { ShellLength }
+import ./sighting { Centimeters, ShellLength }
 
 // The positions among `waiting` of those that are listed.
 fn listed(filed: [Sighting], waiting: [Sighting]) -> List<Int> {
