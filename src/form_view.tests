@@ -191,3 +191,17 @@ test "taking a suggested tag doesn't answer the question about a small shrink" {
   expect screen.contains("Shell shrank: 100.0 cm on 2026-07-01, 97.9 cm on 2026-07-13.")
   expect user.press("s").contains("Saved under Turtle 1.")
 }
+
+test "two tags that changed places are questioned, on a new encounter or a corrected one" {
+  is_correction = each(false, true)
+  var user = Driver.new([seen(0, "A1/B2"), seen(12, "A1/B2")][..if is_correction { 2 } else { 1 }])
+  before = user.sightings()
+  screen = user.press(
+    if is_correction { "\x1b\rc\r\x15b2\r\r\r\x15a1\x13" } else { entry_of(seen(12, "B2/A1")) }
+  )
+
+  dialog = screen.cut_text("Check before saving").1 else panic("it asks first")
+  expect dialog.contains("A1 changed flippers: left on 2026-07-01, right on 2026-07-13.")
+  expect dialog.contains("B2 changed flippers: right on 2026-07-01, left on 2026-07-13.")
+  expect user.sightings() == before and user.press("s").contains("Saved under Turtle 1.")
+}

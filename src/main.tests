@@ -672,3 +672,56 @@ test "after a larger shrink, she's a new turtle" with scenarios {
     expect summary("a.csv") == "filed 2, for review 0, repeats 0, new turtles 2"
   })
 }
+
+// Imports the rows into new records, and returns the report's lines.
+fn report_on(rows: Str) -> List<Text> {
+  write_sheet("a.csv", rows)
+  import_sheet("a.csv").lines().map(line => "{line}")
+}
+
+test "a turtle who has another's right tag on her left flipper is held" with scenarios {
+  after_the_season(() => {
+    rows = """
+      2026-07-04,green,VA10325,,,VA11022,,,104.4,no
+      2026-07-11,green,VA11022,,,,VA11396,yes,109.0,yes
+      """
+
+    expect report_on(rows) == [
+      "row 3: Her left flipper had VA10325 on 2026-07-04. Is a tag gone, with no scar? VA11022 changed flippers: right on 2026-07-04, left on 2026-07-11.",
+      "filed 1, for review 1, repeats 0, new turtles 1",
+    ]
+  })
+}
+
+test "a scar doesn't explain a tag that changed flippers" with scenarios {
+  after_the_season(() => {
+    rows = "2026-07-01,green,,,,,AA1,,100.0,yes\n2026-07-13,green,AA1,,,,,yes,100.0,yes"
+    expect report_on(rows) == [
+      "row 3: AA1 changed flippers: right on 2026-07-01, left on 2026-07-13.",
+      "filed 1, for review 1, repeats 0, new turtles 1",
+    ]
+
+    press(open_form(), "\x1br", "? AA1 changed flippers")
+  })
+}
+
+test "a lost tag that's back in place of another is held, unless there's a scar" with scenarios {
+  after_the_season(() => {
+    scar = each("", "yes")
+    rows = """
+      2022-07-01,green,,AA1,,,BB2,,100.0,yes
+      2024-07-01,green,,CC3,yes,BB2,,,100.0,yes
+      2026-07-01,green,AA1,,{scar},BB2,,,100.0,yes
+      """
+
+    expect report_on(rows).join("\n")
+      == if scar == "yes" {
+        "filed 3, for review 0, repeats 0, new turtles 1"
+      } else {
+        """
+          row 4: Her left flipper had CC3 on 2024-07-01. Is a tag gone, with no scar?
+          filed 2, for review 1, repeats 0, new turtles 1
+          """
+      }
+  })
+}

@@ -134,6 +134,19 @@ test "a merge is questioned if a tag would be gone from one turtle's visit to th
   expect dialog.contains("had A1 on 2026-07-01, but fewer tags and no scar on") == is_asked
 }
 
+test "so it is if another tag would have taken its place" {
+  (scars, is_asked) = each<(List<Side>, Bool)>(([], true), ([:left], false))
+  var user = Driver.new([seen(0, "+A1"), Sighting { ..seen(12, "B2"), scars }, seen(24, "A1 B2")])
+  dialog = user.press("\x1bra").cut_text("and Turtle 2?").1 else panic("it asks first")
+  expect dialog.contains("had A1 on 2026-07-01, but other tags and no scar on") == is_asked
+}
+
+test "a merge is questioned if its evidence has a tag on the other flipper" {
+  var user = Driver.new([seen(0, "A1"), seen(12, "B2"), seen(24, "A1/B2")])
+  dialog = user.press("\x1bra").cut_text("and Turtle 2?").1 else panic("it asks first")
+  expect dialog.contains("B2 changed flippers: left on 2026-07-13, right on 2026-07-25.")
+}
+
 test "the reviewer is told why an untagged row was held, and can file it as another turtle" {
   var register = samples.register_of([seen(0, "")])
   _ = register.import_row("north.csv", seen(0, ""), is_held: true)

@@ -52,6 +52,14 @@ test "any other question leaves it waiting" {
   expect listed(filed, [doubtful]) == []
 }
 
+test "so does a tag that changed flippers, or is gone with another in its place" {
+  history = [seen(0, "A1", 100.0), seen(12, "A1 +B2")]
+  expect listed(history, [seen(24, "A1 B2", 97.0)]) == [0]
+  expect listed(history, [Sighting { ..seen(24, "A1/B2", 97.0), scars: [:left] }]) == []
+  expect listed([seen(0, "A1", 100.0), seen(12, "B2 A1"), seen(24, "A1")], [seen(36, "B2", 97.0)])
+    == []
+}
+
 test "so does a new tag that's all that points to her" {
   expect listed([seen(12, "A1", 100.0)], [seen(0, "+A1", 103.0)]) == []
   expect listed([seen(12, "A1", 100.0)], [seen(0, "A1", 103.0)]) == [0]
