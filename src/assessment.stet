@@ -2,7 +2,7 @@
 import time { Date }
 import ./draft { Draft }
 import ./misreadings { Suggestion, has_only_known_tags }
-import ./questions { is_implausible, is_ordinary, questions }
+import ./questions { accounts_for_her_tags, is_implausible, is_ordinary, questions }
 import ./register {
   Doubt, Encounter, Identity, Register, TurtleId, is_history_of, is_stranger, is_surely,
 }
@@ -121,7 +121,8 @@ pub fn assess_sighting(
     or (kept is none and is_stranger(register.encounters, sighting.readings))
     or (result.identity is :known(turtle)
       and is_hers(register, sighting, kept, turtle)
-      and suits(register.encounters, turtle, sighting))
+      and suits(register.encounters, turtle, sighting)
+      and accounts_for_her_tags(register.history(turtle), sighting))
 
   var assessment = assess_tags(register, sighting.readings, kept)
   assessment.questions = questions(assessment.history, sighting).map(each => each.wording(sighting))

@@ -151,6 +151,23 @@ spec fn asks_of_lost_tags(asked: [Question], history: [Sighting], sighting: Sigh
   }
 }
 
+// Each tag that she left with on her previous visit is where it was, or has left a scar there and
+// is nowhere else.
+pub spec fn accounts_for_her_tags(history: [Sighting], sighting: Sighting) -> Bool {
+  every at, previous in history {
+    is_last_before = every later in history[at + 1..] { later.night >= sighting.night }
+    every worn in previous.readings {
+      if previous.night < sighting.night and is_last_before {
+        (sighting.scars.has(worn.side)
+            or any found in sighting.readings { not found.is_new and found.tag == worn.tag })
+          and every found in sighting.readings {
+            if not found.is_new and found.tag == worn.tag { found.side == worn.side }
+          }
+      }
+    }
+  }
+}
+
 // An ordinary return, or an ordinary first sighting.
 pub spec fn is_ordinary(history: [Sighting], sighting: Sighting) -> Bool {
   not is_out_of_range(sighting)
@@ -178,6 +195,9 @@ pub fn questions(history: [Sighting], sighting: Sighting) -> List<Question> {
   claim if sighting.shell is some(length) and is_out_of_range(sighting) {
     result.has(:unusual_length(length))
   }
+
+  // A tag that can't be where it's found may be another animal's.
+  claim if result.is_empty() { accounts_for_her_tags(history, sighting) }
 
   // A patroller who's questioned for nothing learns to save anyway.
   claim every question in result { is_warranted(question, history, sighting) }
