@@ -25,6 +25,8 @@
 12. Filing small shrinks changes no length or other value.
 13. An import that succeeds has filed, held or counted as a repeat every row of the sheet that isn't
     empty.
+14. A tag that's moved, or gone with no scar, since her previous visit is questioned before it's
+    filed.
 
 ## Other rules
 - The latest night changes at 6 p.m. in Costa Rica. A later night, or one before 1900, is refused.
@@ -37,7 +39,9 @@
 - Her previous visit is the latest on an earlier night, and the last one entered if that night has
   two. Before a merge, a tag that's gone from one turtle's visit to the other's is questioned too.
 - A side is only compared with her previous visit. Nothing is asked when a late night, or a
-  correction, gives her more tags than the visit after it found.
+  correction, gives her tags that the visit after it lacked or found on the other flipper.
+- A tag that's moved from a side with no scar gets both questions. One that's entered as new isn't
+  found, so it's neither still there nor moved.
 - A turtle's species is the one most often recorded for her, and the earliest in a tie.
 - Up to three tags and one length are suggested. A tag that differs by any one character is
   suggested only if another of her tags agrees. A small shrink doesn't move a tag down the list.

@@ -63,7 +63,7 @@ test "the undo of an earlier version's merge says what it leaves out, before and
   (keys, reason, status) = each(
     ("xy", "is in review, and stays there", Status.in_review),
     ("xyrxy", "was discarded", :discarded),
-    ("cg\r\rd4\x13", "was given other tags, and goes to review", :in_review),
+    ("cg\r\rd4\x13s", "was given other tags, and goes to review", :in_review),
     ("cg\r\x15c3\x13", "stays under Turtle 3", :filed(turtle(3))),
   )
 
@@ -84,7 +84,8 @@ test "it also lists an encounter that the earlier version discarded" {
 test "it keeps a correction, and doesn't say that the histories are restored" {
   io.save("t.json", merged_in_version_1)
   var user = Driver.start()
-  expect user.press("\x1bt\r\x1b[Bcg\x13").contains("Saved under Turtle 1.")
+  expect user.press("\x1bt\r\x1b[Bcg\x13").contains("Her left flipper had A1 on 2026-07-01.")
+  expect user.press("s").contains("Saved under Turtle 1.")
 
   user = Driver.start()
   expect user.press("\x1bmu").contains("any correction made since is kept.")

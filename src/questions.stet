@@ -70,8 +70,10 @@ pub fn days_apart(a: Sighting, b: Sighting) -> Int { time.days_between(a.night, 
 pub type Question =
   // Holds the other sighting.
   | conflict(Conflict, Sighting)
-  // That side has no scar, and fewer tags than she left with on this previous visit.
+  // That side has no scar, and lacks a tag that she left with there on this previous visit.
   | tag_gone(Side, Sighting)
+  // She left with this tag on her other flipper on this previous visit.
+  | tag_moved(Reading, Sighting)
   // She arrived with a tag that her history doesn't have. Saving it makes the tag hers.
   | unrecorded_tag(Reading)
   // One wrong length in a first record would put every later one in doubt.
@@ -114,18 +116,40 @@ pub spec fn raises(asked: [Question], conflict: Conflict) -> Bool {
 spec fn is_warranted(question: Question, history: [Sighting], sighting: Sighting) -> Bool {
   match question {
     :conflict(conflict, other) => history.has(other) and is_conflict(conflict, other, sighting)
-    :tag_gone(side, previous) => history.has(previous) and lacks_tags(sighting, side, previous)
+    :tag_gone(side, previous) =>
+      has_previous_visit(history, previous, sighting) and lacks_a_tag(sighting, side, previous)
+    :tag_moved(found, previous) => has_previous_visit(history, previous, sighting)
+      and sighting.readings.has(found)
+      and was_on_other_side(found, previous)
     :unrecorded_tag(found) => sighting.readings.has(found) and is_unrecorded(history, found)
     :unusual_length(length) => sighting.shell == length and is_out_of_range(sighting)
   }
 }
 
-// She arrived with no scar on that side, and fewer tags than she left with on an earlier night.
-spec fn lacks_tags(sighting: Sighting, side: Side, earlier: Sighting) -> Bool {
-  earlier.night < sighting.night
-    and not sighting.scars.has(side)
-    and sighting.readings.count(reading => reading.side == side and not reading.is_new)
-      < earlier.readings.count(reading => reading.side == side)
+spec fn is_previous_visit(history: [Sighting], at: Int, sighting: Sighting) -> Bool {
+  0 <= at < history.size
+    and history[at].night < sighting.night
+    and every later in at + 1..history.size { history[later].night >= sighting.night }
+}
+
+spec fn has_previous_visit(history: [Sighting], previous: Sighting, sighting: Sighting) -> Bool {
+  any at, visit in history {
+    visit == previous and is_previous_visit(history, at, sighting)
+  }
+}
+
+// She arrived with no scar on that side, and without a tag that she left with there.
+spec fn lacks_a_tag(sighting: Sighting, side: Side, previous: Sighting) -> Bool {
+  not sighting.scars.has(side) and any worn in previous.readings {
+    worn.side == side and every found in sighting.readings {
+      found.is_new or found.side != side or found.tag != worn.tag
+    }
+  }
+}
+
+spec fn was_on_other_side(found: Reading, previous: Sighting) -> Bool {
+  not found.is_new
+    and any worn in previous.readings { worn.tag == found.tag and worn.side != found.side }
 }
 
 spec fn is_unrecorded(history: [Sighting], found: Reading) -> Bool {
@@ -139,14 +163,16 @@ spec fn is_out_of_range(sighting: Sighting) -> Bool {
   sighting.shell is some(length) and (length.units < shortest * 10 or length.units > longest * 10)
 }
 
-// There's a question for each side that lacks tags which she left with on her previous visit.
-spec fn asks_of_lost_tags(asked: [Question], history: [Sighting], sighting: Sighting) -> Bool {
+// There's a question for each side that lacks a tag, and for each tag that changed sides.
+spec fn asks_of_each_side(asked: [Question], history: [Sighting], sighting: Sighting) -> Bool {
   every at, previous in history {
-    is_last_before = every later in history[at + 1..] { later.night >= sighting.night }
-    every side: Side {
-      if is_last_before and lacks_tags(sighting, side, previous) {
-        asked.has(:tag_gone(side, previous))
-      }
+    if is_previous_visit(history, at, sighting) {
+      (every side: Side {
+        if lacks_a_tag(sighting, side, previous) { asked.has(:tag_gone(side, previous)) }
+      })
+        and every found in sighting.readings {
+          if was_on_other_side(found, previous) { asked.has(:tag_moved(found, previous)) }
+        }
     }
   }
 }
@@ -155,9 +181,8 @@ spec fn asks_of_lost_tags(asked: [Question], history: [Sighting], sighting: Sigh
 // is nowhere else.
 pub spec fn accounts_for_her_tags(history: [Sighting], sighting: Sighting) -> Bool {
   every at, previous in history {
-    is_last_before = every later in history[at + 1..] { later.night >= sighting.night }
     every worn in previous.readings {
-      if previous.night < sighting.night and is_last_before {
+      if is_previous_visit(history, at, sighting) {
         (sighting.scars.has(worn.side)
             or any found in sighting.readings { not found.is_new and found.tag == worn.tag })
           and every found in sighting.readings {
@@ -172,10 +197,8 @@ pub spec fn accounts_for_her_tags(history: [Sighting], sighting: Sighting) -> Bo
 pub spec fn is_ordinary(history: [Sighting], sighting: Sighting) -> Bool {
   not is_out_of_range(sighting)
     and (every found in sighting.readings { not is_unrecorded(history, found) })
-    and every other in history {
-      not is_implausible(other, sighting)
-        and every side: Side { not lacks_tags(sighting, side, other) }
-    }
+    and accounts_for_her_tags(history, sighting)
+    and every other in history { not is_implausible(other, sighting) }
 }
 
 // `history` is in order of night.
@@ -191,7 +214,7 @@ pub fn questions(history: [Sighting], sighting: Sighting) -> List<Question> {
     if is_unrecorded(history, found) { result.has(:unrecorded_tag(found)) }
   }
 
-  claim asks_of_lost_tags(result, history, sighting)
+  claim asks_of_each_side(result, history, sighting)
   claim if sighting.shell is some(length) and is_out_of_range(sighting) {
     result.has(:unusual_length(length))
   }
@@ -203,7 +226,7 @@ pub fn questions(history: [Sighting], sighting: Sighting) -> List<Question> {
   claim every question in result { is_warranted(question, history, sighting) }
   claim if is_ordinary(history, sighting) { result.is_empty() }
 
-  var asked = conflicts(history, sighting) + lost_tags(history, sighting)
+  var asked = conflicts(history, sighting) + gone_or_moved_tags(history, sighting)
   for reading in sighting.readings {
     if not reading.is_new
         and not history.is_empty()
@@ -273,18 +296,23 @@ pub fn conflicts_among(histories: [List<Sighting>]) -> List<Text> {
   })
 }
 
-fn lost_tags(history: [Sighting], sighting: Sighting) -> List<Question> {
-  claim asks_of_lost_tags(result, history, sighting)
+fn gone_or_moved_tags(history: [Sighting], sighting: Sighting) -> List<Question> {
+  claim asks_of_each_side(result, history, sighting)
   claim every question in result { is_warranted(question, history, sighting) }
 
   previous = previous_visit(history, sighting) else return []
-  Side.all
+  gone = Side.all
     .filter(side => is_tag_gone(side, previous, sighting))
     .map(side => Question.tag_gone(side, previous))
+  moved = sighting.readings
+    .filter(reading => has_changed_flippers(reading, previous))
+    .map(reading => Question.tag_moved(reading, previous))
+
+  gone + moved
 }
 
 // An example of a tag that would be gone from one visit to the next, if these histories were one
-// animal's. `reviewed` is the sighting that would join them.
+// animal's. They share no tags, so none can have moved. `reviewed` is the sighting that joins them.
 pub fn tag_gone_among(histories: [List<Sighting>], reviewed: Sighting) -> Text? {
   visits = (histories.flat_map(each => each) + [reviewed]).sorted_by(each => each.night)
   for history in histories {
@@ -292,7 +320,9 @@ pub fn tag_gone_among(histories: [List<Sighting>], reviewed: Sighting) -> Text? 
       previous = previous_visit(visits, visit) else continue
       if previous == reviewed or history.has(previous) { continue }
       if Side.all.first_where(side => is_tag_gone(side, previous, visit)) is some(side) {
-        return "{tags_left_with(side, previous)}, but fewer tags and no scar on {visit.night}."
+        had = previous.readings.count(reading => reading.side == side)
+        found = if visit.tags_on(side, is_new: false).size < had { "fewer" } else { "other" }
+        return "{tags_left_with(side, previous)}, but {found} tags and no scar on {visit.night}."
       }
     }
   }
@@ -306,8 +336,14 @@ fn previous_visit(history: [Sighting], sighting: Sighting) -> read Sighting? {
 }
 
 fn is_tag_gone(side: Side, previous: Sighting, sighting: Sighting) -> Bool {
-  found = sighting.readings.count(reading => reading.side == side and not reading.is_new)
-  found < previous.readings.count(reading => reading.side == side) and not sighting.scars.has(side)
+  not sighting.scars.has(side) and previous.readings.any(worn => {
+    worn.side == side and not sighting.readings.has(Reading { ..worn, is_new: false })
+  })
+}
+
+fn has_changed_flippers(reading: Reading, previous: Sighting) -> Bool {
+  not reading.is_new
+    and previous.readings.any(worn => worn.tag == reading.tag and worn.side != reading.side)
 }
 
 fn tags_left_with(side: Side, visit: Sighting) -> Text {
@@ -335,6 +371,10 @@ pub fn Question.wording(self, sighting: Sighting) -> Text {
       "{tags_left_with(side, previous)}. Is there no tag or scar now?"
     } else {
       "{tags_left_with(side, previous)}. Is a tag gone, with no scar?"
+    }
+    :tag_moved(found, previous) => {
+      was = if found.side is :left { Side.right } else { Side.left }
+      "{found.tag} changed flippers: {was.name} on {previous.night}, {found.side.name} on {sighting.night}."
     }
     :unrecorded_tag(found) =>
       "{found.tag} isn't in her history. Was it put on elsewhere, or misread?"

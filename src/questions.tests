@@ -125,40 +125,49 @@ test "each species has the range of lengths that the README gives" {
   }
 }
 
-type TagCount = Int where 0 <= it <= 3
+// Where each of three tags is, if it's on her, and whether it was put on that night.
+data Flippers { places: [(Side, Bool)?; 3], has_left_scar: Bool, has_right_scar: Bool }
 
-data TagsOnSide { found: TagCount, added: TagCount, has_scar: Bool }
+fn Flippers.has_scar(self, side: Side) -> Bool {
+  if side is :left { @has_left_scar } else { @has_right_scar }
+}
 
-fn visit(day: Int, left: TagsOnSide, right: TagsOnSide) -> Sighting {
-  var sighting = seen(day, "")
-  for (side, tags) in [(Side.left, left), (Side.right, right)] {
-    if tags.has_scar { sighting.scars.push(side) }
-    for at in 0..tags.found + tags.added {
-      tag = Tag.of("A{Int(side)}{at + 1}") else panic("that's a tag")
-      sighting.readings.push(Reading { tag, side, is_new: at >= tags.found })
-    }
+fn visit(day: Int, flippers: Flippers) -> Sighting {
+  var sighting = Sighting {
+    ..seen(day, ""),
+    scars: Side.all.filter(side => flippers.has_scar(side)),
+  }
+
+  for at, place in flippers.places {
+    (side, is_new) = place else continue
+    tag = Tag.of("A{at + 1}") else panic("that's a tag")
+    sighting.readings.push(Reading { tag, side, is_new })
   }
 
   sighting
 }
 
-test "a side is questioned just when it has no scar, and fewer tags than she last left with" (
-  earlier: (TagsOnSide, TagsOnSide),
-  previous: (TagsOnSide, TagsOnSide),
-  now: (TagsOnSide, TagsOnSide),
-  later: (TagsOnSide, TagsOnSide),
+test "a tag is questioned just when it's moved, or gone with no scar, since her previous visit" (
+  earlier: Flippers,
+  previous: Flippers,
+  now: Flippers,
+  later: Flippers,
 ) {
-  history = [
-    visit(0, earlier.0, earlier.1),
-    visit(12, previous.0, previous.1),
-    visit(36, later.0, later.1),
-  ]
+  lines = asked([visit(0, earlier), visit(12, previous), visit(36, later)], visit(24, now))
+  var bare = List<Side>(), moves = List<Text>()
+  for at, place in previous.places {
+    (was, _) = place else continue
+    found: Side? = if now.places[at] is some((side, false)) { side } else { none }
+    if found != was and not now.has_scar(was) { bare.push(was) }
+    if found is some(side) and side != was {
+      moves.push("A{at + 1} changed flippers: {was.name} on 2026-07-13, {side.name} on 2026-07-25.")
+    }
+  }
 
-  lines = asked(history, visit(24, now.0, now.1))
-  for (side, had, has) in [("left", previous.0, now.0), ("right", previous.1, now.1)] {
-    about_side = lines.filter(line => line.starts_with("Her {side} flipper had"))
-    is_tag_gone = not has.has_scar and has.found < had.found + had.added
-    expect about_side.size == if is_tag_gone { 1 } else { 0 }
+  expect lines.filter(line => line.contains("changed flippers")) == moves
+  for side in Side.all {
+    about_side = lines.filter(line => line.starts_with("Her {side.name} flipper had"))
+    expect about_side.size == if bare.has(side) { 1 } else { 0 }
     expect about_side.all(line => line.contains("on 2026-07-13"))
   }
 }
