@@ -205,3 +205,11 @@ test "two tags that changed places are questioned, on a new encounter or a corre
   expect dialog.contains("B2 changed flippers: right on 2026-07-01, left on 2026-07-13.")
   expect user.sightings() == before and user.press("s").contains("Saved under Turtle 1.")
 }
+
+test "a shell that leaps is questioned, and a likely length is offered" {
+  var user = Driver.new([seen(0, "+A1", 102.0)])
+  screen = user.press(entry_of(seen(12, "A1", 120.0)))
+  expect screen.contains("Shell grew: 102.0 cm on 2026-07-01, 120.0 cm on 2026-07-13.")
+  expect user.press("1\x13").contains("Saved under Turtle 1.")
+  expect user.sightings().last() == seen(12, "A1", 102.0)
+}

@@ -725,3 +725,39 @@ test "a lost tag that's back in place of another is held, unless there's a scar"
       }
   })
 }
+
+test "a shell that leaps is held, and the right length after it is filed" with scenarios {
+  after_the_season(() => {
+    rows = """
+      2026-07-01,green,,AA1,,,,,102.0,yes
+      2026-07-13,green,AA1,,,,,,120.0,yes
+      2026-07-25,green,AA1,,,,,,102.0,yes
+      """
+
+    expect report_on(rows) == [
+      "row 3: Shell grew: 102.0 cm on 2026-07-01, 120.0 cm on 2026-07-13. 120.0 cm may be 102.0 cm, which fits her history.",
+      "filed 2, for review 1, repeats 0, new turtles 1",
+    ]
+
+    press(open_form(), "\x1br", "? Shell grew: 102.0 cm on 2026-07-01, 120.0 cm on 2026-07-13.")
+  })
+}
+
+test "a leap is over 8.0 cm within 365 days, whichever row is imported first" with scenarios {
+  after_the_season(() => {
+    (night, shell, is_held) =
+      each(("07-01", "108.1", true), ("07-01", "108.0", false), ("07-02", "108.1", false))
+    var rows = ["2025-07-01,green,AA1,,,,,,100.0,yes", "2026-{night},green,AA1,,,,,,{shell},yes"]
+    if each(false, true) { rows.reverse() }
+    _ = report_on(rows[0])
+    expect report_on(rows.join("\n")).join("\n")
+      == if is_held {
+        """
+          row 3: Shell grew: 100.0 cm on 2025-07-01, 108.1 cm on 2026-07-01.
+          filed 0, for review 1, repeats 1, new turtles 0
+          """
+      } else {
+        "filed 1, for review 0, repeats 1, new turtles 0"
+      }
+  })
+}

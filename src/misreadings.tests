@@ -144,6 +144,20 @@ test "a length with a slip in it is mended from her history" {
   }
 }
 
+test "a right length isn't mended to match a leap that's already filed" {
+  earlier = [seen(0, "A1", 102.0), seen(12, "A1", 120.0)]
+  expect corrections(earlier, seen(24, "A1", 102.0)).is_empty()
+}
+
+test "a turtle whose shell would have leapt isn't suggested" {
+  earlier = [seen(0, "A13", 80.0), seen(0, "A18", 100.0)]
+  expect corrections(earlier, seen(12, "A31", 88.0)) == [seen(12, "A13", 88.0)]
+  expect corrections(earlier, seen(12, "A31", 88.1)).is_empty()
+
+  // A leap puts a known tag in doubt, as any other conflict does.
+  expect corrections(earlier, seen(12, "A13", 100.0)) == [seen(12, "A18", 100.0)]
+}
+
 test "a length isn't nudged to fit" {
   expect corrections([seen(0, "A1", 100.5)], seen(12, "A1", each(98.3, 92.2, 99.0))).is_empty()
 }

@@ -147,6 +147,13 @@ test "a merge is questioned if its evidence has a tag on the other flipper" {
   expect dialog.contains("B2 changed flippers: left on 2026-07-13, right on 2026-07-25.")
 }
 
+test "a merge is questioned if a shell would leap from one turtle's visit to the other's" {
+  (first, second) = (seen(0, "A1", 100.0), seen(12, "B2", 108.1))
+  var user = Driver.new(each([first, second], [second, first]) + [seen(24, "A1 B2")])
+  dialog = user.press("\x1bra").cut_text("and Turtle 2?").1 else panic("it asks first")
+  expect dialog.contains("Shell grew: 100.0 cm on 2026-07-01, 108.1 cm on 2026-07-13.")
+}
+
 test "the reviewer is told why an untagged row was held, and can file it as another turtle" {
   var register = samples.register_of([seen(0, "")])
   _ = register.import_row("north.csv", seen(0, ""), is_held: true)

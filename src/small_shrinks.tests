@@ -60,6 +60,16 @@ test "so does a tag that changed flippers, or is gone with another in its place"
     == []
 }
 
+test "so does a leap, from one of her lengths or from one that's listed before it" {
+  history = [seen(0, "A1", 95.0), seen(24, "A1", 100.0)]
+  expect listed(history, [seen(12, "A1", 103.0)]) == [0]
+  expect listed(history, [seen(12, "A1", 103.1)]) == []
+
+  around = [seen(-400, "A1", 100.0), seen(400, "A1", 101.0)]
+  expect listed(around, [seen(0, "A1", 96.0), seen(12, "A1", 104.0)]) == [0, 1]
+  expect listed(around, [seen(0, "A1", 96.0), seen(12, "A1", 104.1)]) == [0]
+}
+
 test "so does a new tag that's all that points to her" {
   expect listed([seen(12, "A1", 100.0)], [seen(0, "+A1", 103.0)]) == []
   expect listed([seen(12, "A1", 100.0)], [seen(0, "A1", 103.0)]) == [0]
