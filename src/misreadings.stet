@@ -1,7 +1,7 @@
 // Suggests what a patroller may really have seen. Nothing here changes a sighting by itself.
 import ./questions {
-  Conflict, days_apart, is_implausible, is_ordinary, is_usual, largest_small_shrink,
-  measuring_error, possible_conflicts, shrinks_by_over,
+  Conflict, days_apart, is_conflict, is_implausible, is_leap, is_ordinary, is_usual,
+  largest_small_shrink, measuring_error, possible_conflicts, shrinks_by_over,
 }
 import ./register { Owners, Register, TurtleId }
 import ./sighting { Centimeters, ShellLength, Sighting }
@@ -62,6 +62,11 @@ pub fn likely_tags(
 ) -> List<Suggestion> {
   claim if is_ordinary(history, sighting) and has_only_known_tags(register, sighting) {
     result.is_empty()
+  }
+
+  claim every suggestion in result {
+    register.identify(suggestion.corrected.readings) is :known(turtle)
+      and every other in register.history(turtle) { not is_leap(other, suggestion.corrected) }
   }
 
   owners = register.owners(sighting.readings)
@@ -136,6 +141,14 @@ fn worth_comparing(owners: Owners, typed: Tag) -> List<Int> {
 // A length that's one telling slip from a doubtful one, and agrees with her nearest measurement.
 fn likely_length(history: [Sighting], sighting: Sighting) -> ShellLength? {
   claim if is_ordinary(history, sighting) { result is none }
+
+  // Advice that's taken mustn't spread another night's slip.
+  claim if result is some(length) {
+    mended = Sighting { ..sighting, shell: length }
+    every other in history {
+      not is_conflict(:shell_shrank, other, mended) and not is_leap(other, mended)
+    }
+  }
 
   typed = try sighting.shell
   if is_usual(typed, sighting.species) and not has_shrunk(history, sighting) { return none }

@@ -99,9 +99,17 @@ pub spec fn is_conflict(conflict: Conflict, a: Sighting, b: Sighting) -> Bool {
   }
 }
 
+pub spec fn is_leap(a: Sighting, b: Sighting) -> Bool {
+  days = b.night.day_number() - a.night.day_number()
+  a.shell is some(x)
+    and b.shell is some(y)
+    and ((1 <= days <= 365 and y - x > 8.0) or (1 <= -days <= 365 and x - y > 8.0))
+}
+
 pub spec fn is_implausible(a: Sighting, b: Sighting) -> Bool {
   is_conflict(:species_changed, a, b)
     or is_conflict(:shell_shrank, a, b)
+    or is_leap(a, b)
     or is_conflict(:nested_too_soon, a, b)
     or is_conflict(:same_night, a, b)
     or any reading in b.readings { is_conflict(:worn_too_early(reading.tag), a, b) }
