@@ -15,7 +15,8 @@
    merge, whatever was done in between, and no other turtle's history changes. Only a merge that an
    earlier version saved falls short of the first part, as below.
 5. Untagged turtles are never assumed to be the same animal.
-6. A changed species, a shrinking shell or too quick a second nest is questioned before it's filed.
+6. A changed species, a shrinking or leaping shell or too quick a second nest is questioned before
+   it's filed.
 7. An encounter that the form says is saved isn't lost.
 8. No row is imported twice from one sheet, whatever was corrected, discarded, merged or undone in
    between.
@@ -45,6 +46,9 @@
 - A turtle's species is the one most often recorded for her, and the earliest in a tie.
 - Up to three tags and one length are suggested. A tag that differs by any one character is
   suggested only if another of her tags agrees. A small shrink doesn't move a tag down the list.
+- A length is suggested for one that shrinks, leaps or is unusual, and only if it would do neither of
+  the first two. A tag that some turtle has is only doubted if the sighting has another's tag too, or
+  conflicts with her history. A leap counts as such a conflict, and a gone or moved tag doesn't.
 - After turning back she's expected within 3 nights. If nesting is unsure, it's from the next night
   to her longest gap. Once that passes she's overdue, until 60 days after she was last seen, and
   then she's expected in a later season.

@@ -748,12 +748,14 @@ test "a leap is over 8.0 cm within 365 days, whichever row is imported first" wi
     (night, shell, is_held) =
       each(("07-01", "108.1", true), ("07-01", "108.0", false), ("07-02", "108.1", false))
     var rows = ["2025-07-01,green,AA1,,,,,,100.0,yes", "2026-{night},green,AA1,,,,,,{shell},yes"]
-    if each(false, true) { rows.reverse() }
+    (is_reversed, advice) =
+      each((false, "108.1 cm may be 100.1 cm"), (true, "100.0 cm may be 108.0 cm"))
+    if is_reversed { rows.reverse() }
     _ = report_on(rows[0])
     expect report_on(rows.join("\n")).join("\n")
       == if is_held {
         """
-          row 3: Shell grew: 100.0 cm on 2025-07-01, 108.1 cm on 2026-07-01.
+          row 3: Shell grew: 100.0 cm on 2025-07-01, 108.1 cm on 2026-07-01. {advice}, which fits her history.
           filed 0, for review 1, repeats 1, new turtles 0
           """
       } else {

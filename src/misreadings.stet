@@ -1,7 +1,7 @@
 // Suggests what a patroller may really have seen. Nothing here changes a sighting by itself.
 import ./questions {
-  Conflict, days_apart, is_conflict, is_implausible, is_leap, is_ordinary, is_usual,
-  largest_small_shrink, measuring_error, possible_conflicts, shrinks_by_over,
+  Conflict, days_apart, is_conflict, is_implausible, is_ordinary, is_usual, largest_small_shrink,
+  measuring_error, possible_conflicts, shrinks_by_over,
 }
 import ./register { Owners, Register, TurtleId }
 import ./sighting { Centimeters, ShellLength, Sighting }
@@ -44,6 +44,10 @@ fn fits(history: [Sighting], sighting: Sighting) -> Bool {
 }
 
 fn fits_but_for_small_shrink(history: [Sighting], sighting: Sighting) -> Bool {
+  claim if result {
+    every other in history { not is_conflict(:shell_grew, other, sighting) }
+  }
+
   possible = possible_conflicts(sighting).filter(conflict => conflict is not :shell_shrank)
   not history.any(other => {
     shrinks_by_over(largest_small_shrink, other, sighting)
@@ -53,6 +57,11 @@ fn fits_but_for_small_shrink(history: [Sighting], sighting: Sighting) -> Bool {
 
 // A tag on record that the reading at `index` could be a slip for.
 data NearTag { index: Size, tag: Tag, turtle: TurtleId, slip: Slip }
+
+spec fn is_known_with_no_leap(register: Register, sighting: Sighting) -> Bool {
+  register.identify(sighting.readings) is :known(turtle)
+    and every other in register.history(turtle) { not is_conflict(:shell_grew, other, sighting) }
+}
 
 // A tag is only suggested if it would make the sighting one turtle's, and fit her history.
 pub fn likely_tags(
@@ -64,10 +73,7 @@ pub fn likely_tags(
     result.is_empty()
   }
 
-  claim every suggestion in result {
-    register.identify(suggestion.corrected.readings) is :known(turtle)
-      and every other in register.history(turtle) { not is_leap(other, suggestion.corrected) }
-  }
+  claim every suggestion in result { is_known_with_no_leap(register, suggestion.corrected) }
 
   owners = register.owners(sighting.readings)
   is_in_doubt = owners.size > 1 or not fits(history, sighting)
@@ -90,6 +96,8 @@ pub fn likely_tags(
 
   var suggestions = List<Suggestion>()
   for near in candidates {
+    invariant every done in suggestions { is_known_with_no_leap(register, done.corrected) }
+
     if suggestions.size == most_tags_suggested { break }
     var corrected = copy sighting
     corrected.readings[near.index].tag = near.tag
@@ -146,12 +154,14 @@ fn likely_length(history: [Sighting], sighting: Sighting) -> ShellLength? {
   claim if result is some(length) {
     mended = Sighting { ..sighting, shell: length }
     every other in history {
-      not is_conflict(:shell_shrank, other, mended) and not is_leap(other, mended)
+      not is_conflict(:shell_shrank, other, mended) and not is_conflict(:shell_grew, other, mended)
     }
   }
 
   typed = try sighting.shell
-  if is_usual(typed, sighting.species) and not has_shrunk(history, sighting) { return none }
+  if is_usual(typed, sighting.species) and not has_shrunk_or_leapt(history, sighting) {
+    return none
+  }
 
   measured = history.filter(other => other.shell is not none)
   expected = try measured.min_by(other => days_apart(other, sighting))?.shell
@@ -165,7 +175,7 @@ fn likely_length(history: [Sighting], sighting: Sighting) -> ShellLength? {
     corrected.shell = length
     if slips.between("{typed.units}", "{length.units}") is some(slip)
         and slip is not :one_wrong
-        and not has_shrunk(history, corrected) {
+        and not has_shrunk_or_leapt(history, corrected) {
       candidates.push(length)
     }
   }
@@ -173,6 +183,9 @@ fn likely_length(history: [Sighting], sighting: Sighting) -> ShellLength? {
   candidates.min_by(length => (length.units - expected.units).abs())
 }
 
-fn has_shrunk(history: [Sighting], sighting: Sighting) -> Bool {
-  history.any(other => Conflict.shell_shrank.is_between(other, sighting))
+fn has_shrunk_or_leapt(history: [Sighting], sighting: Sighting) -> Bool {
+  history.any(other => {
+    Conflict.shell_shrank.is_between(other, sighting)
+      or Conflict.shell_grew.is_between(other, sighting)
+  })
 }

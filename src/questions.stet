@@ -11,10 +11,15 @@ pub const measuring_error: Centimeters = 2.0
 // A shrink of up to this much is questioned, but is likelier a slack tape than another turtle.
 pub const largest_small_shrink: Centimeters = 5.0
 
+// The most that a shell may grow within this many days.
+const most_growth: Centimeters = 8.0
+const days_to_grow = 365
+
 // A reason to doubt that two sightings are both right, and of one animal.
 pub type Conflict =
   | species_changed
   | shell_shrank
+  | shell_grew
   | nested_too_soon
   | same_night
   // This tag is on her on a night before the one when it's said to be put on.
@@ -23,6 +28,7 @@ pub type Conflict =
 const conflicts_besides_tags: List<Conflict> = [
   :species_changed,
   :shell_shrank,
+  :shell_grew,
   :nested_too_soon,
   :same_night,
 ]
@@ -39,6 +45,7 @@ pub fn Conflict.is_between(self, a: Sighting, b: Sighting) -> Bool {
   match self {
     :species_changed => a.species != b.species
     :shell_shrank => shrinks_by_over(measuring_error, a, b)
+    :shell_grew => has_leapt(a, b) or has_leapt(b, a)
     :nested_too_soon => a.nested is :yes
       and b.nested is :yes
       and days_apart(a, b) < max(a.species.min_gap, b.species.min_gap)
@@ -65,6 +72,13 @@ fn has_shrunk(limit: Centimeters, earlier: Sighting, later: Sighting) -> Bool {
     and before - after > limit
 }
 
+fn has_leapt(earlier: Sighting, later: Sighting) -> Bool {
+  earlier.shell is some(before)
+    and later.shell is some(after)
+    and after - before > most_growth
+    and 1 <= time.days_between(earlier.night, later.night) <= days_to_grow
+}
+
 pub fn days_apart(a: Sighting, b: Sighting) -> Int { time.days_between(a.night, b.night).abs() }
 
 pub type Question =
@@ -87,6 +101,9 @@ pub spec fn is_conflict(conflict: Conflict, a: Sighting, b: Sighting) -> Bool {
     :shell_shrank => a.shell is some(x)
       and b.shell is some(y)
       and ((days >= 0 and x - y > 2.0) or (days <= 0 and y - x > 2.0))
+    :shell_grew => a.shell is some(x)
+      and b.shell is some(y)
+      and ((1 <= days <= 365 and y - x > 8.0) or (1 <= -days <= 365 and x - y > 8.0))
     :nested_too_soon => a.nested is :yes
       and b.nested is :yes
       and (days.abs() < a.species.min_gap or days.abs() < b.species.min_gap)
@@ -99,17 +116,10 @@ pub spec fn is_conflict(conflict: Conflict, a: Sighting, b: Sighting) -> Bool {
   }
 }
 
-pub spec fn is_leap(a: Sighting, b: Sighting) -> Bool {
-  days = b.night.day_number() - a.night.day_number()
-  a.shell is some(x)
-    and b.shell is some(y)
-    and ((1 <= days <= 365 and y - x > 8.0) or (1 <= -days <= 365 and x - y > 8.0))
-}
-
 pub spec fn is_implausible(a: Sighting, b: Sighting) -> Bool {
   is_conflict(:species_changed, a, b)
     or is_conflict(:shell_shrank, a, b)
-    or is_leap(a, b)
+    or is_conflict(:shell_grew, a, b)
     or is_conflict(:nested_too_soon, a, b)
     or is_conflict(:same_night, a, b)
     or any reading in b.readings { is_conflict(:worn_too_early(reading.tag), a, b) }
@@ -398,6 +408,8 @@ fn Conflict.wording(self, a: Sighting, b: Sighting) -> Text {
   match self {
     :species_changed => "Species changed: {first.species.title} on {first.night}, {second.species.title} on {second.night}."
     :shell_shrank => "Shell shrank: {first.shell_text()} on {first.night}, {second.shell_text()} on {second.night}."
+    :shell_grew =>
+      "Shell grew: {first.shell_text()} on {first.night}, {second.shell_text()} on {second.night}."
     :nested_too_soon => {
       gap = days_apart(a, b).with_noun("day", "days")
       needed = max(a.species.min_gap, b.species.min_gap)

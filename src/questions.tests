@@ -21,9 +21,24 @@ test "a shell that shrinks is questioned, even by small steps or past a night wi
     == ["Shell shrank: 100.0 cm on 2026-07-01, 97.9 cm on 2026-08-06."]
 }
 
+test "a shell that leaps is questioned, even by small steps or past a night with no length" {
+  history = [seen(0, "A1", 100.0), seen(12, "A1", 105.0), seen(24, "A1")]
+  expect asked(history, seen(36, "A1", 108.1))
+    == ["Shell grew: 100.0 cm on 2026-07-01, 108.1 cm on 2026-08-06."]
+  expect asked(history, seen(-1, "A1", 96.9))
+    == ["Shell grew: 96.9 cm on 2026-06-30, 105.0 cm on 2026-07-13."]
+}
+
+test "only nights that are 1 to 365 days apart can show a leap" {
+  days = each(0, 1, 365, 366)
+  (short, long) = (seen(0, "A1", 100.0), seen(days, "A1", 108.1))
+  lines = if each(false, true) { asked([short], long) } else { asked([long], short) }
+  expect lines.any(line => line.starts_with("Shell grew")) == (days is 1 | 365)
+}
+
 test "a night that's entered late is compared with later ones" {
   history = [seen(12, "A1", 100.0, :yes)]
-  expect asked(history, seen(0, "A1", 90.0, :yes)).is_empty()
+  expect asked(history, seen(0, "A1", 92.0, :yes)).is_empty()
   expect asked(history, seen(11, "A1", 102.1, :yes)) == [
     "Shell shrank: 102.1 cm on 2026-07-12, 100.0 cm on 2026-07-13.",
     "Nests 1 day apart, on 2026-07-12 and 2026-07-13. She needs 9 or more.",

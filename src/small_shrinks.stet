@@ -1,6 +1,6 @@
 // Finds the encounters in review whose only question is a shell that shrank a little.
 import ./misreadings
-import ./questions { is_conflict, is_leap, largest_small_shrink, questions, shrinks_by_over }
+import ./questions { is_conflict, largest_small_shrink, questions, shrinks_by_over }
 import ./register {
   Encounter, Filings, Owners, Register, TurtleId, can_be_filed, is_noted, is_surely, promise_tags,
 }
@@ -12,7 +12,7 @@ import ./tag { Tag }
 spec fn nearly_agree(a: Sighting, b: Sighting) -> Bool {
   days = b.night.day_number() - a.night.day_number()
   not is_conflict(:species_changed, a, b)
-    and not is_leap(a, b)
+    and not is_conflict(:shell_grew, a, b)
     and not is_conflict(:nested_too_soon, a, b)
     and not is_conflict(:same_night, a, b)
     and (every tag: Tag { not is_conflict(:worn_too_early(tag), a, b) })
