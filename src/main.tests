@@ -763,3 +763,30 @@ test "a leap is over 8.0 cm within 365 days, whichever row is imported first" wi
       }
   })
 }
+
+const first_visits = "2026-07-01,green,,AA1,,,,,100.0,yes\n2026-07-13,green,AA1,,,,,,100.0,yes"
+const third_visit = "2026-07-25,green,AA1,,,,,,100.0,yes"
+
+test "doing it again after an import sends the same encounter to review" with scenarios {
+  after_the_season(() => {
+    _ = report_on(first_visits)
+    program = open_form()
+    press(program, "\x1b\rx", "Send the encounter of 2026-07-13 to review?")
+    _ = report_on(third_visit)
+    press(program, "y", "the file was changed elsewhere")
+    press(program, "xy", "The encounter of 2026-07-13 is now in review.")
+    expect exported().lines()[1..].map(line => line.cut(',').0) == ["1", "review", "1"]
+  })
+}
+
+test "a corrected encounter is still selected in her history, whatever its night" with scenarios {
+  after_the_season(() => {
+    _ = report_on("{first_visits}\n{third_visit}")
+    program = open_form()
+    press(program, "\x1b\r\x1b[Bc\r\r\r\r\r\r\r\x15100.5\x13", "Saved under Turtle 1.")
+    press(program, "x", "Send the encounter of 2026-07-13 to review?")
+    press(program, "\x1bc\x1b[A\x152026-06-15\x13", "Check before saving")
+    press(program, "s", "Saved under Turtle 1.")
+    press(program, "x", "Send the encounter of 2026-06-15 to review?")
+  })
+}
