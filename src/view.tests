@@ -1,7 +1,9 @@
 import system { FakeDisk }
 import ./driver { Driver, entry }
 import ./records { Records }
-import ./samples { seen }
+import ./register { Register }
+import ./samples { night, seen }
+import ./sighting { Sighting }
 
 with Fs, Disk, FileInfo, FileControl = FakeDisk.new()
 
@@ -91,4 +93,82 @@ test "whatever reorders a list, the selection stays with what was selected" {
   _ = user.press(keys)
   expect user.app.screen.key == Char(screen[0])
   expect rows(user)[user.app.selected] == chosen or not rows(user).has(chosen)
+}
+
+type Day = Int where 0 <= it < 100
+type Position = Int where 0 <= it < 6
+
+// What may happen while an encounter is selected. Another copy does the first four.
+type Change =
+  | added(Day, is_hers: Bool)
+  | redated(Position, Day)
+  | reopened(Position)
+  | merged
+  | corrected(Day)
+  | canceled
+  | new_night(Day)
+
+fn change_elsewhere(edit register: Register, change: Change) {
+  match change {
+    :added(day, is_hers) => {
+      _ = register.record(seen(day, if is_hers { "B2" } else { "A1" }))
+      register.hold(seen(day, "Z9"))
+    }
+    :redated(at, day) => {
+      sighting = Sighting { ..register.encounters[at].sighting, night: night(day) }
+      _ = register.correct(at, sighting)
+    }
+    :reopened(at) => register.reopen(at, register.encounters[at].sighting)
+    else => {
+      register.hold(seen(0, "A1/B2"))
+      readings = register.encounters[register.encounters.size - 1].sighting.readings
+      if register.has_several_owners(readings) { _ = register.merge(register.encounters.size - 1) }
+    }
+  }
+}
+
+// Presses x, as a user would to see what's selected, and goes back.
+fn asked_about(edit user: Driver) -> Size? {
+  _ = user.press("x")
+  index: Size = match try user.app.dialog {
+    :confirm_reopen(index) => index
+    else => try user.app.review?.index
+  }
+
+  _ = user.press("\x1b")
+  index
+}
+
+test "whatever changes, the same keys act on the same encounter while it's listed" (
+  is_in_review: Bool,
+  row: Position,
+  changes: [Change; 3],
+) {
+  set_time_limit(120s)
+  hers = [seen(20, "B2"), seen(50, "B2"), seen(80, "B2")]
+  others = [seen(10, "A1"), seen(60, "A1"), seen(5, "C3")]
+  var user = Driver.new(others[..] + hers, held: [seen(30, "Z9"), seen(40, "Z9")])
+  _ = user.press((if is_in_review { "\x1br" } else { "\x1b\r" }) + "\x1b[B".repeat(row % 3))
+  chosen = asked_about(edit user) else panic("one is selected")
+  for change in changes {
+    match change {
+      :corrected(day) => {
+        _ = user.press("c\x1b[A\x15{night(day)}\x13")
+        if user.app.dialog is not none {
+          _ = user.press(if is_in_review { "r" } else { "s" })
+        }
+      }
+      :canceled => _ = user.press("c\x1b")
+      :new_night(day) => user.app.set_latest_night(night(100 + day))
+      else => {
+        var records = Records.open("t.json")
+        records.change((edit register) => change_elsewhere(edit register, change))
+        is_changed = records.register.to_saved() != user.app.register().to_saved()
+        if is_changed { expect user.press("xy").contains("changed elsewhere") }
+      }
+    }
+
+    if user.app.register().is_in_review(chosen) != is_in_review { return }
+    expect asked_about(edit user) == chosen
+  }
 }
