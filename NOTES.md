@@ -28,6 +28,7 @@
     empty.
 14. A tag that's moved, or gone with no scar, since her previous visit is questioned before it's
     filed.
+15. A change to a list never moves the selection off an encounter that's still in it.
 
 ## Other rules
 - The latest night changes at 6 p.m. in Costa Rica. A later night, or one before 1900, is refused.
@@ -75,6 +76,10 @@
   stays on the form, and a correction is dropped. A damaged file is never saved over.
 - A save that's reported as failed may have reached the file. Trying it again saves it once. Any
   other change then finds the file changed elsewhere, and the failed one is kept.
+- After a correction, saved or not, the keys act on her history again, unless the encounter has left
+  it. If its turtle has become part of another, the selection follows it there.
+- A search selects the first turtle that it finds. Opening a screen, or going to another turtle,
+  starts at her newest encounter.
 - Quitting asks first if the form isn't saved, but Ctrl-C doesn't.
 - Spaces around a sheet's cell or column name don't count. A row is empty if the ten columns are
   blank, whatever the ignored ones hold. The names have to be in row 1, even if that's empty.

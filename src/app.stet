@@ -40,6 +40,9 @@ pub table Screen | title: Str  | key: Char {
 // What a row of a screen's list stands for. Its position can change whenever the register does.
 type Item = turtle(TurtleId) | encounter(Size) | merge(Size)
 
+// `visit` is the encounter that's selected in a turtle's history, by its position in the register.
+data Selection { item: Item?, visit: Size? }
+
 // A saved encounter that's on the form to be corrected.
 pub type Correction {
   index: Size,
@@ -47,7 +50,7 @@ pub type Correction {
   others: Frozen<Register>,
   // What to go back to afterward.
   screen: Screen,
-  selection: Item?,
+  selection: Selection,
   draft: Draft,
 }
 
@@ -70,6 +73,8 @@ pub type App {
   // The row of the screen's list, and of the history below it.
   pub readonly selected: Size = 0,
   pub selected_visit: Size = 0,
+  // Asks the view to put the focus back in the history, which may have been drawn afresh.
+  pub returns_to_history: Bool = false,
 }
   // A correction is never checked against a register that has since changed.
   claim if @correction is some(open) {
@@ -127,11 +132,36 @@ fn App.items(self) -> List<Item> {
   }
 }
 
-fn App.selection(self) -> Item? { @items().get(@selected) }
+// The encounters in the history that's shown, the newest first.
+pub fn App.visits(self) -> List<Size> {
+  if @screen is :turtles and @profiles.get(@selected) is some(profile) {
+    profile.encounters.reversed()
+  } else {
+    []
+  }
+}
 
-// Selects it again, if it's still listed.
-fn App.reselect(edit self, selection: Item?) {
-  if @items().find_where(item => selection == item) is some(row) { @select(row) }
+fn App.selection(self) -> Selection {
+  Selection { item: @items().get(@selected), visit: @visits().get(@selected_visit) }
+}
+
+// Selects it again, if it's still listed. A turtle who has become part of another is found by her
+// visit.
+fn App.reselect(edit self, selection: Selection) {
+  row = @items().find_where(item => selection.item == item)
+    else @profiles.find_where(profile => profile.encounters.any(index => selection.visit == index))
+  if row is some(found) { @select(found) }
+  @reselect_visit(selection.visit)
+}
+
+fn App.reselect_visit(edit self, visit: Size?) {
+  if @visits().find_where(index => visit == index) is some(row) { @selected_visit = row }
+}
+
+// Goes back to what the user has just acted on, so that the same keys act on it again.
+fn App.resume(edit self, selection: Selection) {
+  @reselect(selection)
+  @returns_to_history = selection.visit is some(index) and @visits().has(index)
 }
 
 pub fn App.open(edit self, screen: Screen) {
@@ -148,8 +178,10 @@ pub fn App.set_latest_night(edit self, night: Date) {
 }
 
 pub fn App.set_search(edit self, take search: Text) {
+  visit = @selection().visit
   @search = search
   @open(:turtles)
+  @reselect_visit(visit)
 }
 
 pub fn App.set_draft(edit self, take draft: Draft) {
@@ -287,7 +319,7 @@ pub fn App.end_correction(edit self) {
 fn App.return_from(edit self, ended: Correction) {
   @draft = ended.draft
   @open(ended.screen)
-  @reselect(ended.selection)
+  @resume(ended.selection)
 }
 
 pub fn App.send_to_review(edit self, index: Size) {
@@ -414,7 +446,7 @@ fn App.save<R: Owned>(edit self, action: fn(edit Register) -> R) -> R? {
   } else {
     @correction = correction
     @refresh()
-    @reselect(selection)
+    @resume(selection)
   }
 
   outcome

@@ -16,9 +16,9 @@ const columns = [
 ]
 
 pub fn show(edit app: App) {
-  profiles = copy app.profiles
   ui.panel("Turtles", height: :fill, padding: (1, 0), () => {
     search_field(edit app)
+    profiles = copy app.profiles
     selected = ui.table_list("turtles", columns, profiles.size, app.selected, (row, column) => {
       profile = profiles[row]
       style = Style { color: if profile.outlook is :this_season(_) { :green } else { :usual } }
@@ -29,7 +29,7 @@ pub fn show(edit app: App) {
     ui.autofocus("turtles")
   })
 
-  if profiles.get(app.selected) is some(profile) {
+  if (copy app.profiles.get(app.selected)) is some(profile) {
     ui.component("{profile.turtle}", () => history_panel(edit app, profile))
     if not ui.has_focus("history") and ui.is_pressed(:enter, help: "go to her history") {
       ui.focus("history")
@@ -96,7 +96,9 @@ fn history_panel(edit app: App, profile: Profile) {
       (row, column) => ui.label(sighting_table.cell(newest_first[row], column)),
     )
 
-    index = profile.encounters.reversed()[app.selected_visit]
+    if replace(edit app.returns_to_history, false) { ui.focus("history") }
+
+    index = app.visits()[app.selected_visit]
     if ui.is_pressed(:char('c'), help: "correct") { app.begin_correction(index) }
     if ui.is_pressed(:char('x'), help: "send to review") { app.dialog = :confirm_reopen(index) }
   })

@@ -25,6 +25,20 @@ test "a search narrows the list, and its letters aren't commands" {
   expect user.press("n").contains("New encounter")
 }
 
+test "a search that still shows her history keeps the place in it" {
+  var user = Driver.new([seen(0, "A1"), seen(12, "A1"), seen(95, "B2", nested: :yes)])
+  screen = user.press("\x1b\x1b[B\r\x1b[B/a1\r\rx")
+  expect screen.contains("Send the encounter of 2026-07-01 to review?")
+}
+
+test "her history has the keys after a correction, unless the encounter has left it" {
+  var user = with_two_turtles()
+  expect user.press("\x1b\r\x1b[Bc\x1bx").contains("Send the encounter of 2026-09-19 to review?")
+  expect user.press("\x1b\x1b\x1b[B").contains("Left:  A1")
+  _ = user.press("\x1b[A\rcl\x13rx")
+  expect user.app.dialog is none and user.session.focused_name() == "turtles"
+}
+
 test "a saved encounter is in her history" {
   var user = with_two_turtles()
   expect user.press("\x1bn" + entry("a1", "99") + "\x1b").contains("99.0 cm")
