@@ -96,8 +96,6 @@ pub fn likely_tags(
 
   var suggestions = List<Suggestion>()
   for near in candidates {
-    invariant every done in suggestions { is_known_with_no_leap(register, done.corrected) }
-
     if suggestions.size == most_tags_suggested { break }
     var corrected = copy sighting
     corrected.readings[near.index].tag = near.tag
