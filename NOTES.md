@@ -47,9 +47,10 @@
 - A turtle's species is the one most often recorded for her, and the earliest in a tie.
 - Up to three tags and one length are suggested. A tag that differs by any one character is
   suggested only if another of her tags agrees. A small shrink doesn't move a tag down the list.
-- A length is suggested for one that shrinks, leaps or is unusual, and only if it would do neither of
-  the first two. A tag that some turtle has is only doubted if the sighting has another's tag too, or
-  conflicts with her history. A leap counts as such a conflict, and a gone or moved tag doesn't.
+- A length is suggested in place of one that shrinks, leaps or is unusual.
+- A tag that some turtle has is only doubted if the sighting has another's tag too, or conflicts
+  with her history. A leap is such a conflict. A gone or moved tag isn't, so it neither brings a
+  suggestion nor keeps one away.
 - After turning back she's expected within 3 nights. If nesting is unsure, it's from the next night
   to her longest gap. Once that passes she's overdue, until 60 days after she was last seen, and
   then she's expected in a later season.

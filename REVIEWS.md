@@ -1,4 +1,6 @@
 # Reviews
+Nothing below is still open. Both bugs are fixed, and so is what the second review's questions 1, 2
+and 6 describe, as far as README.md says. The owner settled the other questions with no change.
 
 ## 2027-01-07, at 2fbf641
 I ran the built program, on a terminal of 80 by 24 cells and by `--import` and `--export`. I tried:
