@@ -1,95 +1,92 @@
 # Notes
 
-## Open questions
-- **Should any line break in row 1 refuse a sheet?** The limit on a cell misses a stray quote that
-  opens in row 1 and closes further left in row 2, as in `…,nested,notes,"who` and then
-  `…,yes,track 30",Ana`. That reads as a longer row 1, so any ordinary row after it has too few
-  cells and refuses the sheet. But with no such row, the import succeeds without row 2, and only
-  names its values among the ignored columns. The ticket asks for one rule, so there's no second.
-
 ## Rules that must always hold
 1. A tag belongs to one turtle only.
 2. A turtle who comes back with any tag that she has ever worn is recognized.
 3. Tags that point to two known animals never merge them without review.
 4. When an undo goes through, each turtle has exactly the history that she had just before the
-   merge, whatever was done in between, and no other turtle's history changes. Only a merge that an
-   earlier version saved falls short of the first part, as below.
+   merge, whatever was done in between, and no other turtle's history changes. Only a merge from the
+   file's first version falls short of the first part, as below.
 5. Untagged turtles are never assumed to be the same animal.
-6. A changed species, a shrinking or leaping shell or too quick a second nest is questioned before
-   it's filed.
+6. A changed species, a shrinking or leaping shell, too quick a second nest, and a tag that's moved
+   or gone with no scar since her previous visit are each questioned before they're filed. An import
+   never files anything that the form would have asked about.
 7. An encounter that the form says is saved isn't lost.
 8. No row is imported twice from one sheet, whatever was corrected, discarded, merged or undone in
    between.
 9. An import is saved whole or not at all, and changes no encounter that was already there.
-10. An import never files what the form would have asked about.
-11. A yes to `s` in Review files exactly the encounters that were listed, all of them or none.
-12. Filing small shrinks changes no length or other value.
-13. An import that succeeds has filed, held or counted as a repeat every row of the sheet that isn't
-    empty.
-14. A tag that's moved, or gone with no scar, since her previous visit is questioned before it's
-    filed.
-15. A change to a list never moves the selection off an encounter that's still in it.
+10. An import that succeeds has filed, held or counted as a repeat every row of the sheet that isn't
+    empty. The one limit is in row 1: a stray quote that opens there and closes further left in row
+    2 can hide row 2, if no ordinary row follows.
+11. A yes to `s` in Review files exactly the encounters that were listed, all of them or none, and
+    changes no length or other value.
+12. A change to a list never moves the selection off an encounter that's still in it.
 
 ## Other rules
+These are the ones that neither SPEC.md nor README.md gives.
+
+### The form
 - The latest night changes at 6 p.m. in Costa Rica. A later night, or one before 1900, is refused.
 - A tag is letters and digits, with a digit from 1 to 9. So "none" and "0" are refused.
 - A length is above 0 and at most 300 cm, to one decimal place, with a point or a comma.
 - Front and rear flippers aren't told apart, only left and right.
-- An encounter also goes to review if its only known tag was entered as new, or is only on another
+- An encounter goes to review if its only known tag was entered as new, or is only on another
   encounter in review. An encounter in review is in no history, and gives nobody its tags.
+- Quitting asks first if the form isn't saved, but Ctrl-C doesn't.
+
+### Questions and suggestions
 - A record that was saved despite a question goes on raising it, until it's corrected.
-- Her previous visit is the latest on an earlier night, and the last one entered if that night has
-  two. Before a merge, a tag that's gone from one turtle's visit to the other's is questioned too.
-- A side is only compared with her previous visit. Nothing is asked when a late night, or a
-  correction, gives her tags that the visit after it lacked or found on the other flipper.
+- Her tags are only compared with her previous visit, and never with the next. That's the latest on
+  an earlier night, and the last one entered if that night has two.
 - A tag that's moved from a side with no scar gets both questions. One that's entered as new isn't
   found, so it's neither still there nor moved.
-- A turtle's species is the one most often recorded for her, and the earliest in a tie.
-- Up to three tags and one length are suggested. A tag that differs by any one character is
-  suggested only if another of her tags agrees. A small shrink doesn't move a tag down the list.
-- A length is suggested in place of one that shrinks, leaps or is unusual.
+- Before a merge, a tag that's gone from one turtle's visit to the other's is questioned too, unless
+  the reviewed encounter comes between them.
 - A tag that some turtle has is only doubted if the sighting has another's tag too, or conflicts
-  with her history. A leap is such a conflict. A gone or moved tag isn't, so it neither brings a
-  suggestion nor keeps one away.
+  with her history in species, shell, nesting, night or when a tag was put on.
+- Up to three tags are suggested. One that differs by any one character is suggested only if another
+  of her tags agrees.
+- One length is suggested, in place of one that shrinks, leaps or is unusual.
+
+### Histories and expected dates
+- A turtle's species is the one most often recorded for her, and the earliest in a tie.
 - After turning back she's expected within 3 nights. If nesting is unsure, it's from the next night
   to her longest gap. Once that passes she's overdue, until 60 days after she was last seen, and
   then she's expected in a later season.
-- A merge needs an encounter that has tags of each turtle.
-- A merged turtle keeps the lowest number. Numbers are never given out again.
-- A merge that a later one builds on can only be undone after that one.
-- A correction that keeps a filed encounter's tags keeps its turtle, unless it makes a found tag a
-  new one and she has other encounters. One that keeps a tag of hers and adds another turtle's goes
-  to review. Any other is filed afresh, and may get a new number. Only a merge keeps earlier values.
-- If a turtle's only encounter is corrected to have another turtle's tag as well, filing it from
-  review gives up her number. That isn't listed as a merge, and has no undo.
-- An undo puts back each encounter that the turtles had at the merge, with the values and tags that
-  it had then, even if it was since corrected, sent to review or discarded. The evidence, and
-  whatever else the merged turtle has by then, goes to review as it stands.
-- An undo is refused while one of those encounters, or a tag that it had then, is another turtle's.
-  The refusal names her, and the first such night or tag.
-- A merge that an earlier version saved has no copy of the histories. Undoing it gives back only the
-  encounters that are still with the merged turtle and have the same tags, keeps corrections, and
-  never says "restored". It lists the others, except that the very first version left no trace of
-  one that it discarded, gave other tags or sent to review.
-- Once this version has saved a file, an earlier one can't open it.
-- If taking an encounter out of a history breaks her chain of tags, the rest stay hers, with a warning.
-- If the file was changed elsewhere, the program reads it again and saves nothing. A new encounter
-  stays on the form, and a correction is dropped. A damaged file is never saved over.
-- A save that's reported as failed may have reached the file. Trying it again saves it once. Any
-  other change then finds the file changed elsewhere, and the failed one is kept.
+- If taking an encounter out of a history breaks her chain of tags, the rest stay hers, with a
+  warning.
 - After a correction, saved or not, the keys act on her history again, unless the encounter has left
   it. If its turtle has become part of another, the selection follows it there.
 - A search selects the first turtle that it finds. Opening a screen, or going to another turtle,
   starts at her newest encounter.
-- Quitting asks first if the form isn't saved, but Ctrl-C doesn't.
-- Spaces around a sheet's cell or column name don't count. A row is empty if the ten columns are
-  blank, whatever the ignored ones hold. The names have to be in row 1, even if that's empty.
+
+### Merges
+- A merged turtle keeps the lowest number.
+- An undo puts back each encounter that the turtles had at the merge, with the values and tags that
+  it had then, even if it was since corrected, sent to review or discarded. The evidence goes to
+  review as it stands.
+- An undo that would take from another turtle names her, and the first such night or tag.
+- A merge from the file's first version has no copy of the histories. Undoing it gives back only the
+  encounters that are still with the merged turtle and have the same tags, keeps corrections, and
+  never says "restored". It lists the others, except that the oldest such files have no trace of one
+  that was discarded, given other tags or sent to review.
+
+### The records
+- If the file was changed elsewhere, the program reads it again and saves nothing. A new encounter
+  stays on the form, and a correction is dropped. A damaged file is never saved over.
+- A save that's reported as failed may have reached the file. Trying it again saves it once. Any
+  other change then finds the file changed elsewhere, and the failed one is kept.
+- A file that's saved now can't be opened by a version of the program from before imports.
+
+### Sheets
+- Spaces around a cell or a column's name don't count. A row is empty if the ten columns are blank,
+  whatever the ignored ones hold. The names have to be in row 1, even if that's empty.
 - A sheet's separator is the one, of comma and semicolon, by which row 1 names more of the ten.
-- A bad row's first mistake is the first in the form's order, whatever order the sheet has.
+- A bad row is listed with its first mistake. That's a cell that may have swallowed rows, even if
+  the row is otherwise empty, or else the first in the form's order, whatever order the sheet has.
+- Rows are numbered as a spreadsheet shows them, so all of a cell's lines are one row.
 - A stray quote in a cell is taken as text, unless it opens the cell and a later one closes it. One
   that leaves it unclear where a row ends refuses the sheet, and the rows after it aren't checked.
-- A cell that may have swallowed rows is its row's first mistake, even if the row is otherwise
-  empty. Rows are numbered as a spreadsheet shows them, so all of that cell's lines are one row.
 - For repeats, a row is tagged if it has any tag, even a new one. Of identical rows, the first are
   the repeats. File names that differ in case are different sheets.
 - An untagged row is compared with other encounters as they are now. Review names the identical one
@@ -97,7 +94,9 @@
 - An import that adds nothing still saves, and so makes the records if there are none.
 - `--dry-run` without `--import`, or `--import` with `--export`, is refused with exit 2.
 - An export's lines end in a line feed, and a field's tags are in the order that they were entered.
-- Small shrinks are listed by night, and then in order of entry. One is left out if it would have
-  any other question, or a shrink of over 5.0 cm, once those listed before it were filed. Suggested
-  tags only go by the records as they are.
+
+### Small shrinks
+- They're listed by night, and then in order of entry. One is left out if it would have any other
+  question, or a shrink of over 5.0 cm, once those listed before it were filed. Suggested tags only
+  go by the records as they are.
 - An encounter whose other question is only answered by filing the list waits for the next `s`.
