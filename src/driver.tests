@@ -4,7 +4,6 @@ import json
 import extra/term_ui as ui
 import extra/tui
 import ./app { App }
-import ./draft { Draft }
 import ./records { Records }
 import ./register { Status }
 import ./samples { night, register_of }
@@ -37,22 +36,6 @@ pub fn Driver.frame(edit self) -> tui.Frame {
 
 pub fn Driver.sightings(self) -> List<Sighting> {
   @app.register().encounters.map(encounter => encounter.sighting)
-}
-
-// The keys that fill in a blank form for a green turtle with these tags on her left, and save it.
-pub fn entry(tags: Str, shell: Str = "", nested: Str = "n") -> Text {
-  "g\r{tags}\r\r\r\r\r\r{shell}\r{nested}\x13"
-}
-
-// The keys that fill in a blank form with this sighting, and save it.
-pub fn entry_of(sighting: Sighting) -> Text {
-  form = Draft.of(sighting)
-  var keys = "\x1b[A\x15{form.night}\r{sighting.species.key}\r"
-  for flipper in [form.left, form.right] {
-    keys.add("{flipper.found}\r{flipper.added}\r{if flipper.has_scar { " " } else { "" }}\r")
-  }
-
-  "{keys}{form.shell}\r{sighting.nested.name[..1]}\x13"
 }
 
 pub fn Driver.statuses(self) -> List<Status> {

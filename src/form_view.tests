@@ -1,16 +1,22 @@
 import system { FakeDisk }
-import ./driver { Driver, entry, entry_of }
+import ./driver { Driver }
+import ./keys {
+  down, enter, entry, entry_of, escape, go_to, left_arrow, retype, right_arrow, save, up,
+}
 import ./register
 import ./samples { night, seen, turtle }
+import ./sheet { Column }
 import ./sighting { Sighting }
 
 with Fs, Disk, FileInfo, FileControl = FakeDisk.new()
 
 test "Enter goes through the form, and the night is kept for the next turtle" {
   var user = Driver.new()
-  screen = user.press("g\rva1\r\r\r\rvb2\r \r104.5\ry")
+  _ = user.press("g{go_to(:left_found)}va1{go_to(:right_new, from: :left_found)}vb2")
+  _ = user.press("{go_to(:right_scar, from: :right_new)} {go_to(:shell, from: :right_scar)}104.5")
+  screen = user.press("{go_to(:nested, from: :shell)}y")
   expect screen.contains("(green)") and screen.contains("(yes)")
-  expect user.press("\r\r")
+  expect user.press("{enter}{enter}")
     .contains("Saved under Turtle 1. Next expected: 2026-10-18 to 2026-10-25.")
   expect user.sightings() == [Sighting { ..seen(100, "VA1/+VB2", 104.5, :yes), scars: [:right] }]
   expect user.app.draft == Draft { night: "2026-10-09" }
@@ -19,15 +25,16 @@ test "Enter goes through the form, and the night is kept for the next turtle" {
 
 test "the arrows move between fields, and choose an option" {
   var user = Driver.new()
-  expect user.press("\x1b[C\x1b[C").contains("(leatherback)")
-  expect user.press("\x1b[D\x1b[D").contains("(loggerhead)")
-  _ = user.press("\x1b[B\x1b[A\x1b[A")
+  expect user.press("{right_arrow}{right_arrow}").contains("(leatherback)")
+  expect user.press("{left_arrow}{left_arrow}").contains("(loggerhead)")
+  _ = user.press("{down}{up}{up}")
   expect user.session.focused_name() == "night"
 }
 
 test "saving goes to the first mistake, and keeps what was typed" {
   var user = Driver.new()
-  expect user.press("g\rva1\r\r\rva1\x13").contains("VA1 is entered twice.")
+  expect user.press("g{retype(:left_found, "va1")}{retype(:right_found, "va1")}{save}")
+    .contains("VA1 is entered twice.")
   expect user.session.focused_name() == "right found" and user.sightings().is_empty()
   expect not user.press("2").contains("twice")
   expect user.app.draft.right.found == "va12"
@@ -35,7 +42,7 @@ test "saving goes to the first mistake, and keeps what was typed" {
 
 test "she's recognized as her tag is typed" {
   var user = Driver.new([seen(0, "+A1"), seen(12, "A1/+B12"), seen(0, "C3")])
-  expect user.press("g\r").contains("With no tag found, she'll be a new turtle.")
+  expect user.press("g{go_to(:left_found)}").contains("With no tag found, she'll be a new turtle.")
   expect user.press("b1").contains("No record has her tags")
   expect user.press("2").contains("Turtle 1, seen 2 times, last on 2026-07-13.")
   screen = user.press(",c3")
@@ -48,18 +55,18 @@ test "a full disk keeps the form, so that it can be saved later" {
   expect user.press(entry("a1")).contains("Not saved: ")
   expect user.sightings().is_empty()
   Fs.free_bytes = 1 << 20
-  expect user.press("\x13").contains("Saved under Turtle 1.")
+  expect user.press(save).contains("Saved under Turtle 1.")
 }
 
 test "a questioned sighting isn't saved until the patroller answers" {
   var user = Driver.new([seen(97, "A1", 104.0, :yes)])
-  screen = user.press(entry("a1", "96", "y") + "\r\r\x13")
+  screen = user.press(entry("a1", "96", "y") + "{enter}{enter}{save}")
   expect screen.contains("Check before saving") and user.sightings().size == 1
   expect screen.contains("Shell shrank") and screen.contains("Nests 3 days apart")
-  expect not user.press("\x1b").contains("Check before saving") and user.app.draft.shell == "96"
+  expect not user.press(escape).contains("Check before saving") and user.app.draft.shell == "96"
 
   (key, status) = each(("s", register.Status.filed(turtle(1))), ("r", :in_review))
-  _ = user.press("\x13{key}")
+  _ = user.press("{save}{key}")
   expect user.statuses() == [:filed(turtle(1)), status] and user.app.draft.is_blank()
   expect user.session.focused_name() == "species"
 }
@@ -75,7 +82,7 @@ test "a likely misreading is offered before a new turtle is made" {
   var user = Driver.new([seen(0, "VA1003")])
   expect user.press(entry("va1008")).contains("1 VA1008 may be VA1003 of Turtle 1")
   expect user.press("1").contains("Turtle 1, seen 1 time") and user.sightings().size == 1
-  expect user.press("\x13").contains("Saved under Turtle 1.")
+  expect user.press(save).contains("Saved under Turtle 1.")
   expect user.sightings().last() == seen(100, "VA1003")
 }
 
@@ -96,7 +103,7 @@ test "a tag that's in review, or that's put on twice, can only be saved for revi
   var user = Driver.new([seen(0, "A1"), seen(0, "B2"), seen(12, "A1 B2/+C3")])
   (keys, reason) = each(
     (entry("c3"), "Her tag is on an encounter that's in review."),
-    ("g\r\ra1\r\r\r\r\r\rn\x13", "A tag that's entered as new already belongs to a turtle."),
+    (entry_of(seen(100, "+A1")), "A tag that's entered as new already belongs to a turtle."),
   )
 
   expect user.press(keys + "s").contains(reason) and user.sightings().size == 3
@@ -112,15 +119,15 @@ test "two untagged turtles who look alike are two turtles" {
 test "two tags with only a space between them are refused, in each tag field" {
   var user = Driver.new([seen(0, "+VA1003 +VA1004")])
   typed = each("VA1003 VA1004", "VA 1003 VA 1004", "1003 1004")
-  (field, keys) = each(
-    ("left found", "\r"),
-    ("left added", "\r\r"),
-    ("right found", "\r\r\r\r"),
-    ("right added", "\r\r\r\r\r"),
+  (field, control) = each(
+    (Column.left_found, "left found"),
+    (:left_new, "left added"),
+    (:right_found, "right found"),
+    (:right_new, "right added"),
   )
 
-  screen = user.press("g{keys}{typed}{"\r".repeat(8 - keys.size)}n\x13")
-  expect user.sightings().size == 1 and user.session.focused_name() == field
+  screen = user.press("g{retype(field, typed)}{go_to(:nested)}n{save}")
+  expect user.sightings().size == 1 and user.session.focused_name() == control
   expect screen.contains("Put a comma between two tags, or leave the space out.")
 }
 
@@ -186,7 +193,7 @@ test "taking a suggested tag doesn't answer the question about a small shrink" {
   expect user.press(entry_of(seen(12, "VA1OO3", 97.9, :yes)))
     .contains("1 VA1OO3 may be VA1003 of Turtle 1")
 
-  screen = user.press("1\x13")
+  screen = user.press("1{save}")
   expect screen.contains("Check before saving") and user.sightings().size == 1
   expect screen.contains("Shell shrank: 100.0 cm on 2026-07-01, 97.9 cm on 2026-07-13.")
   expect user.press("s").contains("Saved under Turtle 1.")
@@ -196,10 +203,8 @@ test "two tags that changed places are questioned, on a new encounter or a corre
   is_correction = each(false, true)
   var user = Driver.new([seen(0, "A1/B2"), seen(12, "A1/B2")][..if is_correction { 2 } else { 1 }])
   before = user.sightings()
-  screen = user.press(
-    if is_correction { "\x1b\rc\r\x15b2\r\r\r\x15a1\x13" } else { entry_of(seen(12, "B2/A1")) }
-  )
-
+  correction = "{escape}{enter}c{retype(:left_found, "b2")}{retype(:right_found, "a1")}{save}"
+  screen = user.press(if is_correction { correction } else { entry_of(seen(12, "B2/A1")) })
   dialog = screen.cut_text("Check before saving").1 else panic("it asks first")
   expect dialog.contains("A1 changed flippers: left on 2026-07-01, right on 2026-07-13.")
   expect dialog.contains("B2 changed flippers: right on 2026-07-01, left on 2026-07-13.")
@@ -210,6 +215,6 @@ test "a shell that leaps is questioned, and a likely length is offered" {
   var user = Driver.new([seen(0, "+A1", 102.0)])
   screen = user.press(entry_of(seen(12, "A1", 120.0)))
   expect screen.contains("Shell grew: 102.0 cm on 2026-07-01, 120.0 cm on 2026-07-13.")
-  expect user.press("1\x13").contains("Saved under Turtle 1.")
+  expect user.press("1{save}").contains("Saved under Turtle 1.")
   expect user.sightings().last() == seen(12, "A1", 102.0)
 }

@@ -9,8 +9,9 @@ import extra/tui
 import server/scenarios {
   CommandResult, HostProcess, becomes_true, read_file, run_command, start_command, write_file,
 }
+import ./keys { ctrl_c, ctrl_q, down, enter, entry, entry_of, escape, go_to, retype, save }
 import ./register
-import ./samples { columns, merged_in_version_1 }
+import ./samples { columns, merged_in_version_1, seen }
 
 fn screen(program: HostProcess) -> Text {
   var pane = tui.Pane.new(80, 24, 0)
@@ -28,9 +29,6 @@ fn open_form() -> HostProcess {
   program
 }
 
-// Fills in the form for a green turtle with this tag, and saves it.
-fn entry(tag: Str) -> Text { "g\r{tag}\r\r\r\r\r\r\ry\x13" }
-
 fn saved_tags() -> List<Text> {
   saved = json.decode_saved<register.Saved>(read_file("t.json") else return []) catch e {
     panic("the file is damaged: {e}")
@@ -42,14 +40,14 @@ fn saved_tags() -> List<Text> {
 test "a turtle is recognized after the program was killed" with scenarios {
   scenarios.run(main, autostart: false, () => {
     first = open_form()
-    first.type_text(entry("a1"))
+    first.type_text(entry("a1", nested: "y"))
     expect shows(first, "Saved under Turtle 1.")
     first.signal(:kill)
 
     second = open_form()
-    second.type_text("g\ra1")
+    second.type_text("g{go_to(:left_found)}a1")
     expect shows(second, "Turtle 1, seen 1 time")
-    second.type_text("\x03")
+    second.type_text(ctrl_c)
     expect second.wait_for_exit(1s) == 130
   })
 }
@@ -57,10 +55,10 @@ test "a turtle is recognized after the program was killed" with scenarios {
 test "whatever fails, an encounter that's said to be saved is in the file" with scenarios {
   scenarios.run(main, autostart: false, () => {
     program = open_form()
-    program.type_text(entry("a1"))
+    program.type_text(entry("a1", nested: "y"))
     expect shows(program, "Saved under Turtle 1.")
     simulate(() => {
-      program.type_text(entry("b2"))
+      program.type_text(entry("b2", nested: "y"))
       _ = shows(program, "Saved under Turtle 2.")
     })
 
@@ -74,11 +72,11 @@ test "whatever fails, an encounter that's said to be saved is in the file" with 
 test "of two copies that save at once, one is told to save again" with scenarios {
   scenarios.run(main, autostart: false, () => {
     copies = [open_form(), open_form()]
-    copies[0].type_text(entry("a1"))
-    copies[1].type_text(entry("b2"))
+    copies[0].type_text(entry("a1", nested: "y"))
+    copies[1].type_text(entry("b2", nested: "y"))
     late = copies.filter(program => not shows(program, "Saved under Turtle 1."))
     expect late.size == 1 and shows(late[0], "changed elsewhere")
-    late[0].type_text("\x13")
+    late[0].type_text(save)
     expect shows(late[0], "Saved under Turtle 2.")
     expect saved_tags().sorted() == ["A1", "B2"]
   })
@@ -87,7 +85,7 @@ test "of two copies that save at once, one is told to save again" with scenarios
 test "a list that's left open says that she's overdue once her nights have passed" with scenarios {
   scenarios.run(main, autostart: false, () => {
     program = open_form()
-    program.type_text("g\ra1\r\r\r\r\r\r\rn\x13\x1bt")
+    program.type_text("{entry("a1")}{escape}t")
     expect shows(program, "Tags, newest first") and not screen(program).contains("overdue")
     _ = tasks.sleep(97h)
     expect shows(program, "overdue since")
@@ -112,7 +110,7 @@ test "the terminal is put back after a quit or a SIGTERM"
       Stdout, Console = FakeStdout.new(),
       Terminal = FakeTerminal.new() {
   run_as_written()  // If the key or the signal were lost, the program would rightly keep running.
-  Stdin.after(1s, "\x11")
+  Stdin.after(1s, ctrl_q)
   expect main() == 0 and Terminal.mode is :normal
   Signals.after(1s, :term)
   _ = main()
@@ -232,7 +230,7 @@ fn press(program: HostProcess, keys: Str, text: Str) {
 }
 
 fn quit(program: HostProcess) {
-  program.type_text("\x11")
+  program.type_text(ctrl_q)
   expect program.wait_for_exit(1s) == 0
 }
 
@@ -283,7 +281,7 @@ test "doubtful rows are reported, and wait on the Review screen" with scenarios 
     ]
 
     program = open_form()
-    press(program, "\x1br", "Waiting for review")
+    press(program, "{escape}r", "Waiting for review")
     for text in ["Review (5)", "07-04", "07-13", "07-25", "07-26", "08-07"] {
       expect screen(program).contains(text)
     }
@@ -297,17 +295,17 @@ test "no row comes in again after a discard, a merge, a correction or an undo" w
     write_sheet("a.csv", doubtful_rows)
     _ = import_sheet("a.csv")
     first = open_form()
-    press(first, "\x1brx", "Discard the encounter of 2026-07-04?")
-    press(first, "y\x1b[Bay", "Merged into Turtle 1.")
-    press(first, "t\r\x1b[Bc", "Correcting an encounter")
-    press(first, "\r\r\r\r\r\r\r90.0\x13", "Check before saving")
+    press(first, "{escape}rx", "Discard the encounter of 2026-07-04?")
+    press(first, "y{down}ay", "Merged into Turtle 1.")
+    press(first, "t{enter}{down}c", "Correcting an encounter")
+    press(first, "{retype(:shell, "90.0")}{save}", "Check before saving")
     press(first, "s", "Saved under Turtle 1.")
     quit(first)
     expect exported().contains("\n1,2026-07-01,green,,,no,,BB2,no,90.0,yes\n")
     expect summary("a.csv") == "filed 0, for review 0, repeats 7, new turtles 0"
 
     second = open_form()
-    press(second, "\x1bmuy", "The histories are restored.")
+    press(second, "{escape}muy", "The histories are restored.")
     quit(second)
     expect summary("a.csv") == "filed 0, for review 0, repeats 7, new turtles 0"
     write_sheet("a.csv", "2026-08-09,olive ridley,,CC7,,,,,65.0,yes\n{doubtful_rows}")
@@ -325,14 +323,14 @@ test "identical untagged rows are counted for each sheet" with scenarios {
     write_sheet("south.csv", row)
     expect summary("south.csv") == "filed 0, for review 1, repeats 0, new turtles 0"
     expect summary("south.csv") == "filed 0, for review 0, repeats 1, new turtles 0"
-    press(open_form(), "\x1br", "An identical untagged encounter came from north.csv.")
+    press(open_form(), "{escape}r", "An identical untagged encounter came from north.csv.")
   })
 }
 
 test "a row that was typed is a repeat, and so are the rows of an export" with scenarios {
   after_the_season(() => {
     program = open_form()
-    press(program, "\x1b[A\x152026-07-01\rg\r\rAA1, AA2\r\r\r\r\r\ry\x13", "Saved under Turtle 1.")
+    press(program, entry_of(seen(0, "+AA1 +AA2", nested: :yes)), "Saved under Turtle 1.")
     quit(program)
     write_sheet(
       "a.csv",
@@ -403,11 +401,11 @@ test "a sheet with bad rows or a missing column makes no records" with scenarios
 test "a form that was left open finds what was imported meanwhile" with scenarios {
   after_the_season(() => {
     program = open_form()
-    press(program, "\x1b[A\x152026-07-01\rg\r\rAA1\r\r\r\r\r\ry\x13", "Saved under Turtle 1.")
+    press(program, entry_of(seen(0, "+AA1", nested: :yes)), "Saved under Turtle 1.")
     write_sheet("a.csv", "2026-07-02,green,,BB2,,,,,,yes")
     _ = import_sheet("a.csv")
-    press(program, "\x1b[A\x152026-07-14\r{entry("BB2")}", "the file was changed elsewhere")
-    press(program, "\x13", "Saved under Turtle 2.")
+    press(program, entry_of(seen(13, "BB2", nested: :yes)), "the file was changed elsewhere")
+    press(program, save, "Saved under Turtle 2.")
     expect exported().lines()[1..] == [
       "1,2026-07-01,green,,AA1,no,,,no,,yes",
       "2,2026-07-02,green,,BB2,no,,,no,,yes",
@@ -474,20 +472,20 @@ fn review_of(rows: Str, expected: Str) -> HostProcess {
   write_sheet("a.csv", rows)
   expect summary("a.csv") == expected
   program = open_form()
-  press(program, "\x1br", "Waiting for review")
+  press(program, "{escape}r", "Waiting for review")
   program
 }
 
 test "small shrinks are filed with one key, and their rows don't come in again" with scenarios {
   after_the_season(() => {
     program = review_of(shrunk_rows, "filed 3, for review 3, repeats 0, new turtles 3")
-    press(program, "\x1b[B\x1b[B", "Turtle 3: green")
+    press(program, "{down}{down}", "Turtle 3: green")
     press(program, "s", "File 2 encounters with a small shrink?")
     for line in ["2026-07-13  Turtle 1       96.0 cm", "2026-07-14  Turtle 2      105.0 cm"] {
       expect screen(program).contains(line)
     }
 
-    press(program, "\x1b", "s small shrinks")
+    press(program, escape, "s small shrinks")
     expect screen(program).contains("Review (3)") and exported().count("\nreview,") == 3
     press(program, "sy", "Filed 2 encounters.")
     expect exported().lines()[4..] == [
@@ -540,11 +538,11 @@ test "a typed shrink is filed, and an encounter with no question isn't" with sce
       """
 
     program = review_of(rows, "filed 3, for review 0, repeats 0, new turtles 2")
-    press(program, "t/BB2\r\rxy", "is now in review.")
-    press(program, "n\x1b[A\x152026-07-13\rg\rAA1\r\r\r\r\r\r104.0\ry\x13", "Check before saving")
+    press(program, "t/BB2{enter}{enter}xy", "is now in review.")
+    press(program, "n" + entry_of(seen(12, "AA1", 104.0, :yes)), "Check before saving")
     expect screen(program).contains("Shell shrank")
     press(program, "r", "Saved for review.")
-    press(program, "\x1brs", "File 1 encounter with a small shrink?")
+    press(program, "{escape}rs", "File 1 encounter with a small shrink?")
     press(program, "y", "Filed 1 encounter.")
     expect exported().lines()[1..] == [
       "1,2026-07-01,green,,AA1,no,,,no,,yes",
@@ -576,7 +574,7 @@ test "of two copies that file small shrinks at once, one finds them filed" with 
       open_form(),
     ]
     for program in copies {
-      press(program, "\x1brs", "File 2 encounters with a small shrink?")
+      press(program, "{escape}rs", "File 2 encounters with a small shrink?")
     }
 
     for program in copies { program.type_text("y") }
@@ -660,7 +658,7 @@ test "a misread tag is suggested despite a small shrink, and isn't filed by s" w
     ]
 
     program = open_form()
-    press(program, "\x1br", "VA1OO3 may be VA1003 of Turtle 1")
+    press(program, "{escape}r", "VA1OO3 may be VA1003 of Turtle 1")
     press(program, "s", "No small shrinks to file.")
   })
 }
@@ -701,7 +699,7 @@ test "a scar doesn't explain a tag that changed flippers" with scenarios {
       "filed 1, for review 1, repeats 0, new turtles 1",
     ]
 
-    press(open_form(), "\x1br", "? AA1 changed flippers")
+    press(open_form(), "{escape}r", "? AA1 changed flippers")
   })
 }
 
@@ -739,7 +737,7 @@ test "a shell that leaps is held, and the right length after it is filed" with s
       "filed 2, for review 1, repeats 0, new turtles 1",
     ]
 
-    press(open_form(), "\x1br", "? Shell grew: 102.0 cm on 2026-07-01, 120.0 cm on 2026-07-13.")
+    press(open_form(), "{escape}r", "? Shell grew: 102.0 cm on 2026-07-01, 120.0 cm on 2026-07-13.")
   })
 }
 
@@ -771,7 +769,7 @@ test "doing it again after an import sends the same encounter to review" with sc
   after_the_season(() => {
     _ = report_on(first_visits)
     program = open_form()
-    press(program, "\x1b\rx", "Send the encounter of 2026-07-13 to review?")
+    press(program, "{escape}{enter}x", "Send the encounter of 2026-07-13 to review?")
     _ = report_on(third_visit)
     press(program, "y", "the file was changed elsewhere")
     press(program, "xy", "The encounter of 2026-07-13 is now in review.")
@@ -783,9 +781,9 @@ test "a corrected encounter is still selected in her history, whatever its night
   after_the_season(() => {
     _ = report_on("{first_visits}\n{third_visit}")
     program = open_form()
-    press(program, "\x1b\r\x1b[Bc\r\r\r\r\r\r\r\x15100.5\x13", "Saved under Turtle 1.")
+    press(program, "{escape}{enter}{down}c{retype(:shell, "100.5")}{save}", "Saved under Turtle 1.")
     press(program, "x", "Send the encounter of 2026-07-13 to review?")
-    press(program, "\x1bc\x1b[A\x152026-06-15\x13", "Check before saving")
+    press(program, "{escape}c{retype(:night, "2026-06-15")}{save}", "Check before saving")
     press(program, "s", "Saved under Turtle 1.")
     press(program, "x", "Send the encounter of 2026-06-15 to review?")
   })

@@ -1,6 +1,7 @@
 import io
 import system { FakeDisk }
-import ./driver { Driver, entry, entry_of }
+import ./driver { Driver }
+import ./keys { down, enter, entry, entry_of, escape, retype, save, up }
 import ./records { Records }
 import ./register { Status }
 import ./samples { merged_in_version_1, seen, turtle }
@@ -11,33 +12,33 @@ with Fs, Disk, FileInfo, FileControl = FakeDisk.new()
 test "a merge is undone after a yes, and a later encounter waits for review" {
   var user = Driver.new([seen(0, "A1"), seen(1, "B2"), seen(20, "A1 B2")])
   before = user.statuses()
-  expect user.press("\x1bmu").contains("No turtles have been merged.")
+  expect user.press("{escape}mu").contains("No turtles have been merged.")
   expect user.press("rayn" + entry("b2") + "s").contains("Saved under Turtle 1.")
 
-  screen = user.press("\x1bmu\x1b")
+  screen = user.press("{escape}mu{escape}")
   expect screen.contains("Turtle 2 into Turtle 1") and screen.contains("2026-07-21 A1 B2")
   expect not screen.contains("undone")
   expect user.press("uy").contains("2 encounters went back to review.")
   expect user.statuses() == before + [:in_review]
   expect not user.press("u").contains("Undo merge")
-  expect user.press("r\x1b[Ba").contains("File under Turtle 2?")
+  expect user.press("r{down}a").contains("File under Turtle 2?")
 }
 
 test "it says which merge has to be undone first" {
   var user = Driver.new(["A1", "B2", "C3", "A1/B2", "B2/C3"].map(tags => seen(0, tags)))
   before = user.statuses()
-  expect user.press("\x1brayaym\x1b[Bu").contains("Undo merge 2 first")
-  _ = user.press("\x1b[Auy\x1b[Buy")
+  expect user.press("{escape}rayaym{down}u").contains("Undo merge 2 first")
+  _ = user.press("{up}uy{down}uy")
   expect user.statuses() == before
 }
 
 test "an encounter that was sent to review and filed again still goes back to her" {
   var user = Driver.new([seen(0, "+AA11"), seen(12, "+BB77"), seen(24, "AA11 BB77")])
   before = user.statuses()
-  expect user.press("\x1brayt\r\x1b[Bxy").contains("2026-07-13 is now in review")
+  expect user.press("{escape}rayt{enter}{down}xy").contains("2026-07-13 is now in review")
 
   // Going through the form, and holding it again there, changes nothing either.
-  expect user.press(each("ray", "rc\x13ray")).contains("Filed under Turtle 1.")
+  expect user.press(each("ray", "rc{save}ray")).contains("Filed under Turtle 1.")
   expect user.press("muy").contains("The histories are restored. 1 encounter went back to review.")
   expect user.statuses() == before
 }
@@ -45,14 +46,15 @@ test "an encounter that was sent to review and filed again still goes back to he
 test "an undo is refused while one of the encounters is another turtle's" {
   var user = Driver.new([seen(0, "A1"), seen(12, "B2"), seen(24, "A1 B2"), seen(-2000, "C3")])
   before = user.statuses()
-  (keys, ending) = each(("", "."), ("\x1b[A\x152026-07-14\r", ", dated 2026-07-14."))
-  expect user.press("\x1brayt\r\x1b[Bc{keys}\r\x15c3\x13").contains("Saved under Turtle 3.")
+  (keys, ending) = each(("", "."), (retype(:night, "2026-07-14"), ", dated 2026-07-14."))
+  expect user.press("{escape}rayt{enter}{down}c{keys}{retype(:left_found, "c3")}{save}")
+    .contains("Saved under Turtle 3.")
   _ = user.press("mu")
   expect user.app.notice?.text
     == "Can't undo merge 1: the encounter of 2026-07-13 is now Turtle 3's{ending}"
   expect user.app.dialog is none
 
-  expect user.press("t/c3\r\rxymuy").contains("The histories are restored.")
+  expect user.press("t/c3{enter}{enter}xymuy").contains("The histories are restored.")
   expect user.statuses() == before
 }
 
@@ -63,11 +65,11 @@ test "the undo of an earlier version's merge says what it leaves out, before and
   (keys, reason, status) = each(
     ("xy", "is in review, and stays there", Status.in_review),
     ("xyrxy", "was discarded", :discarded),
-    ("cg\r\rd4\x13s", "was given other tags, and goes to review", :in_review),
-    ("cg\r\x15c3\x13", "stays under Turtle 3", :filed(turtle(3))),
+    ("cg{retype(:left_new, "d4")}{save}s", "was given other tags, and goes to review", :in_review),
+    ("cg{retype(:left_found, "c3")}{save}", "stays under Turtle 3", :filed(turtle(3))),
   )
 
-  _ = user.press("\x1bt\r\x1b[B{keys}")
+  _ = user.press("{escape}t{enter}{down}{keys}")
   expect user.press("mu").contains("The encounter of 2026-07-13 {reason}.")
   screen = user.press("y")
   expect screen.contains("the histories lack 1 encounter.") and not screen.contains("restored")
@@ -78,17 +80,18 @@ test "it also lists an encounter that the earlier version discarded" {
   discarded = `"discarded","before_merge":[]`
   io.save("t.json", merged_in_version_1.replace(`{"filed":1},"before_merge":[[0,2]]`, discarded))
   var user = Driver.start()
-  expect user.press("\x1bmu").contains("The encounter of 2026-07-13 was discarded.")
+  expect user.press("{escape}mu").contains("The encounter of 2026-07-13 was discarded.")
 }
 
 test "it keeps a correction, and doesn't say that the histories are restored" {
   io.save("t.json", merged_in_version_1)
   var user = Driver.start()
-  expect user.press("\x1bt\r\x1b[Bcg\x13").contains("Her left flipper had A1 on 2026-07-01.")
+  expect user.press("{escape}t{enter}{down}cg{save}")
+    .contains("Her left flipper had A1 on 2026-07-01.")
   expect user.press("s").contains("Saved under Turtle 1.")
 
   user = Driver.start()
-  expect user.press("\x1bmu").contains("any correction made since is kept.")
+  expect user.press("{escape}mu").contains("any correction made since is kept.")
   screen = user.press("y")
   expect screen.contains("Undone, with any corrections kept.") and not screen.contains("restored")
   expect user.statuses() == [:filed(turtle(1)), :filed(turtle(2)), :in_review]
@@ -98,27 +101,27 @@ test "it keeps a correction, and doesn't say that the histories are restored" {
 test "it gives back what the undo of a later merge has brought back" {
   io.save("t.json", merged_in_version_1)
   var user = Driver.start()
-  _ = user.press(entry_of(seen(36, "C3")) + entry_of(seen(48, "A1 C3")) + "r\x1bray")
+  _ = user.press(entry_of(seen(36, "C3")) + entry_of(seen(48, "A1 C3")) + "r{escape}ray")
   user.app.discard(1)
   expect user.press("muy").contains("The histories are restored.")
-  _ = user.press("\x1b[Buy")
+  _ = user.press("{down}uy")
   expect user.app.register().history(turtle(2)) == [seen(12, "B2", species: :hawksbill)]
 }
 
 test "all of a long list can be read before the undo, and the dialog still fits" {
   visits = List.filled_by(30, day => seen(day, "A1"))
   var user = Driver.new(visits + [seen(42, "B2"), seen(54, "A1 B2")])
-  _ = user.press("\x1bray")
+  _ = user.press("{escape}ray")
   is_exact = each(true, false)
   io.save("t.json", io.read_text("t.json").replace(`"is_exact":true`, "\"is_exact\":{is_exact}"))
   user = Driver.start()
   for index in 0..30 { user.app.send_to_review(index) }
 
-  var screen = user.press("\x1bmu")
+  var screen = user.press("{escape}mu")
   expect screen.contains(if is_exact { "30 encounters will change" } else { "30 encounters won't" })
   for visit in visits {
     expect screen.contains("{visit.night}") and screen.contains("escape go back")
-    screen = user.press("\x1b[B")
+    screen = user.press(down)
   }
 
   expect user.press("y").contains("went back to review.")
@@ -127,12 +130,12 @@ test "all of a long list can be read before the undo, and the dialog still fits"
 test "an undo lists each value that changes back, and no encounter that only changes turtle" {
   original = Sighting { ..seen(12, "+B2/C3", 101.5, :yes, :olive_ridley), scars: [:left] }
   var user = Driver.new([seen(0, "A1"), original, seen(24, "A1 B2")])
-  expect not user.press("\x1braymu").contains("change back")
+  expect not user.press("{escape}raymu").contains("change back")
 
   var records = Records.open("t.json")
   _ = records.change((edit register) => register.correct(1, seen(13, "A1")))
   user = Driver.start()
-  screen = user.press("\x1bmu")
+  screen = user.press("{escape}mu")
   expect screen.contains("1 encounter will change back.")
   expect screen.replace("│", " ")
     .words()
@@ -152,7 +155,7 @@ test "an undo lists each value that changes back, and no encounter that only cha
 
 test "an undo that can't be saved isn't said to be done" {
   var user = Driver.new([seen(0, "A1"), seen(12, "B2"), seen(24, "A1 B2")])
-  _ = user.press("\x1bray")
+  _ = user.press("{escape}ray")
   Fs.free_bytes = 0
   screen = user.press("muy")
   expect screen.contains("Not saved: ") and not screen.contains("restored")
@@ -163,11 +166,11 @@ test "an undo reverses a correction that was made to fit the merge, after a rest
   hawksbill = seen(12, "/+BB2", none, :yes, :hawksbill)
   var user = Driver.new([seen(0, "+AA1", none, :yes), hawksbill, seen(24, "AA1/BB2", none, :yes)])
   before = user.sightings()
-  expect user.press("\x1brayt\r\x1b[Bcg\x13s").contains("Saved under Turtle 1.")
+  expect user.press("{escape}rayt{enter}{down}cg{save}s").contains("Saved under Turtle 1.")
   expect user.sightings()[1].species == :green
 
   user = Driver.start()
-  screen = user.press("\x1bmu")
+  screen = user.press("{escape}mu")
   expect screen.contains("1 encounter will change back.")
   expect screen.contains("2026-07-13 of Turtle 2: species from green back to hawksbill.")
   expect user.press("y").contains("The histories are restored.")
@@ -182,7 +185,7 @@ test "an undo gives back an encounter that was left in review, or discarded as a
     ("xyrxy", :discarded, "was discarded, and comes back"),
   )
 
-  _ = user.press("\x1brayt\r\x1b[B{keys}")
+  _ = user.press("{escape}rayt{enter}{down}{keys}")
   expect user.statuses()[1] == status
 
   expect user.press("mu").contains("2026-07-01 of Turtle 2: {change}.")
@@ -193,15 +196,17 @@ test "an undo gives back an encounter that was left in review, or discarded as a
 
 test "an undo is refused while one of the old tags is another turtle's" {
   var user = Driver.new([seen(0, "+AA1"), seen(12, "/+BB2 +BB3"), seen(24, "AA1/BB2")])
-  expect user.press("\x1brayt\r\x1b[Bc\r\r\r\r\r\x15bb2\x13rray").contains("Filed under Turtle 1.")
+  expect user.press("{escape}rayt{enter}{down}c{retype(:right_new, "bb2")}{save}rray")
+    .contains("Filed under Turtle 1.")
   expect user.press("n" + entry_of(seen(31, "+BB3"))).contains("Saved under Turtle 3.")
 
   file = io.read_text("t.json")
-  expect user.press("\x1bmu").contains("Can't undo merge 1: BB3 is now Turtle 3's.")
+  expect user.press("{escape}mu").contains("Can't undo merge 1: BB3 is now Turtle 3's.")
   _ = user.press("y")
   expect io.read_text("t.json") == file
 
-  expect user.press("t/bb3\r\rc\r\r\x15cc7\x13").contains("Saved under Turtle 4.")
+  expect user.press("t/bb3{enter}{enter}c{retype(:left_new, "cc7")}{save}")
+    .contains("Saved under Turtle 4.")
   expect user.press("mu").contains("2026-07-13 of Turtle 2: right from +BB2 back to +BB2 +BB3.")
   expect user.press("y").contains("The histories are restored.")
   expect user.app.register().history(turtle(2)) == [seen(12, "/+BB2 +BB3")]
@@ -210,7 +215,8 @@ test "an undo is refused while one of the old tags is another turtle's" {
 
 test "an undo takes no tag that another copy gave out while its question was open" {
   var user = Driver.new([seen(0, "A1"), seen(12, "B2 B3"), seen(24, "A1 B2")])
-  expect user.press("\x1brayt\r\x1b[Bc\r\x15b2\x13rraymu").contains("Undo merge 1?")
+  expect user.press("{escape}rayt{enter}{down}c{retype(:left_found, "b2")}{save}rraymu")
+    .contains("Undo merge 1?")
 
   var other = Driver.start()
   expect other.press(entry("b3")).contains("Saved under Turtle 3.")

@@ -1,7 +1,8 @@
 import io
 import json
 import system { FakeDisk }
-import ./driver { Driver, entry }
+import ./driver { Driver }
+import ./keys { down, end, enter, entry, escape, page_down, save }
 import ./samples { seen, turtle }
 import ./sighting { Side, Sighting }
 
@@ -18,7 +19,7 @@ fn with_a_tangle() -> Driver {
 
 test "the reviewer sees both turtles, what speaks against a merge, and a likely misreading" {
   var user = with_a_tangle()
-  screen = user.press("\x1br")
+  screen = user.press("{escape}r")
   expect screen.contains("Review (2)")
   expect screen.contains("Turtle 2: green, 90.0 cm, seen 1 time, last on 2026-07-04")
   expect screen.contains("Shell shrank: 100.0 cm on 2026-07-01, 90.0 cm on 2026-07-04.")
@@ -28,8 +29,8 @@ test "the reviewer sees both turtles, what speaks against a merge, and a likely 
 test "turtles are merged only after a yes, and then what waited on that can be filed" {
   var user = with_a_tangle()
   before = user.statuses()
-  expect user.press("\x1bra\r").contains("Merge Turtle 1 and Turtle 2?")
-  _ = user.press("\x1by")
+  expect user.press("{escape}ra{enter}").contains("Merge Turtle 1 and Turtle 2?")
+  _ = user.press("{escape}y")
   expect user.statuses() == before
 
   expect user.press("ay").contains("Merged into Turtle 1.")
@@ -40,29 +41,29 @@ test "turtles are merged only after a yes, and then what waited on that can be f
 
 test "the evidence follows the selection" {
   var user = with_a_tangle()
-  expect user.press("\x1br\x1b[Ba").contains("File as a new turtle?")
+  expect user.press("{escape}r{down}a").contains("File as a new turtle?")
   expect user.press("y").contains("Filed under Turtle 3.")
   expect user.press("a").contains("Merge Turtle 1 and Turtle 2 and Turtle 3?")
 }
 
 test "a misread tag is corrected from review, with no merge" {
   var user = with_a_tangle()
-  expect user.press("\x1brc\x13").contains("1 A18 may be A13 of Turtle 1")
-  expect user.press("1\x13").contains("Saved under Turtle 1.")
+  expect user.press("{escape}rc{save}").contains("1 A18 may be A13 of Turtle 1")
+  expect user.press("1{save}").contains("Saved under Turtle 1.")
   expect user.press("a").contains("File under Turtle 1?") and user.app.register().merges.is_empty()
 }
 
 test "a correction is dropped if another copy has changed the file meanwhile" {
   var user = with_a_tangle()
-  _ = user.press("\x1brc\x131")
+  _ = user.press("{escape}rc{save}1")
   _ = Driver.new([seen(0, "Z9")])
-  expect user.press("\x13").contains("changed elsewhere")
+  expect user.press(save).contains("changed elsewhere")
   expect user.sightings() == [seen(0, "Z9")] and user.app.correction is none
 }
 
 test "a held sighting is questioned again before it's filed" {
   var user = Driver.new([seen(97, "A1", 104.0, :yes, :hawksbill)])
-  screen = user.press(entry("a1", "96", "y") + "r\x1bra")
+  screen = user.press(entry("a1", "96", "y") + "r{escape}ra")
   dialog = screen.cut_text("File under Turtle 1?").1 else panic("it asks first")
   for question in ["Species changed", "Shell shrank", "Nests 3 days apart"] {
     expect dialog.contains(question)
@@ -76,7 +77,7 @@ test "a merge of three is questioned about any two of them" {
   })
 
   var user = Driver.new(known + [seen(60, "A1 A2/A3")])
-  screen = user.press("\x1bra")
+  screen = user.press("{escape}ra")
   dialog =
     screen.cut_text("Merge Turtle 1 and Turtle 2 and Turtle 3?").1 else panic("it asks first")
   expect dialog.lines().any(line => line.contains("Species changed") and not line.contains("08-30"))
@@ -90,7 +91,7 @@ test "when everything speaks against a merge, the dialog still shows each confli
     seen(1, "VA1113 VA1118 VC3 VD5 VD6 VD7", 40.0, :yes, :olive_ridley),
   ])
 
-  dialog = user.press("\x1bra").cut_text("and Turtle 3?").1 else panic("it asks first")
+  dialog = user.press("{escape}ra").cut_text("and Turtle 3?").1 else panic("it asks first")
   for question in ["Species changed", "Shell shrank", "Nests 0 days", "Nests 1 day", "go back"] {
     expect dialog.contains(question)
   }
@@ -100,27 +101,27 @@ test "the reviewer is told when only a tag that was entered as new points to a t
   (tags, proposal) = each(("+A1", "File under Turtle 1?"), ("+A1/B2", "and Turtle 2?"))
   sighting = Sighting { ..seen(24, tags), scars: [:left, :right] }
   var user = Driver.new([seen(0, "+A1"), seen(12, "/+B2"), sighting])
-  dialog = user.press("\x1bra").cut_text(proposal).1 else panic("it asks first")
+  dialog = user.press("{escape}ra").cut_text(proposal).1 else panic("it asks first")
   expect dialog.contains("? Only a tag entered as new points to Turtle 1.")
   expect not dialog.contains("points to Turtle 2")
 }
 
 test "after a look at an encounter on the form, it's still the one that's discarded" {
   var user = with_a_tangle()
-  _ = user.press("\x1br\x1b[Bc\x1b")
+  _ = user.press("{escape}r{down}c{escape}")
   _ = user.press("xy")
   expect user.statuses()[2..] == [:in_review, :discarded]
 }
 
 test "the reviewer is told of a tag that was on her before it was put on" {
   var user = Driver.new([seen(0, "A1"), seen(12, "+A1")])
-  dialog = user.press("\x1bra").cut_text("File under Turtle 1?").1 else panic("it asks first")
+  dialog = user.press("{escape}ra").cut_text("File under Turtle 1?").1 else panic("it asks first")
   expect dialog.contains("A1 was on her on 2026-07-01, but was put on later, on 2026-07-13.")
 }
 
 test "the reviewer is told of one of two tags that's gone with no scar" {
   var user = Driver.new([seen(0, "+A1 +A2")])
-  screen = user.press(entry("a1") + "r\x1bra")
+  screen = user.press(entry("a1") + "r{escape}ra")
   dialog = screen.cut_text("File under Turtle 1?").1 else panic("it asks first")
   expect dialog.contains("Her left flipper had A1 and A2 on 2026-07-01.")
 }
@@ -130,27 +131,27 @@ test "a merge is questioned if a tag would be gone from one turtle's visit to th
     each<(Int, List<Side>, Bool)>((24, [], true), (24, [:left], false), (6, [], false))
   var user =
     Driver.new([seen(0, "+A1"), Sighting { ..seen(12, "/+B2"), scars }, seen(day, "A1/B2")])
-  dialog = user.press("\x1bra").cut_text("and Turtle 2?").1 else panic("it asks first")
+  dialog = user.press("{escape}ra").cut_text("and Turtle 2?").1 else panic("it asks first")
   expect dialog.contains("had A1 on 2026-07-01, but fewer tags and no scar on") == is_asked
 }
 
 test "so it is if another tag would have taken its place" {
   (scars, is_asked) = each<(List<Side>, Bool)>(([], true), ([:left], false))
   var user = Driver.new([seen(0, "+A1"), Sighting { ..seen(12, "B2"), scars }, seen(24, "A1 B2")])
-  dialog = user.press("\x1bra").cut_text("and Turtle 2?").1 else panic("it asks first")
+  dialog = user.press("{escape}ra").cut_text("and Turtle 2?").1 else panic("it asks first")
   expect dialog.contains("had A1 on 2026-07-01, but other tags and no scar on") == is_asked
 }
 
 test "a merge is questioned if its evidence has a tag on the other flipper" {
   var user = Driver.new([seen(0, "A1"), seen(12, "B2"), seen(24, "A1/B2")])
-  dialog = user.press("\x1bra").cut_text("and Turtle 2?").1 else panic("it asks first")
+  dialog = user.press("{escape}ra").cut_text("and Turtle 2?").1 else panic("it asks first")
   expect dialog.contains("B2 changed flippers: left on 2026-07-13, right on 2026-07-25.")
 }
 
 test "a merge is questioned if a shell would leap from one turtle's visit to the other's" {
   (first, second) = (seen(0, "A1", 100.0), seen(12, "B2", 108.1))
   var user = Driver.new(each([first, second], [second, first]) + [seen(24, "A1 B2")])
-  dialog = user.press("\x1bra").cut_text("and Turtle 2?").1 else panic("it asks first")
+  dialog = user.press("{escape}ra").cut_text("and Turtle 2?").1 else panic("it asks first")
   expect dialog.contains("Shell grew: 100.0 cm on 2026-07-01, 108.1 cm on 2026-07-13.")
 }
 
@@ -160,7 +161,7 @@ test "the reviewer is told why an untagged row was held, and can file it as anot
   io.save("t.json", json.encode(register.to_saved()))
   var user = Driver.start()
   question = "? An identical untagged encounter was typed."
-  expect user.press("\x1br").contains(question)
+  expect user.press("{escape}r").contains(question)
   dialog = user.press("a").cut_text("File as a new turtle?").1 else panic("it asks first")
   expect dialog.contains(question) and user.press("y").contains("Filed under Turtle 2.")
 }
@@ -183,12 +184,12 @@ fn dialog_lines(screen: Str, title: Str) -> List<Text> {
 test "small shrinks are listed whichever is selected, and filed as they are after a yes" {
   var user = with_shrinks()
   (sightings, statuses) = (user.sightings(), user.statuses())
-  expect user.press("\x1br" + "\x1b[B".repeat(each(0..3))).contains("s small shrinks")
+  expect user.press("{escape}r" + down.repeat(each(0..3))).contains("s small shrinks")
   expect dialog_lines(user.press("s"), "File 2 encounters with a small shrink?").first_items(3)
     == ["2026-07-13 Turtle 1 96.0 cm", "2026-07-14 Turtle 2 105.0 cm", ""]
 
   // No other key answers it.
-  expect not user.press("\raxc\x1by").contains("with a small shrink?")
+  expect not user.press("{enter}axc{escape}y").contains("with a small shrink?")
   expect user.statuses() == statuses
 
   expect user.press("sy").contains("Filed 2 encounters.")
@@ -199,7 +200,7 @@ test "small shrinks are listed whichever is selected, and filed as they are afte
 test "with nothing to list, it only says so" {
   var user = Driver.new([seen(0, "A1", 100.0)], each<List<Sighting>>([], [seen(12, "A1", 99.0)]))
   statuses = user.statuses()
-  expect user.press("\x1brs").contains("No small shrinks to file.") and user.app.dialog is none
+  expect user.press("{escape}rs").contains("No small shrinks to file.") and user.app.dialog is none
   _ = user.press("y")
   expect user.statuses() == statuses
 }
@@ -211,8 +212,8 @@ test "a long list of small shrinks scrolls, below its question and above its key
   )
 
   title = "File 40 encounters with a small shrink?"
-  expect dialog_lines(user.press("\x1brs"), title)[0].contains("Turtle 1 ")
-  scrolled = user.press(each("\x1b[F", "\x1b[6~".repeat(4), "\x1b[B".repeat(40)))
+  expect dialog_lines(user.press("{escape}rs"), title)[0].contains("Turtle 1 ")
+  scrolled = user.press(each(end, page_down.repeat(4), down.repeat(40)))
   expect dialog_lines(scrolled, title).any(line => line.contains("Turtle 40 "))
   expect scrolled.contains("y file") and scrolled.contains("go back")
   expect user.press("y").contains("Nothing needs review.")
@@ -223,7 +224,7 @@ test "if the save fails, no small shrink is filed, and trying again files them a
   statuses = user.statuses()
   filed = statuses[..3] + [:filed(turtle(2)), :in_review, :filed(turtle(1))]
   Fs.failing_changes = [each(0..12)]
-  screen = user.press("\x1brsy")
+  screen = user.press("{escape}rsy")
   Fs.failing_changes = []
   if not screen.contains("Filed 2 encounters.") {
     expect screen.contains("Not saved: ") and user.statuses() == statuses

@@ -1,5 +1,6 @@
 import system { FakeDisk }
-import ./driver { Driver, entry }
+import ./driver { Driver }
+import ./keys { down, enter, entry, escape, retype, save }
 import ./records { Records }
 import ./register { Register }
 import ./samples { night, seen }
@@ -9,26 +10,26 @@ with Fs, Disk, FileInfo, FileControl = FakeDisk.new()
 
 // Single keys seldom get as far as a change, so most moves are several.
 table Move    | keys: Str {
-  escape      | "\x1b"
-  enter       | "\r"
+  escape      | escape
+  enter       | enter
   tab         | "\t"
-  down        | "\x1b[B"
-  form        | "\x1bn"
-  history     | "\x1bt\r"
-  search      | "\x1bt/1"
-  review      | "\x1br"
-  merges      | "\x1bm"
+  down        | down
+  form        | "{escape}n"
+  history     | "{escape}t{enter}"
+  search      | "{escape}t/1"
+  review      | "{escape}r"
+  merges      | "{escape}m"
   accept      | "ay"
   shrinks     | "s"
   file_all    | "sy"
   undo        | "uy"
   remove      | "xy"
   correct     | "c"
-  retag       | "\r\x15a13\x13"
-  save        | "\x13"
-  save_anyway | "\x13s"
-  hold        | "\x13r"
-  suggestion  | "\x131"
+  retag       | "{retype(:left_found, "a13")}{save}"
+  save        | save
+  save_anyway | "{save}s"
+  hold        | "{save}r"
+  suggestion  | "{save}1"
 }
 
 type Step = press(Move) | enter_tag(Bool) | resize(u8, u8) | other_copy_saves
@@ -71,18 +72,18 @@ test "whatever reorders a list, the selection stays with what was selected" {
   turtles = [seen(0, "A1"), seen(99, "A1"), seen(10, "B2"), seen(90, "B2"), seen(70, "C3")]
   others = ["D4", "E5", "F6", "G7", "H8", "D4/E5", "F6/G7", "G7/H8", "A1/B2", "B2/C3", "A1/C3"]
   var user = Driver.new(turtles + others.map(tags => seen(-900, tags)))
-  _ = user.press("\x1brayay")
+  _ = user.press("{escape}rayay")
   (screen, keys) = each(
-    ("t", "\rc\x1b"),
-    ("t", "\rc\x1b[A\x152025-01-01\x13"),
-    ("t", "\rxy"),
-    ("r", "c\x1b"),
-    ("r", "c\x13r"),
+    ("t", "{enter}c{escape}"),
+    ("t", "{enter}c{retype(:night, "2025-01-01")}{save}"),
+    ("t", "{enter}xy"),
+    ("r", "c{escape}"),
+    ("r", "c{save}r"),
     ("r", "xy"),
     ("m", "uy"),
   )
 
-  _ = user.press(screen + "\x1b[B".repeat(each(0..3)))
+  _ = user.press(screen + down.repeat(each(0..3)))
   chosen = rows(user)[user.app.selected]
   other_copy_merges = each(false, true)
   if other_copy_merges {
@@ -135,7 +136,7 @@ fn asked_about(edit user: Driver) -> Size? {
     else => try user.app.review?.index
   }
 
-  _ = user.press("\x1b")
+  _ = user.press(escape)
   index
 }
 
@@ -148,17 +149,19 @@ test "whatever changes, the same keys act on the same encounter while it's liste
   hers = [seen(20, "B2"), seen(50, "B2"), seen(80, "B2")]
   others = [seen(10, "A1"), seen(60, "A1"), seen(5, "C3")]
   var user = Driver.new(others[..] + hers, held: [seen(30, "Z9"), seen(40, "Z9")])
-  _ = user.press((if is_in_review { "\x1br" } else { "\x1b\r" }) + "\x1b[B".repeat(row % 3))
+  _ = user.press(
+    (if is_in_review { "{escape}r" } else { "{escape}{enter}" }) + down.repeat(row % 3)
+  )
   chosen = asked_about(edit user) else panic("one is selected")
   for change in changes {
     match change {
       :corrected(day) => {
-        _ = user.press("c\x1b[A\x15{night(day)}\x13")
+        _ = user.press("c{retype(:night, "{night(day)}")}{save}")
         if user.app.dialog is not none {
           _ = user.press(if is_in_review { "r" } else { "s" })
         }
       }
-      :canceled => _ = user.press("c\x1b")
+      :canceled => _ = user.press("c{escape}")
       :new_night(day) => user.app.set_latest_night(night(100 + day))
       else => {
         var records = Records.open("t.json")
