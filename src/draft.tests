@@ -1,4 +1,4 @@
-import ./samples { night, seen }
+import ./samples { AnySighting, night, seen }
 
 fn filled() -> Draft { Draft { night: "2026-07-01", species: :green, nested: :no } }
 
@@ -43,20 +43,7 @@ test "a bad or repeated tag is refused where it was typed" {
 }
 
 // Otherwise a correction or a suggestion would change more than it was meant to.
-test "a saved sighting comes back from the form as it was" (
-  night: Night,
-  species: Species,
-  places: List<(Side, Bool)>,
-  has_scar: (Bool, Bool),
-  shell: ShellLength?,
-  nested: Nesting,
-) {
-  var readings = List<Reading>()
-  for number, (side, is_new) in places.sorted_by(((side, is_new)) => (Int(side), is_new)) {
-    readings.push(Reading { tag: tag.Tag.of("A{number + 1}") else panic("a tag"), side, is_new })
-  }
-
-  scars = Side.all.filter(side => if side is :left { has_scar.0 } else { has_scar.1 })
-  saved = Sighting { night, species, readings, scars, shell, nested }
-  expect Draft.of(saved).sighting(night) == saved
+test "a saved sighting comes back from the form as it was" (drawn: AnySighting) {
+  saved = drawn.sighting()
+  expect Draft.of(saved).sighting(saved.night) == saved
 }

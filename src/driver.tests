@@ -41,3 +41,14 @@ pub fn Driver.sightings(self) -> List<Sighting> {
 pub fn Driver.statuses(self) -> List<Status> {
   @app.register().encounters.map(encounter => encounter.status)
 }
+
+// What's on the screen after this title, or end of a title, of the dialog that has to be open.
+pub fn dialog_in(screen: Str, title: Str) -> Text {
+  screen.cut_text(title).1 else panic("no dialog says {title} on\n{screen}")
+}
+
+// The words on each line of that dialog, if it's drawn over a panel.
+pub fn dialog_lines(screen: Str, title: Str) -> List<Text> {
+  dialog = dialog_in(screen, title)
+  dialog.lines().filter_map(line => line.split_text("││").get(1)?.words().list().join(" "))
+}

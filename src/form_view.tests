@@ -1,5 +1,5 @@
 import system { FakeDisk }
-import ./driver { Driver }
+import ./driver { Driver, dialog_in }
 import ./keys {
   down, enter, entry, entry_of, escape, go_to, left_arrow, retype, right_arrow, save, up,
 }
@@ -205,7 +205,7 @@ test "two tags that changed places are questioned, on a new encounter or a corre
   before = user.sightings()
   correction = "{escape}{enter}c{retype(:left_found, "b2")}{retype(:right_found, "a1")}{save}"
   screen = user.press(if is_correction { correction } else { entry_of(seen(12, "B2/A1")) })
-  dialog = screen.cut_text("Check before saving").1 else panic("it asks first")
+  dialog = dialog_in(screen, "Check before saving")
   expect dialog.contains("A1 changed flippers: left on 2026-07-01, right on 2026-07-13.")
   expect dialog.contains("B2 changed flippers: right on 2026-07-01, left on 2026-07-13.")
   expect user.sightings() == before and user.press("s").contains("Saved under Turtle 1.")

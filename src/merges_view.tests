@@ -1,6 +1,6 @@
 import io
 import system { FakeDisk }
-import ./driver { Driver }
+import ./driver { Driver, dialog_lines }
 import ./keys { down, enter, entry, entry_of, escape, retype, save, up }
 import ./records { Records }
 import ./register { Status }
@@ -137,9 +137,7 @@ test "an undo lists each value that changes back, and no encounter that only cha
   user = Driver.start()
   screen = user.press("{escape}mu")
   expect screen.contains("1 encounter will change back.")
-  expect screen.replace("│", " ")
-    .words()
-    .list()
+  expect dialog_lines(screen, "Undo merge 1?")
     .join(" ")
     .contains(
       [

@@ -1,7 +1,7 @@
 import io
 import json
 import system { FakeDisk }
-import ./driver { Driver }
+import ./driver { Driver, dialog_in, dialog_lines }
 import ./keys { down, end, enter, entry, escape, page_down, save }
 import ./samples { seen, turtle }
 import ./sighting { Side, Sighting }
@@ -64,7 +64,7 @@ test "a correction is dropped if another copy has changed the file meanwhile" {
 test "a held sighting is questioned again before it's filed" {
   var user = Driver.new([seen(97, "A1", 104.0, :yes, :hawksbill)])
   screen = user.press(entry("a1", "96", "y") + "r{escape}ra")
-  dialog = screen.cut_text("File under Turtle 1?").1 else panic("it asks first")
+  dialog = dialog_in(screen, "File under Turtle 1?")
   for question in ["Species changed", "Shell shrank", "Nests 3 days apart"] {
     expect dialog.contains(question)
   }
@@ -78,8 +78,7 @@ test "a merge of three is questioned about any two of them" {
 
   var user = Driver.new(known + [seen(60, "A1 A2/A3")])
   screen = user.press("{escape}ra")
-  dialog =
-    screen.cut_text("Merge Turtle 1 and Turtle 2 and Turtle 3?").1 else panic("it asks first")
+  dialog = dialog_in(screen, "Merge Turtle 1 and Turtle 2 and Turtle 3?")
   expect dialog.lines().any(line => line.contains("Species changed") and not line.contains("08-30"))
 }
 
@@ -91,7 +90,7 @@ test "when everything speaks against a merge, the dialog still shows each confli
     seen(1, "VA1113 VA1118 VC3 VD5 VD6 VD7", 40.0, :yes, :olive_ridley),
   ])
 
-  dialog = user.press("{escape}ra").cut_text("and Turtle 3?").1 else panic("it asks first")
+  dialog = dialog_in(user.press("{escape}ra"), "and Turtle 3?")
   for question in ["Species changed", "Shell shrank", "Nests 0 days", "Nests 1 day", "go back"] {
     expect dialog.contains(question)
   }
@@ -101,7 +100,7 @@ test "the reviewer is told when only a tag that was entered as new points to a t
   (tags, proposal) = each(("+A1", "File under Turtle 1?"), ("+A1/B2", "and Turtle 2?"))
   sighting = Sighting { ..seen(24, tags), scars: [:left, :right] }
   var user = Driver.new([seen(0, "+A1"), seen(12, "/+B2"), sighting])
-  dialog = user.press("{escape}ra").cut_text(proposal).1 else panic("it asks first")
+  dialog = dialog_in(user.press("{escape}ra"), proposal)
   expect dialog.contains("? Only a tag entered as new points to Turtle 1.")
   expect not dialog.contains("points to Turtle 2")
 }
@@ -115,14 +114,14 @@ test "after a look at an encounter on the form, it's still the one that's discar
 
 test "the reviewer is told of a tag that was on her before it was put on" {
   var user = Driver.new([seen(0, "A1"), seen(12, "+A1")])
-  dialog = user.press("{escape}ra").cut_text("File under Turtle 1?").1 else panic("it asks first")
+  dialog = dialog_in(user.press("{escape}ra"), "File under Turtle 1?")
   expect dialog.contains("A1 was on her on 2026-07-01, but was put on later, on 2026-07-13.")
 }
 
 test "the reviewer is told of one of two tags that's gone with no scar" {
   var user = Driver.new([seen(0, "+A1 +A2")])
   screen = user.press(entry("a1") + "r{escape}ra")
-  dialog = screen.cut_text("File under Turtle 1?").1 else panic("it asks first")
+  dialog = dialog_in(screen, "File under Turtle 1?")
   expect dialog.contains("Her left flipper had A1 and A2 on 2026-07-01.")
 }
 
@@ -131,27 +130,27 @@ test "a merge is questioned if a tag would be gone from one turtle's visit to th
     each<(Int, List<Side>, Bool)>((24, [], true), (24, [:left], false), (6, [], false))
   var user =
     Driver.new([seen(0, "+A1"), Sighting { ..seen(12, "/+B2"), scars }, seen(day, "A1/B2")])
-  dialog = user.press("{escape}ra").cut_text("and Turtle 2?").1 else panic("it asks first")
+  dialog = dialog_in(user.press("{escape}ra"), "and Turtle 2?")
   expect dialog.contains("had A1 on 2026-07-01, but fewer tags and no scar on") == is_asked
 }
 
 test "so it is if another tag would have taken its place" {
   (scars, is_asked) = each<(List<Side>, Bool)>(([], true), ([:left], false))
   var user = Driver.new([seen(0, "+A1"), Sighting { ..seen(12, "B2"), scars }, seen(24, "A1 B2")])
-  dialog = user.press("{escape}ra").cut_text("and Turtle 2?").1 else panic("it asks first")
+  dialog = dialog_in(user.press("{escape}ra"), "and Turtle 2?")
   expect dialog.contains("had A1 on 2026-07-01, but other tags and no scar on") == is_asked
 }
 
 test "a merge is questioned if its evidence has a tag on the other flipper" {
   var user = Driver.new([seen(0, "A1"), seen(12, "B2"), seen(24, "A1/B2")])
-  dialog = user.press("{escape}ra").cut_text("and Turtle 2?").1 else panic("it asks first")
+  dialog = dialog_in(user.press("{escape}ra"), "and Turtle 2?")
   expect dialog.contains("B2 changed flippers: left on 2026-07-13, right on 2026-07-25.")
 }
 
 test "a merge is questioned if a shell would leap from one turtle's visit to the other's" {
   (first, second) = (seen(0, "A1", 100.0), seen(12, "B2", 108.1))
   var user = Driver.new(each([first, second], [second, first]) + [seen(24, "A1 B2")])
-  dialog = user.press("{escape}ra").cut_text("and Turtle 2?").1 else panic("it asks first")
+  dialog = dialog_in(user.press("{escape}ra"), "and Turtle 2?")
   expect dialog.contains("Shell grew: 100.0 cm on 2026-07-01, 108.1 cm on 2026-07-13.")
 }
 
@@ -162,7 +161,7 @@ test "the reviewer is told why an untagged row was held, and can file it as anot
   var user = Driver.start()
   question = "? An identical untagged encounter was typed."
   expect user.press("{escape}r").contains(question)
-  dialog = user.press("a").cut_text("File as a new turtle?").1 else panic("it asks first")
+  dialog = dialog_in(user.press("a"), "File as a new turtle?")
   expect dialog.contains(question) and user.press("y").contains("Filed under Turtle 2.")
 }
 
@@ -173,12 +172,6 @@ fn with_shrinks() -> Driver {
     seen(14, "C3", 99.9),
     seen(12, "A1", 96.0),
   ])
-}
-
-// The words on each line of the open dialog, after its title.
-fn dialog_lines(screen: Str, title: Str) -> List<Text> {
-  dialog = screen.cut_text(title).1 else panic("it asks first")
-  dialog.lines().filter_map(line => line.split_text("││").get(1)?.words().list().join(" "))
 }
 
 test "small shrinks are listed whichever is selected, and filed as they are after a yes" {

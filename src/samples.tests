@@ -1,7 +1,7 @@
 // Short ways for tests to write sightings.
 import time { Date }
 import ./register { Register, TurtleId }
-import ./sighting { Nesting, Night, Reading, ShellLength, Sighting }
+import ./sighting { Nesting, Night, Reading, ShellLength, Side, Sighting }
 import ./species { Species }
 import ./tag { Tag }
 
@@ -35,6 +35,34 @@ pub fn seen(
   species: Species = :green,
 ) -> Sighting {
   Sighting { night: night(day), species, readings: readings(tags), shell, nested }
+}
+
+// Any sighting that the form can give, for a test to draw. `places` has the side of each tag, and
+// whether it's new.
+pub data AnySighting {
+  night: Night,
+  species: Species,
+  places: List<(Side, Bool)>,
+  has_scar: (Bool, Bool),
+  shell: ShellLength?,
+  nested: Nesting,
+}
+
+pub fn AnySighting.sighting(self) -> Sighting {
+  var all = List<Reading>()
+  for number, (side, is_new) in @places.sorted_by(((side, is_new)) => (Int(side), is_new)) {
+    all.push(Reading { tag: Tag.of("A{number + 1}") else panic("that's a tag"), side, is_new })
+  }
+
+  scars = Side.all.filter(side => if side is :left { @has_scar.0 } else { @has_scar.1 })
+  Sighting {
+    night: @night,
+    species: @species,
+    readings: all,
+    scars,
+    shell: @shell,
+    nested: @nested,
+  }
 }
 
 pub fn turtle(number: Int) -> TurtleId { TurtleId(number) }

@@ -1,6 +1,4 @@
-import ./samples { columns, night, register_of, seen }
-import ./sighting { Night, Reading, ShellLength, Side }
-import ./tag { Tag }
+import ./samples { AnySighting, columns, night, register_of, seen }
 
 fn parsed(contents: [u8]) -> Sheet { Sheet.parse(contents, night(100)) }
 
@@ -187,22 +185,9 @@ test "a ditto mark is refused in a first column too" {
   expect mistakes("notes,{columns}\n{rows.join("\n")}") == ["row 2: {swallowed_rows}"]
 }
 
-test "an exported encounter is read back as it was" (
-  date: Night,
-  species: Species,
-  places: List<(Side, Bool)>,
-  has_scar: (Bool, Bool),
-  shell: ShellLength?,
-  nested: Nesting,
-) {
-  var readings = List<Reading>()
-  for number, (side, is_new) in places.sorted_by(((side, is_new)) => (Int(side), is_new)) {
-    readings.push(Reading { tag: Tag.of("A{number + 1}") else panic("a tag"), side, is_new })
-  }
-
-  scars = Side.all.filter(side => if side is :left { has_scar.0 } else { has_scar.1 })
-  sighting = Sighting { night: date, species, readings, scars, shell, nested }
-  expect Sheet.parse(export(register_of([sighting])), date)
+test "an exported encounter is read back as it was" (drawn: AnySighting) {
+  sighting = drawn.sighting()
+  expect Sheet.parse(export(register_of([sighting])), sighting.night)
     == Sheet { rows: [Row { number: 2, sighting }], ignored: ["turtle"] }
 }
 
