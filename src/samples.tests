@@ -95,3 +95,14 @@ pub const merged_in_version_1 = `
 // Row 1 of a sheet.
 pub const columns =
   "night,species,left_found,left_new,left_scar,right_found,right_new,right_scar,shell,nested"
+
+// Rows of a sheet: two turtles, and then five rows that are each held for a different reason.
+pub const doubtful_rows = """
+  2026-07-01,green,,VA1003,,,,,100.0,yes
+  2026-07-01,green,,,,,BB2,,,yes
+  2026-07-04,green,VA1003,,,,,,,yes
+  2026-07-13,hawksbill,,,,BB2,,,,yes
+  2026-07-25,green,VA1003,,,BB2,,,,yes
+  2026-07-26,green,VA1003,,,,,,96.0,no
+  2026-08-07,green,VA1008,,,,,,,yes
+  """
