@@ -10,6 +10,10 @@ fn report_on(edit register: Register, sightings: [Sighting], name: Str = "a.csv"
   import_rows(edit register, name, rows).lines()
 }
 
+fn summary(edit register: Register, sightings: [Sighting], name: Str = "a.csv") -> Text {
+  report_on(edit register, sightings, name).last() else panic("a report has a last line")
+}
+
 test "rows are taken in order of night, and in the sheet's order within a night" {
   rows = [seen(12, "A1"), seen(0, "+Z9"), seen(0, "+A1")]
   var register = Register.new()
@@ -42,10 +46,6 @@ test "held rows are reported in the sheet's order, each with all of its reasons"
   expect lines[0].starts_with("row 2: Species changed") and lines[0].contains(". Shell shrank")
   expect lines[1].starts_with("row 3: She's already entered")
   expect register.history(turtle(1)).size == 1
-}
-
-fn summary(edit register: Register, sightings: [Sighting], name: Str = "a.csv") -> Text {
-  report_on(edit register, sightings, name).last() else panic("a report has a last line")
 }
 
 test "a tagged row repeats a typed encounter, even one in review or discarded" {
@@ -102,7 +102,7 @@ test "an untagged row is held if it's identical to one that was typed or is from
   ]
 }
 
-test "it isn't held for one that's discarded" {
+test "an untagged row isn't held for an identical encounter that's discarded" {
   var register = register_of([seen(0, "")])
   register.discard(0)
   expect summary(edit register, [seen(0, "")]) == "filed 1, for review 0, repeats 0, new turtles 1"
@@ -129,7 +129,8 @@ type Step =
   | accept(Position)
   | undo
 
-// The ticket's rules, done slowly. `sources` has the sheet and row of each imported encounter.
+// README.md's rules for an import, done slowly. `sources` has the sheet and row of each imported
+// encounter.
 data Model { register: Register, sources: Map<Size, (Text, Sighting)> }
 
 fn is_identical(a: Sighting, b: Sighting) -> Bool {

@@ -24,7 +24,7 @@ test "a merge is undone after a yes, and a later encounter waits for review" {
   expect user.press("r{down}a").contains("File under Turtle 2?")
 }
 
-test "it says which merge has to be undone first" {
+test "an undo is refused until a merge that builds on it is undone, and names that one" {
   var user = Driver.new(["A1", "B2", "C3", "A1/B2", "B2/C3"].map(tags => seen(0, tags)))
   before = user.statuses()
   expect user.press("{escape}rayaym{down}u").contains("Undo merge 2 first")
@@ -76,14 +76,14 @@ test "the undo of an earlier version's merge says what it leaves out, before and
   expect user.statuses() == [:filed(turtle(1)), status, :in_review, :filed(turtle(3))]
 }
 
-test "it also lists an encounter that the earlier version discarded" {
+test "the undo of an earlier version's merge lists an encounter that the version discarded" {
   discarded = `"discarded","before_merge":[]`
   io.save("t.json", merged_in_version_1.replace(`{"filed":1},"before_merge":[[0,2]]`, discarded))
   var user = Driver.start()
   expect user.press("{escape}mu").contains("The encounter of 2026-07-13 was discarded.")
 }
 
-test "it keeps a correction, and doesn't say that the histories are restored" {
+test "the undo of an earlier version's merge keeps a correction, and doesn't say restored" {
   io.save("t.json", merged_in_version_1)
   var user = Driver.start()
   expect user.press("{escape}t{enter}{down}cg{save}")
@@ -98,7 +98,7 @@ test "it keeps a correction, and doesn't say that the histories are restored" {
   expect user.app.register().history(turtle(2)) == [seen(12, "B2", species: :green)]
 }
 
-test "it gives back what the undo of a later merge has brought back" {
+test "the undo of an earlier version's merge gives back what a later undo has brought back" {
   io.save("t.json", merged_in_version_1)
   var user = Driver.start()
   _ = user.press(entry_of(seen(36, "C3")) + entry_of(seen(48, "A1 C3")) + "r{escape}ray")

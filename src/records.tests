@@ -40,7 +40,7 @@ test "a file is refused if undoing its merge would make no sense" {
   expect Records.open("t.json") fails Unreadable { .. }
 }
 
-test "so is one of the first version" {
+test "a file of the first version is refused if undoing its merge would make no sense" {
   (good, bad) = each(("B2", "A1"), ("[[0,2]]", "[[1,2]]"), ("[[0,2]]", "[[0,3]]"))
   io.save("t.json", merged_in_version_1.replace(good, bad))
   expect Records.open("t.json") fails Unreadable { .. }

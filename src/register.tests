@@ -54,7 +54,7 @@ test "several reviewed encounters are filed at once, and their tags then count" 
   expect register.owner("C1") == turtle(1) and register.is_in_review(5)
 }
 
-test "they can't be filed at once unless each is surely hers, and no tag gets two owners" {
+test "encounters aren't filed at once unless each is surely hers, and no tag gets two owners" {
   var register = register_of([seen(0, "A1"), seen(0, "B1")])
   for tags in ["A1/+C1", "B1/+C1", "A1/B1", "+A1", ""] { register.hold(seen(12, tags)) }
   expect register.can_accept_all(Map.of_pairs([(2, turtle(1))]))

@@ -134,7 +134,7 @@ test "a merge is questioned if a tag would be gone from one turtle's visit to th
   expect dialog.contains("had A1 on 2026-07-01, but fewer tags and no scar on") == is_asked
 }
 
-test "so it is if another tag would have taken its place" {
+test "a merge is questioned if another tag would have taken the place of one that's gone" {
   (scars, is_asked) = each<(List<Side>, Bool)>(([], true), ([:left], false))
   var user = Driver.new([seen(0, "+A1"), Sighting { ..seen(12, "B2"), scars }, seen(24, "A1 B2")])
   dialog = dialog_in(user.press("{escape}ra"), "and Turtle 2?")
@@ -190,7 +190,7 @@ test "small shrinks are listed whichever is selected, and filed as they are afte
   expect user.sightings() == sightings and Driver.start().statuses() == user.statuses()
 }
 
-test "with nothing to list, it only says so" {
+test "with no small shrink to list, s only says so" {
   var user = Driver.new([seen(0, "A1", 100.0)], each<List<Sighting>>([], [seen(12, "A1", 99.0)]))
   statuses = user.statuses()
   expect user.press("{escape}rs").contains("No small shrinks to file.") and user.app.dialog is none

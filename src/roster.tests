@@ -56,7 +56,7 @@ test "a history hangs together by its tags, in whatever order they were seen" {
   expect first_unlinked([seen(0, "A1"), seen(12, "B1"), seen(24, "B1")]) == seen(12, "B1")
 }
 
-test "those with the same outlook are in order of date" {
+test "turtles with the same outlook are in order of date" {
   days = [-3000, -2000, 0, -10, 60, 70, 100, 99]
   expect numbers(days.map(day => seen(day, "")), "") == [8, 7, 6, 5, 4, 3, 2, 1]
 }

@@ -31,7 +31,7 @@ test "the separator is the one between row 1's names" {
   ) == Sheet { rows: [Row { number: 2, sighting: seen(0, "") }], ignored: [note, note] }
 }
 
-test "another column may hold any bytes in quotes" (note: List<u8>) {
+test "an ignored column may hold any bytes in quotes" (note: List<u8>) {
   quoted = concat(["\"", note.replace("\"", "\"\""), "\""])
   row = ",2026-07-01,green,A1,,,,,,,no\r\n"
   contents = concat(["note,{columns}\r\n", quoted, row, quoted, row])
@@ -59,7 +59,7 @@ test "a cell in any row is refused for a line break and as many separators as ro
   }
 }
 
-test "another column may be in another encoding, or have stray quotes" {
+test "an ignored column may be in another encoding, or have stray quotes" {
   note = each<List<u8>>(
     ['a', 0xf1, 'o'],
     [0xe1],
@@ -180,7 +180,7 @@ test "a sheet that isn't refused gives every row that was written" (
   expect sheet.rows == written or is_in_row_1
 }
 
-test "a ditto mark is refused in a first column too" {
+test "ditto marks in a sheet's first column are refused" {
   rows = ["A1", "A2"].map(tag => "\",2026-07-01,green,{tag},,,,,,,no")
   expect mistakes("notes,{columns}\n{rows.join("\n")}") == ["row 2: {swallowed_rows}"]
 }

@@ -24,7 +24,7 @@ test "a shrink is small from over 2.0 cm to 5.0 cm, before or after her other ni
   expect listed([seen(0, "A1", 100.0)], [seen(day, "A1", shell)]).is_empty() != is_listed
 }
 
-test "every length of hers counts, and not just the nearest" {
+test "a shrink is measured from every length of hers, and not just the nearest" {
   history = [seen(0, "A1", 104.0), seen(12, "A1", 102.0)]
   expect listed(history, [seen(24, "A1", 98.5)]) == []
   expect listed(history, [seen(24, "A1", 99.0)]) == [0]
@@ -32,7 +32,7 @@ test "every length of hers counts, and not just the nearest" {
   expect listed(history, [seen(-12, "A1", 107.0)]) == [0]
 }
 
-test "any other question leaves it waiting" {
+test "any other question leaves a small shrink waiting" {
   filed = [seen(0, "+A1 +A2", 100.0, :yes), seen(0, "B7"), seen(0, "C9", 66.0)]
   expect listed(filed, [seen(12, "A1 A2/+D4", 97.0, :yes)]) == [0]
   doubtful = each(
@@ -52,7 +52,7 @@ test "any other question leaves it waiting" {
   expect listed(filed, [doubtful]) == []
 }
 
-test "so does a tag that changed flippers, or is gone with another in its place" {
+test "a small shrink waits if a tag changed flippers, or is gone with another in its place" {
   history = [seen(0, "A1", 100.0), seen(12, "A1 +B2")]
   expect listed(history, [seen(24, "A1 B2", 97.0)]) == [0]
   expect listed(history, [Sighting { ..seen(24, "A1/B2", 97.0), scars: [:left] }]) == []
@@ -60,7 +60,7 @@ test "so does a tag that changed flippers, or is gone with another in its place"
     == []
 }
 
-test "so does a leap, from one of her lengths or from one that's listed before it" {
+test "a small shrink waits if it leaps from a length of hers, or from one listed before it" {
   history = [seen(0, "A1", 95.0), seen(24, "A1", 100.0)]
   expect listed(history, [seen(12, "A1", 103.0)]) == [0]
   expect listed(history, [seen(12, "A1", 103.1)]) == []
@@ -70,12 +70,12 @@ test "so does a leap, from one of her lengths or from one that's listed before i
   expect listed(around, [seen(0, "A1", 96.0), seen(12, "A1", 104.1)]) == [0]
 }
 
-test "so does a new tag that's all that points to her" {
+test "a small shrink waits if only a new tag points to her" {
   expect listed([seen(12, "A1", 100.0)], [seen(0, "+A1", 103.0)]) == []
   expect listed([seen(12, "A1", 100.0)], [seen(0, "A1", 103.0)]) == [0]
 }
 
-test "a suggested length makes no difference, but a suggested tag does" {
+test "a suggested tag leaves a small shrink waiting, but a suggested length doesn't" {
   shrunk = seen(12, "A13", 96.0)
   alone = register_of([seen(0, "A13", 100.0)], [shrunk])
   expect review.Review.of(alone, 1).suggestions[0].wording.contains("may be 99.0 cm")
@@ -86,12 +86,12 @@ test "a suggested length makes no difference, but a suggested tag does" {
   expect find(beside).is_empty()
 }
 
-test "several of one turtle's are listed, in order of night" {
+test "several small shrinks of one turtle's are listed, in order of night" {
   waiting = [seen(36, "A1", 95.0, :yes), seen(12, "A1", 97.9, :yes), seen(24, "A1", 96.0, :yes)]
   expect listed([seen(0, "A1", 100.0, :yes)], waiting) == [1, 2, 0]
 }
 
-test "of two that don't fit each other, only the earlier is listed" {
+test "of two small shrinks that don't fit each other, only the earlier is listed" {
   filed = [seen(0, "A1", 100.0), seen(60, "A1", 100.0), seen(0, "B7", 100.0)]
   (earlier, later) = each(
     (seen(12, "A1", 97.0, :yes), seen(15, "A1", 97.0, :yes)),
@@ -105,23 +105,23 @@ test "of two that don't fit each other, only the earlier is listed" {
   expect listed(filed, [later, earlier]) == [1]
 }
 
-test "of two for one night, only the first entered is listed" {
+test "of two small shrinks for one night, only the first entered is listed" {
   expect listed([seen(0, "A1", 100.0)], [seen(12, "A1", 97.0), seen(12, "A1", 97.0)]) == [0]
 }
 
-test "one that's left out keeps no other from the list" {
+test "a small shrink that's left out keeps no other from the list" {
   filed = [seen(0, "A1", 100.0), seen(0, "B7", 100.0)]
   waiting = [seen(12, "A1", 97.0, :yes), seen(15, "A1/+C3", 97.0, :yes), seen(24, "B7/+C3", 97.0)]
   expect listed(filed, waiting + [seen(21, "A1", 97.0, :yes)]) == [0, 3, 2]
 }
 
-test "what's asked of an encounter before the list is filed counts too" {
+test "a small shrink waits if it has another question before the list is filed" {
   filed = [seen(0, "A1", 100.0)]
   expect listed(filed, [seen(12, "A1/+C3", 97.0), seen(24, "A1/C3", 97.0)]) == [0]
   expect listed(filed, [seen(-24, "A1", 104.0), seen(-12, "A1", 100.0)]) == [0]
 }
 
-// The ticket's words, applied to what the Review screen shows of one encounter.
+// README.md's rule for a small shrink, applied to what the Review screen shows of one encounter.
 fn reads_as_small_shrink(register: Register, index: Size) -> Bool {
   shown = review.Review.of(register, index)
   [candidate] = shown.candidates else return false
@@ -158,7 +158,9 @@ fn Drawn.sighting(self) -> Sighting {
   }
 }
 
-test "the list is what a reviewer would file one at a time, by night" (waiting: List<Drawn>) {
+test "the small shrinks are what a reviewer would file one at a time, by night" (
+  waiting: List<Drawn>,
+) {
   filed = [
     seen(0, "A13", 100.0),
     seen(0, "B7", 100.0),
