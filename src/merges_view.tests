@@ -9,6 +9,8 @@ import ./sighting { Sighting }
 
 with Fs, Disk, FileInfo, FileControl = FakeDisk.new()
 
+// What an undo gives back
+
 test "a merge is undone after a yes, and a later encounter waits for review" {
   var user = Driver.new([seen(0, "A1"), seen(1, "B2"), seen(20, "A1 B2")])
   before = user.statuses()
@@ -24,14 +26,6 @@ test "a merge is undone after a yes, and a later encounter waits for review" {
   expect user.press("r{down}a").contains("File under Turtle 2?")
 }
 
-test "an undo is refused until a merge that builds on it is undone, and names that one" {
-  var user = Driver.new(["A1", "B2", "C3", "A1/B2", "B2/C3"].map(tags => seen(0, tags)))
-  before = user.statuses()
-  expect user.press("{escape}rayaym{down}u").contains("Undo merge 2 first")
-  _ = user.press("{up}uy{down}uy")
-  expect user.statuses() == before
-}
-
 test "an encounter that was sent to review and filed again still goes back to her" {
   var user = Driver.new([seen(0, "+AA11"), seen(12, "+BB77"), seen(24, "AA11 BB77")])
   before = user.statuses()
@@ -40,6 +34,93 @@ test "an encounter that was sent to review and filed again still goes back to he
   // Going through the form, and holding it again there, changes nothing either.
   expect user.press(each("ray", "rc{save}ray")).contains("Filed under Turtle 1.")
   expect user.press("muy").contains("The histories are restored. 1 encounter went back to review.")
+  expect user.statuses() == before
+}
+
+test "an undo reverses a correction that was made to fit the merge, after a restart" {
+  hawksbill = seen(12, "/+BB2", none, :yes, :hawksbill)
+  var user = Driver.new([seen(0, "+AA1", none, :yes), hawksbill, seen(24, "AA1/BB2", none, :yes)])
+  before = user.sightings()
+  expect user.press("{escape}rayt{enter}{down}cg{save}s").contains("Saved under Turtle 1.")
+  expect user.sightings()[1].species == :green
+
+  user = Driver.start()
+  screen = user.press("{escape}mu")
+  expect screen.contains("1 encounter will change back.")
+  expect screen.contains("2026-07-13 of Turtle 2: species from green back to hawksbill.")
+  expect user.press("y").contains("The histories are restored.")
+  expect user.sightings() == before
+  expect user.statuses() == [:filed(turtle(1)), :filed(turtle(2)), :in_review]
+}
+
+test "an undo gives back an encounter that was left in review, or discarded as a duplicate" {
+  var user = Driver.new([seen(0, "+AA1"), seen(0, "/+BB2"), seen(24, "AA1/BB2")])
+  (keys, status, change) = each(
+    ("xy", Status.in_review, "comes back from review"),
+    ("xyrxy", :discarded, "was discarded, and comes back"),
+  )
+
+  _ = user.press("{escape}rayt{enter}{down}{keys}")
+  expect user.statuses()[1] == status
+
+  expect user.press("mu").contains("2026-07-01 of Turtle 2: {change}.")
+  screen = user.press("y")
+  expect user.statuses() == [:filed(turtle(1)), :filed(turtle(2)), :in_review]
+  expect screen.contains("The histories are restored. 1 encounter went back to review.")
+}
+
+// What it says first
+
+test "an undo lists each value that changes back, and no encounter that only changes turtle" {
+  original = Sighting { ..seen(12, "+B2/C3", 101.5, :yes, :olive_ridley), scars: [:left] }
+  var user = Driver.new([seen(0, "A1"), original, seen(24, "A1 B2")])
+  expect not user.press("{escape}raymu").contains("change back")
+
+  var records = Records.open("t.json")
+  _ = records.change((edit register) => register.correct(1, seen(13, "A1")))
+  user = Driver.start()
+  screen = user.press("{escape}mu")
+  expect screen.contains("1 encounter will change back.")
+  expect dialog_lines(screen, "Undo merge 1?")
+    .join(" ")
+    .contains(
+      [
+        "2026-07-13 of Turtle 2: night from 2026-07-14 back to 2026-07-13",
+        "species from green back to olive ridley",
+        "left from A1 back to scar +B2",
+        "right from none back to C3",
+        "shell from none back to 101.5 cm",
+        "nested from no back to yes.",
+      ].join("; ")
+    )
+}
+
+test "all of a long list can be read before the undo, and the dialog still fits" {
+  visits = List.filled_by(30, day => seen(day, "A1"))
+  var user = Driver.new(visits + [seen(42, "B2"), seen(54, "A1 B2")])
+  _ = user.press("{escape}ray")
+  is_exact = each(true, false)
+  io.save("t.json", io.read_text("t.json").replace(`"is_exact":true`, "\"is_exact\":{is_exact}"))
+  user = Driver.start()
+  for index in 0..30 { user.app.send_to_review(index) }
+
+  var screen = user.press("{escape}mu")
+  expect screen.contains(if is_exact { "30 encounters will change" } else { "30 encounters won't" })
+  for visit in visits {
+    expect screen.contains("{visit.night}") and screen.contains("escape go back")
+    screen = user.press(down)
+  }
+
+  expect user.press("y").contains("went back to review.")
+}
+
+// When it's refused
+
+test "an undo is refused until a merge that builds on it is undone, and names that one" {
+  var user = Driver.new(["A1", "B2", "C3", "A1/B2", "B2/C3"].map(tags => seen(0, tags)))
+  before = user.statuses()
+  expect user.press("{escape}rayaym{down}u").contains("Undo merge 2 first")
+  _ = user.press("{up}uy{down}uy")
   expect user.statuses() == before
 }
 
@@ -57,6 +138,48 @@ test "an undo is refused while one of the encounters is another turtle's" {
   expect user.press("t/c3{enter}{enter}xymuy").contains("The histories are restored.")
   expect user.statuses() == before
 }
+
+test "an undo is refused while one of the old tags is another turtle's" {
+  var user = Driver.new([seen(0, "+AA1"), seen(12, "/+BB2 +BB3"), seen(24, "AA1/BB2")])
+  expect user.press("{escape}rayt{enter}{down}c{retype(:right_new, "bb2")}{save}rray")
+    .contains("Filed under Turtle 1.")
+  expect user.press("n" + entry_of(seen(31, "+BB3"))).contains("Saved under Turtle 3.")
+
+  file = io.read_text("t.json")
+  expect user.press("{escape}mu").contains("Can't undo merge 1: BB3 is now Turtle 3's.")
+  _ = user.press("y")
+  expect io.read_text("t.json") == file
+
+  expect user.press("t/bb3{enter}{enter}c{retype(:left_new, "cc7")}{save}")
+    .contains("Saved under Turtle 4.")
+  expect user.press("mu").contains("2026-07-13 of Turtle 2: right from +BB2 back to +BB2 +BB3.")
+  expect user.press("y").contains("The histories are restored.")
+  expect user.app.register().history(turtle(2)) == [seen(12, "/+BB2 +BB3")]
+  expect user.app.register().history(turtle(4)) == [seen(31, "+CC7")]
+}
+
+test "an undo takes no tag that another copy gave out while its question was open" {
+  var user = Driver.new([seen(0, "A1"), seen(12, "B2 B3"), seen(24, "A1 B2")])
+  expect user.press("{escape}rayt{enter}{down}c{retype(:left_found, "b2")}{save}rraymu")
+    .contains("Undo merge 1?")
+
+  var other = Driver.start()
+  expect other.press(entry("b3")).contains("Saved under Turtle 3.")
+  file = io.read_text("t.json")
+  expect user.press("y").contains("changed elsewhere")
+  expect user.press("u").contains("B3 is now Turtle 3's.") and io.read_text("t.json") == file
+}
+
+test "an undo that can't be saved isn't said to be done" {
+  var user = Driver.new([seen(0, "A1"), seen(12, "B2"), seen(24, "A1 B2")])
+  _ = user.press("{escape}ray")
+  Fs.free_bytes = 0
+  screen = user.press("muy")
+  expect screen.contains("Not saved: ") and not screen.contains("restored")
+  expect user.statuses().all(status => status == :filed(turtle(1)))
+}
+
+// A merge from the file's first version
 
 test "the undo of an earlier version's merge says what it leaves out, before and after" {
   io.save("t.json", merged_in_version_1)
@@ -106,119 +229,4 @@ test "the undo of an earlier version's merge gives back what a later undo has br
   expect user.press("muy").contains("The histories are restored.")
   _ = user.press("{down}uy")
   expect user.app.register().history(turtle(2)) == [seen(12, "B2", species: :hawksbill)]
-}
-
-test "all of a long list can be read before the undo, and the dialog still fits" {
-  visits = List.filled_by(30, day => seen(day, "A1"))
-  var user = Driver.new(visits + [seen(42, "B2"), seen(54, "A1 B2")])
-  _ = user.press("{escape}ray")
-  is_exact = each(true, false)
-  io.save("t.json", io.read_text("t.json").replace(`"is_exact":true`, "\"is_exact\":{is_exact}"))
-  user = Driver.start()
-  for index in 0..30 { user.app.send_to_review(index) }
-
-  var screen = user.press("{escape}mu")
-  expect screen.contains(if is_exact { "30 encounters will change" } else { "30 encounters won't" })
-  for visit in visits {
-    expect screen.contains("{visit.night}") and screen.contains("escape go back")
-    screen = user.press(down)
-  }
-
-  expect user.press("y").contains("went back to review.")
-}
-
-test "an undo lists each value that changes back, and no encounter that only changes turtle" {
-  original = Sighting { ..seen(12, "+B2/C3", 101.5, :yes, :olive_ridley), scars: [:left] }
-  var user = Driver.new([seen(0, "A1"), original, seen(24, "A1 B2")])
-  expect not user.press("{escape}raymu").contains("change back")
-
-  var records = Records.open("t.json")
-  _ = records.change((edit register) => register.correct(1, seen(13, "A1")))
-  user = Driver.start()
-  screen = user.press("{escape}mu")
-  expect screen.contains("1 encounter will change back.")
-  expect dialog_lines(screen, "Undo merge 1?")
-    .join(" ")
-    .contains(
-      [
-        "2026-07-13 of Turtle 2: night from 2026-07-14 back to 2026-07-13",
-        "species from green back to olive ridley",
-        "left from A1 back to scar +B2",
-        "right from none back to C3",
-        "shell from none back to 101.5 cm",
-        "nested from no back to yes.",
-      ].join("; ")
-    )
-}
-
-test "an undo that can't be saved isn't said to be done" {
-  var user = Driver.new([seen(0, "A1"), seen(12, "B2"), seen(24, "A1 B2")])
-  _ = user.press("{escape}ray")
-  Fs.free_bytes = 0
-  screen = user.press("muy")
-  expect screen.contains("Not saved: ") and not screen.contains("restored")
-  expect user.statuses().all(status => status == :filed(turtle(1)))
-}
-
-test "an undo reverses a correction that was made to fit the merge, after a restart" {
-  hawksbill = seen(12, "/+BB2", none, :yes, :hawksbill)
-  var user = Driver.new([seen(0, "+AA1", none, :yes), hawksbill, seen(24, "AA1/BB2", none, :yes)])
-  before = user.sightings()
-  expect user.press("{escape}rayt{enter}{down}cg{save}s").contains("Saved under Turtle 1.")
-  expect user.sightings()[1].species == :green
-
-  user = Driver.start()
-  screen = user.press("{escape}mu")
-  expect screen.contains("1 encounter will change back.")
-  expect screen.contains("2026-07-13 of Turtle 2: species from green back to hawksbill.")
-  expect user.press("y").contains("The histories are restored.")
-  expect user.sightings() == before
-  expect user.statuses() == [:filed(turtle(1)), :filed(turtle(2)), :in_review]
-}
-
-test "an undo gives back an encounter that was left in review, or discarded as a duplicate" {
-  var user = Driver.new([seen(0, "+AA1"), seen(0, "/+BB2"), seen(24, "AA1/BB2")])
-  (keys, status, change) = each(
-    ("xy", Status.in_review, "comes back from review"),
-    ("xyrxy", :discarded, "was discarded, and comes back"),
-  )
-
-  _ = user.press("{escape}rayt{enter}{down}{keys}")
-  expect user.statuses()[1] == status
-
-  expect user.press("mu").contains("2026-07-01 of Turtle 2: {change}.")
-  screen = user.press("y")
-  expect user.statuses() == [:filed(turtle(1)), :filed(turtle(2)), :in_review]
-  expect screen.contains("The histories are restored. 1 encounter went back to review.")
-}
-
-test "an undo is refused while one of the old tags is another turtle's" {
-  var user = Driver.new([seen(0, "+AA1"), seen(12, "/+BB2 +BB3"), seen(24, "AA1/BB2")])
-  expect user.press("{escape}rayt{enter}{down}c{retype(:right_new, "bb2")}{save}rray")
-    .contains("Filed under Turtle 1.")
-  expect user.press("n" + entry_of(seen(31, "+BB3"))).contains("Saved under Turtle 3.")
-
-  file = io.read_text("t.json")
-  expect user.press("{escape}mu").contains("Can't undo merge 1: BB3 is now Turtle 3's.")
-  _ = user.press("y")
-  expect io.read_text("t.json") == file
-
-  expect user.press("t/bb3{enter}{enter}c{retype(:left_new, "cc7")}{save}")
-    .contains("Saved under Turtle 4.")
-  expect user.press("mu").contains("2026-07-13 of Turtle 2: right from +BB2 back to +BB2 +BB3.")
-  expect user.press("y").contains("The histories are restored.")
-  expect user.app.register().history(turtle(2)) == [seen(12, "/+BB2 +BB3")]
-  expect user.app.register().history(turtle(4)) == [seen(31, "+CC7")]
-}
-
-test "an undo takes no tag that another copy gave out while its question was open" {
-  var user = Driver.new([seen(0, "A1"), seen(12, "B2 B3"), seen(24, "A1 B2")])
-  expect user.press("{escape}rayt{enter}{down}c{retype(:left_found, "b2")}{save}rraymu")
-    .contains("Undo merge 1?")
-
-  var other = Driver.start()
-  expect other.press(entry("b3")).contains("Saved under Turtle 3.")
-  file = io.read_text("t.json")
-  expect user.press("y").contains("changed elsewhere")
-  expect user.press("u").contains("B3 is now Turtle 3's.") and io.read_text("t.json") == file
 }

@@ -17,14 +17,16 @@ fn with_a_tangle() -> Driver {
   ])
 }
 
-test "the reviewer sees both turtles, what speaks against a merge, and a likely misreading" {
-  var user = with_a_tangle()
-  screen = user.press("{escape}r")
-  expect screen.contains("Review (2)")
-  expect screen.contains("Turtle 2: green, 90.0 cm, seen 1 time, last on 2026-07-04")
-  expect screen.contains("Shell shrank: 100.0 cm on 2026-07-01, 90.0 cm on 2026-07-04.")
-  expect screen.contains("Nests 3 days apart") and screen.contains("A18 may be A13 of Turtle 1")
+// Two small shrinks, with a large one between them.
+fn with_shrinks() -> Driver {
+  Driver.new([seen(0, "A1", 100.0), seen(0, "B2", 110.0), seen(0, "C3", 105.0)], held: [
+    seen(13, "B2", 105.0),
+    seen(14, "C3", 99.9),
+    seen(12, "A1", 96.0),
+  ])
 }
+
+// Filing, merging, correcting and discarding
 
 test "turtles are merged only after a yes, and then what waited on that can be filed" {
   var user = with_a_tangle()
@@ -61,6 +63,15 @@ test "a correction is dropped if another copy has changed the file meanwhile" {
   expect user.sightings() == [seen(0, "Z9")] and user.app.correction is none
 }
 
+test "after a look at an encounter on the form, it's still the one that's discarded" {
+  var user = with_a_tangle()
+  _ = user.press("{escape}r{down}c{escape}")
+  _ = user.press("xy")
+  expect user.statuses()[2..] == [:in_review, :discarded]
+}
+
+// Questions about an encounter
+
 test "a held sighting is questioned again before it's filed" {
   var user = Driver.new([seen(97, "A1", 104.0, :yes, :hawksbill)])
   screen = user.press(entry("a1", "96", "y") + "r{escape}ra")
@@ -68,6 +79,50 @@ test "a held sighting is questioned again before it's filed" {
   for question in ["Species changed", "Shell shrank", "Nests 3 days apart"] {
     expect dialog.contains(question)
   }
+}
+
+test "the reviewer is told when only a tag that was entered as new points to a turtle" {
+  (tags, proposal) = each(("+A1", "File under Turtle 1?"), ("+A1/B2", "and Turtle 2?"))
+  sighting = Sighting { ..seen(24, tags), scars: [:left, :right] }
+  var user = Driver.new([seen(0, "+A1"), seen(12, "/+B2"), sighting])
+  dialog = dialog_in(user.press("{escape}ra"), proposal)
+  expect dialog.contains("? Only a tag entered as new points to Turtle 1.")
+  expect not dialog.contains("points to Turtle 2")
+}
+
+test "the reviewer is told of a tag that was on her before it was put on" {
+  var user = Driver.new([seen(0, "A1"), seen(12, "+A1")])
+  dialog = dialog_in(user.press("{escape}ra"), "File under Turtle 1?")
+  expect dialog.contains("A1 was on her on 2026-07-01, but was put on later, on 2026-07-13.")
+}
+
+test "the reviewer is told of one of two tags that's gone with no scar" {
+  var user = Driver.new([seen(0, "+A1 +A2")])
+  screen = user.press(entry("a1") + "r{escape}ra")
+  dialog = dialog_in(screen, "File under Turtle 1?")
+  expect dialog.contains("Her left flipper had A1 and A2 on 2026-07-01.")
+}
+
+test "the reviewer is told why an untagged row was held, and can file it as another turtle" {
+  var register = samples.register_of([seen(0, "")])
+  _ = register.import_row("north.csv", seen(0, ""), is_held: true)
+  io.save("t.json", json.encode(register.to_saved()))
+  var user = Driver.start()
+  question = "? An identical untagged encounter was typed."
+  expect user.press("{escape}r").contains(question)
+  dialog = dialog_in(user.press("a"), "File as a new turtle?")
+  expect dialog.contains(question) and user.press("y").contains("Filed under Turtle 2.")
+}
+
+// Questions before a merge
+
+test "the reviewer sees both turtles, what speaks against a merge, and a likely misreading" {
+  var user = with_a_tangle()
+  screen = user.press("{escape}r")
+  expect screen.contains("Review (2)")
+  expect screen.contains("Turtle 2: green, 90.0 cm, seen 1 time, last on 2026-07-04")
+  expect screen.contains("Shell shrank: 100.0 cm on 2026-07-01, 90.0 cm on 2026-07-04.")
+  expect screen.contains("Nests 3 days apart") and screen.contains("A18 may be A13 of Turtle 1")
 }
 
 test "a merge of three is questioned about any two of them" {
@@ -94,35 +149,6 @@ test "when everything speaks against a merge, the dialog still shows each confli
   for question in ["Species changed", "Shell shrank", "Nests 0 days", "Nests 1 day", "go back"] {
     expect dialog.contains(question)
   }
-}
-
-test "the reviewer is told when only a tag that was entered as new points to a turtle" {
-  (tags, proposal) = each(("+A1", "File under Turtle 1?"), ("+A1/B2", "and Turtle 2?"))
-  sighting = Sighting { ..seen(24, tags), scars: [:left, :right] }
-  var user = Driver.new([seen(0, "+A1"), seen(12, "/+B2"), sighting])
-  dialog = dialog_in(user.press("{escape}ra"), proposal)
-  expect dialog.contains("? Only a tag entered as new points to Turtle 1.")
-  expect not dialog.contains("points to Turtle 2")
-}
-
-test "after a look at an encounter on the form, it's still the one that's discarded" {
-  var user = with_a_tangle()
-  _ = user.press("{escape}r{down}c{escape}")
-  _ = user.press("xy")
-  expect user.statuses()[2..] == [:in_review, :discarded]
-}
-
-test "the reviewer is told of a tag that was on her before it was put on" {
-  var user = Driver.new([seen(0, "A1"), seen(12, "+A1")])
-  dialog = dialog_in(user.press("{escape}ra"), "File under Turtle 1?")
-  expect dialog.contains("A1 was on her on 2026-07-01, but was put on later, on 2026-07-13.")
-}
-
-test "the reviewer is told of one of two tags that's gone with no scar" {
-  var user = Driver.new([seen(0, "+A1 +A2")])
-  screen = user.press(entry("a1") + "r{escape}ra")
-  dialog = dialog_in(screen, "File under Turtle 1?")
-  expect dialog.contains("Her left flipper had A1 and A2 on 2026-07-01.")
 }
 
 test "a merge is questioned if a tag would be gone from one turtle's visit to the other's" {
@@ -154,25 +180,7 @@ test "a merge is questioned if a shell would leap from one turtle's visit to the
   expect dialog.contains("Shell grew: 100.0 cm on 2026-07-01, 108.1 cm on 2026-07-13.")
 }
 
-test "the reviewer is told why an untagged row was held, and can file it as another turtle" {
-  var register = samples.register_of([seen(0, "")])
-  _ = register.import_row("north.csv", seen(0, ""), is_held: true)
-  io.save("t.json", json.encode(register.to_saved()))
-  var user = Driver.start()
-  question = "? An identical untagged encounter was typed."
-  expect user.press("{escape}r").contains(question)
-  dialog = dialog_in(user.press("a"), "File as a new turtle?")
-  expect dialog.contains(question) and user.press("y").contains("Filed under Turtle 2.")
-}
-
-// Two small shrinks, with a large one between them.
-fn with_shrinks() -> Driver {
-  Driver.new([seen(0, "A1", 100.0), seen(0, "B2", 110.0), seen(0, "C3", 105.0)], held: [
-    seen(13, "B2", 105.0),
-    seen(14, "C3", 99.9),
-    seen(12, "A1", 96.0),
-  ])
-}
+// Small shrinks
 
 test "small shrinks are listed whichever is selected, and filed as they are after a yes" {
   var user = with_shrinks()
