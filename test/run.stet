@@ -5,6 +5,9 @@ import settings
 import tasks
 import extra/tui
 
+const enter = "\r"
+const ctrl_q = "\x11"
+
 // Plays the program's output on `screen`, which is a terminal emulator, until that shows `text`.
 fn wait_for(terminal: net.Conn, edit screen: tui.Pane, text: Str) {
   while not screen.frame(0).text().contains(text) {
@@ -29,9 +32,11 @@ fn main() {
   wait_for(terminal, edit screen, "New encounter")
   terminal.add("g".bytes)
   wait_for(terminal, edit screen, "(green)")
-  terminal.add("\rva1003\r\r\r\r\r\r104.5\ry\r\r".bytes)
+
+  // Enter goes on to her left tag, past five empty fields to the shell, and then through Save.
+  terminal.add("{enter}va1003{enter.repeat(6)}104.5{enter}y{enter}{enter}".bytes)
   wait_for(terminal, edit screen, "Saved under Turtle 1.")
-  terminal.add("\x11".bytes)
+  terminal.add(ctrl_q.bytes)
 
   // Read to the end, since it can't end while the terminal's buffer is full.
   while tasks.limit_waits(10s, () => terminal.next()) is not none {}

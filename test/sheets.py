@@ -1,27 +1,18 @@
 #!/usr/bin/env python3
 """Imports sheets of 20,000 rows into the same records, each within a minute, and exports them."""
-import os, subprocess, time
 from datetime import date, timedelta
 
+from program import import_rows, run
+
 ROWS = 20_000
-COLUMNS = "night,species,left_found,left_new,left_scar,right_found,right_new,right_scar,shell,nested"
-
-
-def run(*options):
-    started = time.monotonic()
-    command = [os.environ["PROGRAM"], "sheets.json", *options]
-    lines = subprocess.run(command, check=True, capture_output=True, text=True, timeout=60).stdout.splitlines()
-    print(f"{time.monotonic() - started:5.2f} s  {' '.join(options)}")
-    return lines
+RECORDS = "sheets.json"
 
 
 def check(name, rows, filed, held, new_turtles):
-    with open(name, "w") as file:
-        file.write("\n".join([COLUMNS, *rows]) + "\n")
-    report = run("--import", name)
+    report = import_rows(RECORDS, name, rows)
     assert report[-1] == f"filed {filed}, for review {held}, repeats 0, new turtles {new_turtles}", report[-1]
     assert len(report) == held + 1
-    assert run("--import", name) == [f"filed 0, for review 0, repeats {ROWS}, new turtles 0"]
+    assert run(RECORDS, "--import", name) == [f"filed 0, for review 0, repeats {ROWS}, new turtles 0"]
 
 
 def night(day):
@@ -45,4 +36,4 @@ strangers = [f'{night(0)},green,"K{n}1,K{n}2",,,"K{n}3,K{n}4",,,,no' for n in ra
 check("strangers.csv", strangers, ROWS, 0, ROWS)
 
 check("untagged.csv", [f"{night(0)},green,,,,,,,,no"] * ROWS, ROWS, 0, ROWS)
-assert len(run("--export")) == 4 * ROWS + 1
+assert len(run(RECORDS, "--export")) == 4 * ROWS + 1
