@@ -17,6 +17,11 @@ pub const ctrl_q = "\x11"
 pub const save = "\x13"  // Ctrl-S
 const clear = "\x15"     // Ctrl-U
 
+// Presses and releases the left mouse button on a cell, counting from 0.
+pub fn click(column: Int, row: Int) -> Text {
+  "\x1b[<0;{column + 1};{row + 1}M\x1b[<0;{column + 1};{row + 1}m"
+}
+
 // Moves to a field of the form, which has a sheet's columns in the same order. The form opens on
 // the species.
 pub fn go_to(field: Column, from: Column = :species) -> Text {

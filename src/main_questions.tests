@@ -114,6 +114,16 @@ test "a leap is over 8.0 cm within 365 days, whichever row is imported first" wi
   })
 }
 
+test "a late row that both leaps and makes the next shrink gets both questions" with scenarios {
+  after_the_season(() => {
+    _ = import_rows("2026-07-01,green,,AA1,,,,,100.0,yes\n2026-07-25,green,AA1,,,,,,100.0,yes")
+    expect import_rows("2026-07-13,green,AA1,,,,,,110.0,yes") == [
+      "row 2: Shell shrank: 110.0 cm on 2026-07-13, 100.0 cm on 2026-07-25. Shell grew: 100.0 cm on 2026-07-01, 110.0 cm on 2026-07-13. 110.0 cm may be 101.0 cm, which fits her history.",
+      "filed 0, for review 1, repeats 0, new turtles 0",
+    ]
+  })
+}
+
 // Misread tags
 
 test "a misread tag is suggested despite a small shrink, and isn't filed by s" with scenarios {
@@ -131,6 +141,27 @@ test "a misread tag is suggested despite a small shrink, and isn't filed by s" w
     program = open_form()
     press(program, "{escape}r", "VA1OO3 may be VA1003 of Turtle 1")
     press(program, "s", "No small shrinks to file.")
+  })
+}
+
+test "Review shows the questions on a misread second tag, and then the suggestions" with scenarios {
+  after_the_season(() => {
+    rows = """
+      2026-07-01,green,,VA1003,,,VB2004,,100.0,yes
+      2026-07-13,green,VA1003,,,VB2005,,,96.0,yes
+      """
+
+    expect import_rows(rows).last() == "filed 1, for review 1, repeats 0, new turtles 1"
+    program = open_review()
+    press(program, "s", "No small shrinks to file.")
+    lines = screen(program).replace("│", "").lines().map(line => "{line.trim()}")
+    expect lines.filter(line => line.starts_with("? ") or line.starts_with("~ ")) == [
+      "? Shell shrank: 100.0 cm on 2026-07-01, 96.0 cm on 2026-07-13.",
+      "? Her right flipper had VB2004 on 2026-07-01. Is a tag gone, with no scar?",
+      "? VB2005 isn't in her history. Was it put on elsewhere, or misread?",
+      "~ VB2005 may be VB2004 of Turtle 1: one character differs.",
+      "~ 96.0 cm may be 99.0 cm, which fits her history.",
+    ]
   })
 }
 

@@ -135,6 +135,29 @@ test "a sheet whose quotes may have swallowed rows is refused, and makes no reco
   })
 }
 
+test "each bad row is listed with its first mistake, even past swallowed rows" with scenarios {
+  after_the_season(() => {
+    lines = [
+      "{columns},notes",
+      "2026-07-01,green,none,,maybe,,,,,yes,",
+      `2026-07-02,green,,AA2,,,,,,yes,"`,
+      `2026-07-03,green,,AA3,,,,,,yes,"`,
+      "2026-07-04,green,,AA4,maybe,,,,0,yes,",
+      "2026-07-05,green,,AA5,,,,,,yes",
+    ]
+
+    write_file("a.csv", lines.join("\n"))
+    expect refused_import("a.csv").lines()[1..] == [
+      `row 2, left_found: "none" isn't a tag number. Leave it out if there was none, or it was unreadable.`,
+      "row 3: a quote may have swallowed rows, since a cell has a line break and a whole row's separators",
+      "row 4, left_scar: Write yes or no, or leave it blank.",
+      "row 5: 10 cells, not 11",
+    ]
+
+    expect read_file("t.json") is none
+  })
+}
+
 test "an unreadable sheet, a night to come or damaged records save nothing" with scenarios {
   after_the_season(() => {
     write_sheet("old/a.csv", "2027-01-06,green,,,,,,,,no")
