@@ -5,6 +5,7 @@ import ./assessment { Assessment, assess, suits }
 import ./draft { Draft, Mistake }
 import ./misreadings { Suggestion }
 import ./outlook { Outlook, outlook }
+import ./place { Place, Screen }
 import ./questions { is_implausible }
 import ./records { Records }
 import ./register {
@@ -12,7 +13,7 @@ import ./register {
   points_to_several, with_discarded,
 }
 import ./review { Review }
-import ./roster { Profile }
+import ./roster
 import ./sighting { Sighting, is_untagged }
 import ./small_shrinks
 
@@ -30,27 +31,13 @@ pub type Dialog =
   | confirm_undo(Size)
   | confirm_quit
 
-pub table Screen | title: Str  | key: Char {
-  form           | "Encounter" | 'n'
-  turtles        | "Turtles"   | 't'
-  review         | "Review"    | 'r'
-  merges         | "Merges"    | 'm'
-}
-
-// What a row of a screen's list stands for. Its position can change whenever the register does.
-type Item = turtle(TurtleId) | encounter(Size) | merge(Size)
-
-// `visit` is the encounter that's selected in a turtle's history, by its position in the register.
-data Selection { item: Item?, visit: Size? }
-
 // A saved encounter that's on the form to be corrected.
 pub type Correction {
   index: Size,
   // The register without that encounter, so that it isn't compared with itself.
   others: Frozen<Register>,
   // What to go back to afterward.
-  screen: Screen,
-  selection: Selection,
+  place: Place,
   draft: Draft,
 }
 
@@ -63,18 +50,9 @@ pub type App {
   pub readonly correction: Correction? = none,
   // This takes a search of the register, so it's only worked out when that or the draft changes.
   pub readonly feedback: Feedback,
-  pub readonly screen: Screen = :form,
-  pub readonly search: Text = "",
-  // The turtles that the search finds. This is only kept up to date while their screen is open.
-  pub readonly profiles: Frozen<List<Profile>> = Frozen.of([]),
-  // The encounters in review, and the evidence about the one that's selected.
-  pub readonly queue: Frozen<List<Size>> = Frozen.of([]),
+  pub readonly place: Place,
+  // The evidence about the selected encounter, while the Review screen is open.
   pub readonly review: Review? = none,
-  // The row of the screen's list, and of the history below it.
-  pub readonly selected: Size = 0,
-  pub selected_visit: Size = 0,
-  // Asks the view to put the focus back in the history, which may have been drawn afresh.
-  pub returns_to_history: Bool = false,
 }
   // A correction is never checked against a register that has since changed.
   claim if @correction is some(open) {
@@ -88,8 +66,8 @@ pub type App {
 pub fn App.new(take records: Records, latest_night: Date) -> App {
   draft = Draft { night: "{latest_night}" }
   feedback: Feedback = :assessed(Assessment { tags: [], identity: :new, history: [] })
-  queue = Frozen.of(review.queue(records.register))
-  App { latest_night, records, draft, feedback, queue }
+  place = Place.new(records.register)
+  App { latest_night, records, draft, feedback, place }
 }
 
 pub fn App.register(self) -> read Register { @records.register.value }
@@ -104,84 +82,46 @@ fn App.assess_draft(self) -> Assessment {
   assess(open.others, @draft, @latest_night, @register().turtle_kept(open.index, readings))
 }
 
-// Works out again whatever the open screen shows of the register.
+// Works out again what the open screen says of the form, or of the selected encounter.
 fn App.refresh(edit self) {
-  match @screen {
+  match @place.screen {
     :form => @feedback = Feedback.assessed(@assess_draft()) catch mistake { :mistaken(mistake) }
-    :turtles => @profiles = Frozen.of(roster.profiles(@register(), @search, @latest_night))
-    :review => {
-      @selected = min(@selected, max(@queue.size - 1, 0))
-      @review = @queue.get(@selected).map(index => Review.of(@register(), index))
-    }
-    :merges => {}
+    :review => @review = @place.queue.selected().map(index => Review.of(@register(), index))
+    :turtles | :merges => {}
   }
-}
-
-pub fn App.select(edit self, row: Size) {
-  if row == @selected { return }
-  (@selected, @selected_visit) = (row, 0)
-  if @screen is :review { @refresh() }
-}
-
-fn App.items(self) -> List<Item> {
-  match @screen {
-    :form => []
-    :turtles => @profiles.map(profile => Item.turtle(profile.turtle))
-    :review => @queue.map(index => Item.encounter(index))
-    :merges => List.filled_by(@register().merges.size, at => Item.merge(at)).reversed()
-  }
-}
-
-// The encounters in the history that's shown, the newest first.
-pub fn App.visits(self) -> List<Size> {
-  if @screen is :turtles and @profiles.get(@selected) is some(profile) {
-    profile.encounters.reversed()
-  } else {
-    []
-  }
-}
-
-fn App.selection(self) -> Selection {
-  Selection { item: @items().get(@selected), visit: @visits().get(@selected_visit) }
-}
-
-// Selects it again, if it's still listed. A turtle who has become part of another is found by her
-// visit.
-fn App.reselect(edit self, selection: Selection) {
-  row = @items().find_where(item => selection.item == item)
-    else @profiles.find_where(profile => profile.encounters.any(index => selection.visit == index))
-  if row is some(found) { @select(found) }
-  @reselect_visit(selection.visit)
-}
-
-fn App.reselect_visit(edit self, visit: Size?) {
-  if @visits().find_where(index => visit == index) is some(row) { @selected_visit = row }
-}
-
-// Goes back to what the user has just acted on, so that the same keys act on it again.
-fn App.resume(edit self, selection: Selection) {
-  @reselect(selection)
-  @returns_to_history = selection.visit is some(index) and @visits().has(index)
 }
 
 pub fn App.open(edit self, screen: Screen) {
-  (@screen, @dialog, @selected, @selected_visit) = (screen, none, 0, 0)
+  @dialog = none
+  @place.open(screen, @records.register, @latest_night)
   @refresh()
+}
+
+// Selects a row of the open screen's main list.
+pub fn App.select(edit self, row: Size) {
+  was_reviewed = @place.queue.row
+  @place.select(row)
+  if @place.queue.row != was_reviewed { @refresh() }
+}
+
+pub fn App.select_visit(edit self, row: Size) { @place.select_visit(row) }
+
+pub fn App.set_search(edit self, take search: Text) {
+  @place.set_search(search, @records.register, @latest_night)
 }
 
 pub fn App.set_latest_night(edit self, night: Date) {
   if night == @latest_night { return }
-  selection = @selection()
   @latest_night = night
+  @place.refresh(@records.register, night)
   @refresh()
-  @reselect(selection)
 }
 
-pub fn App.set_search(edit self, take search: Text) {
-  visit = @selection().visit
-  @search = search
-  @open(:turtles)
-  @reselect_visit(visit)
+// Closes any dialog, and goes back to where the user acted.
+fn App.resume(edit self, earlier: Place) {
+  @dialog = none
+  @place.resume(earlier, @records.register, @latest_night)
+  @refresh()
 }
 
 pub fn App.set_draft(edit self, take draft: Draft) {
@@ -299,14 +239,7 @@ fn store(edit register: Register, sighting: Sighting, replaced: Size?, is_held: 
 pub fn App.begin_correction(edit self, index: Size) {
   var others = copy @register()
   others.discard(index)
-  @correction = Correction {
-    index,
-    others: Frozen.of(others),
-    screen: @screen,
-    selection: @selection(),
-    draft: @draft,
-  }
-
+  @correction = Correction { index, others: Frozen.of(others), place: @place, draft: @draft }
   @draft = Draft.of(@register().encounters[index].sighting)
   @open(:form)
 }
@@ -318,8 +251,7 @@ pub fn App.end_correction(edit self) {
 
 fn App.return_from(edit self, ended: Correction) {
   @draft = ended.draft
-  @open(ended.screen)
-  @resume(ended.selection)
+  @resume(ended.place)
 }
 
 pub fn App.send_to_review(edit self, index: Size) {
@@ -400,12 +332,13 @@ fn App.describe(self, taken: Taken, merge: Size) -> Text {
 }
 
 pub fn App.undo_merge(edit self, merge: Size) {
-  waiting = Set.of(@queue)
+  waiting = Set.of(@place.queue.items)
   left_out = @register().left_out_of_undo(merge).size
 
   // allow(slow-guard): checking that it can be undone costs far less than the save.
   if @save((edit register) => register.undo_merge(merge)) is none { return }
-  returned = @queue.count(index => not waiting.has(index)).with_noun("encounter", "encounters")
+  returned =
+    @place.queue.items.count(index => not waiting.has(index)).with_noun("encounter", "encounters")
   outcome = if @register().merges[merge].is_exact {
     "The histories are restored."
   } else if left_out == 0 {
@@ -424,7 +357,6 @@ fn App.outlook(self, turtle: TurtleId) -> Outlook {
 // Changes the register and saves it. If that fails, it tells the user and returns none.
 fn App.save<R: Owned>(edit self, action: fn(edit Register) -> R) -> R? {
   correction = @correction.take()
-  selection = @selection()
   var is_unchanged = false
   outcome: R? = @records.change(action) catch not_saved {
     text = match not_saved {
@@ -437,16 +369,12 @@ fn App.save<R: Owned>(edit self, action: fn(edit Register) -> R) -> R? {
     none
   }
 
-  @dialog = none
-  @queue = Frozen.of(review.queue(@register()))
-
   // Any change ends a correction, since the encounter that was being corrected may be what changed.
   if not is_unchanged and correction is some(ended) {
     @return_from(ended)
   } else {
     @correction = correction
-    @refresh()
-    @resume(selection)
+    @resume(copy @place)
   }
 
   outcome

@@ -68,7 +68,7 @@ fn attempt(edit app: App, action: fn(edit App) fails Mistake) {
     return ui.focus(control_name(mistake.field))
   }
 
-  if app.screen is :form and app.draft.is_blank() { ui.focus("species") }
+  if app.place.screen is :form and app.draft.is_blank() { ui.focus("species") }
 }
 
 // Enter does nothing here, since it's pressed all the way down the form.

@@ -19,11 +19,11 @@ const columns = [
 const most_rows = 10
 
 pub fn show(edit app: App) {
-  count = app.register().merges.size
+  merges = copy app.place.merges
   ui.panel("Merges", height: :fill, padding: (1, 0), () => {
-    if count == 0 { return ui.label("No turtles have been merged.") }
-    selected = ui.table_list("merges", columns, count, app.selected, (row, column) => {
-      position = count - 1 - row
+    if merges.items.is_empty() { return ui.label("No turtles have been merged.") }
+    selected = ui.table_list("merges", columns, merges.items.size, merges.row, (row, column) => {
+      position = merges.items[row]
       merge = app.register().merges[position]
       ui.label(cell(merge, position, column), style: Style { dim: merge.is_undone })
     })
@@ -31,7 +31,7 @@ pub fn show(edit app: App) {
     app.select(selected)
   })
 
-  position = Size.of(count - 1 - app.selected) else return
+  position = app.place.merges.selected() else return
   if not app.register().merges[position].is_undone and ui.is_pressed(:char('u'), help: "undo") {
     app.ask_to_undo(position)
   }

@@ -14,16 +14,16 @@ import ./sighting_table
 const most_rows = 12
 
 pub fn show(edit app: App) {
-  queue = copy app.queue
+  queue = copy app.place.queue
   ui.panel("Waiting for review", height: :percent(35), padding: (1, 0), () => {
-    if queue.is_empty() { return ui.label("Nothing needs review.") }
+    if queue.items.is_empty() { return ui.label("Nothing needs review.") }
     selected = ui.table_list(
       "queue",
       sighting_table.columns,
-      queue.size,
-      app.selected,
+      queue.items.size,
+      queue.row,
       (row, column) => {
-        ui.label(sighting_table.cell(app.register().encounters[queue[row]].sighting, column))
+        ui.label(sighting_table.cell(app.register().encounters[queue.items[row]].sighting, column))
       },
     )
     app.select(selected)

@@ -18,9 +18,9 @@ const columns = [
 pub fn show(edit app: App) {
   ui.panel("Turtles", height: :fill, padding: (1, 0), () => {
     search_field(edit app)
-    profiles = copy app.profiles
-    selected = ui.table_list("turtles", columns, profiles.size, app.selected, (row, column) => {
-      profile = profiles[row]
+    turtles = copy app.place.turtles
+    selected = ui.table_list("turtles", columns, turtles.items.size, turtles.row, (row, column) => {
+      profile = turtles.items[row]
       style = Style { color: if profile.outlook is :this_season(_) { :green } else { :usual } }
       ui.label(cell(profile, column), style: style)
     })
@@ -29,7 +29,7 @@ pub fn show(edit app: App) {
     ui.autofocus("turtles")
   })
 
-  if (copy app.profiles.get(app.selected)) is some(profile) {
+  if (copy app.place.turtles.selected()) is some(profile) {
     ui.component("{profile.turtle}", () => history_panel(edit app, profile))
     if not ui.has_focus("history") and ui.is_pressed(:enter, help: "go to her history") {
       ui.focus("history")
@@ -55,12 +55,12 @@ fn reopen_dialog(edit app: App, index: Size) {
 fn search_field(edit app: App) {
   ui.row(gap: 1, () => {
     ui.label("Search", style: Style { bold: true })
-    var search = copy app.search
+    var search = copy app.place.search
     if ui.text_input("search", edit search, placeholder: "part of a tag, or #number") {
       ui.focus("turtles")
     }
 
-    if search != app.search { app.set_search(search) }
+    if search != app.place.search { app.set_search(search) }
   })
 }
 
@@ -87,18 +87,21 @@ fn history_panel(edit app: App, profile: Profile) {
       )
     }
 
-    newest_first = history.reversed()
-    app.selected_visit = ui.table_list(
+    visits = copy app.place.history
+    selected = ui.table_list(
       "history",
       sighting_table.columns,
-      newest_first.size,
-      app.selected_visit,
-      (row, column) => ui.label(sighting_table.cell(newest_first[row], column)),
+      visits.items.size,
+      visits.row,
+      (row, column) => {
+        ui.label(sighting_table.cell(app.register().encounters[visits.items[row]].sighting, column))
+      },
     )
 
-    if replace(edit app.returns_to_history, false) { ui.focus("history") }
+    app.select_visit(selected)
+    if app.place.starts_in_history { ui.autofocus("history") }
 
-    index = app.visits()[app.selected_visit]
+    index = app.place.history.selected() else panic("a turtle has at least one encounter")
     if ui.is_pressed(:char('c'), help: "correct") { app.begin_correction(index) }
     if ui.is_pressed(:char('x'), help: "send to review") { app.dialog = :confirm_reopen(index) }
   })

@@ -1,7 +1,7 @@
 import system { FakeDisk }
 import ./driver { Driver }
 import ./keys { backspace, ctrl_q, down, enter, entry, escape, go_to, retype, save, up }
-import ./samples { seen, turtle }
+import ./samples { night, seen, turtle }
 import ./sighting { Sighting }
 
 with Fs, Disk, FileInfo, FileControl = FakeDisk.new()
@@ -66,6 +66,19 @@ test "her history has the keys after a correction, unless the encounter has left
   expect user.press("{escape}{escape}{down}").contains("Left:  A1")
   _ = user.press("{up}{enter}cl{save}rx")
   expect user.app.dialog is none and user.session.focused_name() == "turtles"
+}
+
+test "her history gets the keys after each correction, and doesn't take them back later" {
+  var user = with_two_turtles()
+  _ = user.press("{escape}{enter}c{escape}c{escape}")
+  expect user.session.focused_name() == "history"
+
+  _ = user.press(escape)
+  user.app.set_latest_night(night(200))
+  for keys in ["", up, down, up] {
+    _ = user.press(keys)
+    expect user.session.focused_name() == "turtles"
+  }
 }
 
 test "a correction is questioned like any other sighting, and can be canceled" {

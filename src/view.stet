@@ -1,10 +1,11 @@
 // What's on every screen, and the keys that work everywhere.
 import extra/term_ui as ui
 import extra/tui { Style }
-import ./app { App, Screen }
+import ./app { App }
 import ./confirm
 import ./form_view
 import ./merges_view
+import ./place { Screen }
 import ./review_view
 import ./turtles_view
 
@@ -16,7 +17,7 @@ pub fn show(edit app: App) {
   })
 
   menu(edit app)
-  ui.component(app.screen.name, () => match app.screen {
+  ui.component(app.place.screen.name, () => match app.place.screen {
     :form => form_view.show(edit app)
     :turtles => turtles_view.show(edit app)
     :review => review_view.show(edit app)
@@ -42,17 +43,18 @@ pub fn show(edit app: App) {
 
 // The form needs its letters for typing, so they change screens only once Esc has left it.
 fn menu(edit app: App) {
-  has_keys = app.screen is not :form
+  has_keys = app.place.screen is not :form
+  waiting = app.place.queue.items.size
   ui.row(gap: 1, () => {
     for screen in Screen.all {
       ui.row(() => {
-        count = if screen is :review and not app.queue.is_empty() {
-          " ({app.queue.size})"
-        } else {
-          ""
-        }
-
-        menu_item(screen.key, "{screen.title}{count}", has_keys, is_open: screen == app.screen)
+        count = if screen is :review and waiting > 0 { " ({waiting})" } else { "" }
+        menu_item(
+          screen.key,
+          "{screen.title}{count}",
+          has_keys,
+          is_open: screen == app.place.screen,
+        )
         if app.correction is none and ui.is_clicked() { app.open(screen) }
       })
 

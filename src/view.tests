@@ -1,6 +1,7 @@
 import system { FakeDisk }
 import ./driver { Driver }
 import ./keys { down, enter, entry, escape, retype, save }
+import ./listing { Listing }
 import ./records { Records }
 import ./register { Register }
 import ./samples { night, seen }
@@ -58,14 +59,21 @@ test "whatever is pressed, nothing crashes and the file has what the screen has"
   }
 }
 
-// Names the turtle, the encounter or the merge in each row of the open screen.
-fn rows(user: Driver) -> List<Int> {
-  match user.app.screen {
-    :form => []
-    :turtles => user.app.profiles.map(profile => Int(profile.turtle))
-    :review => user.app.queue.map(index => Int(index))
-    :merges => List.filled_by(user.app.register().merges.size, at => Int(at)).reversed()
+// Names the turtle, the encounter or the merge in each row of the open screen, and in the one
+// that's selected.
+fn rows(user: Driver) -> (List<Int>, Int?) {
+  place = user.app.place
+  match place.screen {
+    :form => ([], none)
+    :turtles => named(place.turtles, profile => Int(profile.turtle))
+    :review => named(place.queue, index => Int(index))
+    :merges => named(place.merges, position => Int(position))
   }
+}
+
+fn named<T: Owned>(listing: Listing<T>, name: fn(T) -> Int) -> (List<Int>, Int?) {
+  names = listing.items.map(name)
+  (names, names.get(listing.row))
 }
 
 test "whatever reorders a list, the selection stays with what was selected" {
@@ -84,7 +92,7 @@ test "whatever reorders a list, the selection stays with what was selected" {
   )
 
   _ = user.press(screen + down.repeat(each(0..3)))
-  chosen = rows(user)[user.app.selected]
+  chosen = rows(user).1 else panic("one is selected")
   other_copy_merges = each(false, true)
   if other_copy_merges {
     var records = Records.open("t.json")
@@ -92,8 +100,9 @@ test "whatever reorders a list, the selection stays with what was selected" {
   }
 
   _ = user.press(keys)
-  expect user.app.screen.key == Char(screen[0])
-  expect rows(user)[user.app.selected] == chosen or not rows(user).has(chosen)
+  expect user.app.place.screen.key == Char(screen[0])
+  (listed, selected) = rows(user)
+  expect selected == chosen or (selected is not none and not listed.has(chosen))
 }
 
 type Day = Int where 0 <= it < 100
