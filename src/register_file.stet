@@ -85,10 +85,6 @@ fn check_originals(merge: Merge, encounters: Int, last_turtle: Int) {
   check_tags(merge.originals.values())
 }
 
-pub spec fn is_noted(owners: Owners, readings: [Reading], turtle: TurtleId) -> Bool {
-  every reading in readings { owners.get(reading.tag) == turtle }
-}
-
 fn check_tags(encounters: [Encounter]) {
   claim succeeds == all_agree(encounters)
 
@@ -103,23 +99,5 @@ fn check_tags(encounters: [Encounter]) {
     if encounter.status is :filed(turtle) {
       note_owner(edit owners, encounter.sighting.readings, turtle)
     }
-  }
-}
-
-// Fails if one of the tags has another owner already.
-fn note_owner(edit owners: Owners, readings: [Reading], turtle: TurtleId) {
-  claim every tag, owner in old owners { owners.get(tag) == owner }
-  claim if succeeds { is_noted(owners, readings, turtle) }
-  claim every tag, owner in owners {
-    (old owners).get(tag) == owner
-      or (owner == turtle and any reading in readings { reading.tag == tag })
-  }
-
-  claim if fails {
-    any reading in readings { owners.get(reading.tag) is some(owner) and owner != turtle }
-  }
-
-  for reading in readings {
-    if owners.get_or_insert(reading.tag, turtle) != turtle { fail Damage.shared_tag(reading.tag) }
   }
 }

@@ -2,8 +2,6 @@
 // each of its rows. It's worked out from the encounters, and is never saved.
 part of register
 
-pub type Owners = Map<Tag, TurtleId>
-
 type Index {
   // In the order that they first appear among the filed encounters.
   owners: Owners = Map(),
@@ -57,16 +55,6 @@ spec fn is_index_of(index: Index, encounters: [Encounter]) -> Bool {
     and lists_visits(index.visits, encounters)
 }
 
-// Going by her positions finds just what a search would.
-proof fn positions_are_hers(encounters: [Encounter], turtle: TurtleId) {
-  claim positions_of(encounters, turtle).map(at => encounters[at].sighting)
-    == encounters.filter(each => each.status == :filed(turtle)).map(each => each.sighting)
-
-  if encounters.size > 0 {
-    positions_are_hers(encounters[..encounters.size - 1], turtle)
-  }
-}
-
 fn Index.of(encounters: [Encounter]) -> Index {
   claim is_index_of(result, encounters)
 
@@ -92,18 +80,6 @@ fn Index.add_last(edit self, encounters: [Encounter]) {
     :in_review => add_tags(edit @waiting, sighting.readings)
     :discarded => {}
   }
-}
-
-fn set_owner(edit owners: Owners, readings: [Reading], turtle: TurtleId) {
-  claim every tag: Tag {
-    if any reading in readings { reading.tag == tag } {
-      owners.get(tag) == turtle
-    } else {
-      owners.get(tag) == (old owners).get(tag)
-    }
-  }
-
-  for reading in readings { owners[reading.tag] = turtle }
 }
 
 fn add_tags(edit tags: Set<Tag>, readings: [Reading]) {
