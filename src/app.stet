@@ -9,13 +9,14 @@ import ./place { Place, Screen }
 import ./questions { is_implausible }
 import ./records { Records }
 import ./register {
-  Encounter, Filings, Register, Status, Taken, TurtleId, is_stranger, is_surely, keeps_turtle,
+  Encounter, Filings, Register, Status, TurtleId, is_stranger, is_surely, keeps_turtle,
   points_to_several, with_discarded,
 }
 import ./review { Review }
 import ./roster
 import ./sighting { Sighting, is_untagged }
 import ./small_shrinks
+import ./undo { Undo }
 
 // A line about the last thing that the user did.
 pub data Notice { text: Text, is_problem: Bool = false }
@@ -28,7 +29,7 @@ pub type Dialog =
   | confirm_small_shrinks(Frozen<Filings>)
   | confirm_reopen(Size)
   | confirm_discard
-  | confirm_undo(Size)
+  | confirm_undo(Frozen<Undo>)
   | confirm_quit
 
 // A saved encounter that's on the form to be corrected.
@@ -308,46 +309,20 @@ pub fn App.accept_all(edit self, listed: Filings) {
 }
 
 pub fn App.ask_to_undo(edit self, merge: Size) {
-  if @register().merge_in_the_way(merge) is some(later) {
-    text = "Undo merge {later + 1} first, since it builds on this one."
-    @notice = Notice { text, is_problem: true }
-  } else if @register().taken_since(merge) is some(taken) {
-    text = "Can't undo merge {merge + 1}: {@describe(taken, merge)}."
+  if undo.refusal(@register(), merge) is some(text) {
     @notice = Notice { text, is_problem: true }
   } else {
-    @dialog = :confirm_undo(merge)
+    @dialog = :confirm_undo(Frozen.of(Undo.of(@register(), merge)))
   }
 }
 
-fn App.describe(self, taken: Taken, merge: Size) -> Text {
-  match taken {
-    :tag(tag, turtle) => "{tag} is now {turtle}'s"
-    :encounter(index, turtle) => {
-      original = @register().merges[merge].originals.get(index) else panic("it was merged")
-      night = @register().encounters[index].sighting.night
-      redated = if night == original.sighting.night { "" } else { ", dated {night}" }
-      "the encounter of {original.sighting.night} is now {turtle}'s{redated}"
-    }
-  }
-}
-
-pub fn App.undo_merge(edit self, merge: Size) {
+pub fn App.undo_merge(edit self, agreed: Undo) {
   waiting = Set.of(@place.queue.items)
-  left_out = @register().left_out_of_undo(merge).size
 
   // allow(slow-guard): checking that it can be undone costs far less than the save.
-  if @save((edit register) => register.undo_merge(merge)) is none { return }
-  returned =
-    @place.queue.items.count(index => not waiting.has(index)).with_noun("encounter", "encounters")
-  outcome = if @register().merges[merge].is_exact {
-    "The histories are restored."
-  } else if left_out == 0 {
-    "Undone, with any corrections kept."
-  } else {
-    "Undone, but the histories lack {left_out.with_noun("encounter", "encounters")}."
-  }
-
-  @notice = Notice { text: "{outcome} {returned} went back to review.", is_problem: left_out > 0 }
+  if @save((edit register) => register.undo_merge(agreed.merge)) is none { return }
+  returned = @place.queue.items.count(index => not waiting.has(index))
+  @notice = Notice { text: agreed.report(returned), is_problem: agreed.falls_short }
 }
 
 fn App.outlook(self, turtle: TurtleId) -> Outlook {

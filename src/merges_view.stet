@@ -4,9 +4,9 @@ import extra/tui { Style }
 import ./app { App }
 import ./assessment_view
 import ./confirm
-import ./register { Encounter, Merge, Reversal, TurtleId }
+import ./register { Merge }
 import ./review
-import ./sighting_table
+import ./undo { Undo }
 
 const columns = [
   ui.TableColumn { title: "Merge", width: :fixed(5) },
@@ -36,7 +36,7 @@ pub fn show(edit app: App) {
     app.ask_to_undo(position)
   }
 
-  if app.dialog is some(:confirm_undo(merge)) { undo_dialog(edit app, merge) }
+  if (copy app.dialog) is some(:confirm_undo(undo)) { undo_dialog(edit app, undo) }
 }
 
 fn cell(merge: Merge, position: Size, column: Size) -> Text {
@@ -48,61 +48,17 @@ fn cell(merge: Merge, position: Size, column: Size) -> Text {
   }
 }
 
-fn undo_dialog(edit app: App, position: Size) {
+fn undo_dialog(edit app: App, undo: Undo) {
   claim before App.undo_merge(_, _) { last confirm.ask returned some(true) }
 
-  merge = app.register().merges[position]
-  turtles = review.names([merge.kept] + merge.absorbed)
-  notes = if merge.is_exact {
-    app.register().reversals(position).filter_map(reversal => how_it_changes(reversal))
-  } else {
-    app.register().left_out_of_undo(position).map(index => {
-      encounter = app.register().encounters[index]
-      "The encounter of {encounter.sighting.night} {why_left_out(encounter, merge.kept)}."
-    })
-  }
-
-  is_yes = confirm.ask("Undo merge {position + 1}?", "undo", () => {
-    count = notes.size.with_noun("encounter", "encounters")
-    if merge.is_exact {
-      ui.text("{turtles} get back the histories that they had.")
-    } else {
-      ui.text("An earlier version saved this merge, so any correction made since is kept.")
-      ui.text("{turtles} get back the encounters that it recorded.")
-    }
-
-    ui.text("The evidence, and any encounter filed since the merge, goes back to review.")
-    if notes.is_empty() { return }
-    effect = if merge.is_exact { "will change back" } else { "won't go back" }
-    ui.text("{count} {effect}. The arrows scroll a long list.", style: Style { bold: true })
-    ui.scroll_list("notes", notes.size, height: :at_most(most_rows), at => {
-      assessment_view.bullet("!", notes[at], :yellow)
+  is_yes = confirm.ask(undo.title(), "undo", () => {
+    for promise in undo.promises { ui.text(promise) }
+    if undo.notes.is_empty() { return }
+    ui.text(undo.heading_of_notes(), style: Style { bold: true })
+    ui.scroll_list("notes", undo.notes.size, height: :at_most(most_rows), at => {
+      assessment_view.bullet("!", undo.notes[at], :yellow)
     })
   }) else return
 
-  if is_yes { app.undo_merge(position) } else { app.dialog = none }
-}
-
-// It's none if the two only differ in how a file that was edited by hand ordered the sides.
-fn how_it_changes(reversal: Reversal) -> Text? {
-  Reversal { now, original } = reversal
-  :filed(turtle) = original.status else panic("an original is in a history")
-  var changes = sighting_table.changes_back(now.sighting, original.sighting)
-  match now.status {
-    :in_review => changes.insert(0, "comes back from review")
-    :discarded => changes.insert(0, "was discarded, and comes back")
-    :filed(_) => {}
-  }
-
-  if changes.is_empty() { return none }
-  "{original.sighting.night} of {turtle}: {changes.join("; ")}."
-}
-
-fn why_left_out(encounter: Encounter, kept: TurtleId) -> Text {
-  match encounter.status {
-    :in_review => "is in review, and stays there"
-    :discarded => "was discarded"
-    :filed(turtle) if turtle == kept => "was given other tags, and goes to review"
-    :filed(turtle) => "stays under {turtle}"
-  }
+  if is_yes { app.undo_merge(undo) } else { app.dialog = none }
 }

@@ -1,6 +1,12 @@
 // Whether a merge can be undone, what that would change, and undoing it.
 part of register
 
+// What undoing this merge gives back in place of the encounter that's now at that position. All of
+// an undo goes by this, so no other code here asks which version of the file a merge is from.
+fn Merge.given_back(self, index: Size, now: Encounter) -> Encounter? {
+  if @is_exact { @originals.get(index) } else { @recovered(index, now) }
+}
+
 spec fn builds_on(later: Merge, earlier: Merge) -> Bool {
   not later.is_undone and involves(later, earlier.kept)
 }
@@ -15,7 +21,8 @@ pub fn Register.merge_in_the_way(self, merge: Size) -> Size? {
 // One of a merge's originals, by position, or a tag that was on one, and who has it now.
 pub type Taken = encounter(Size, TurtleId) | tag(Tag, TurtleId)
 
-// Undoing the merge would take this from a turtle who had no part in it.
+// Undoing the merge would take this from a turtle who had no part in it. One from the first version
+// never would, since it only gives back what the merged turtle still has.
 spec fn would_take(merge: Merge, encounters: [Encounter], taken: Taken) -> Bool {
   merge.is_exact and match taken {
     :encounter(index, turtle) => not involves(merge, turtle)
@@ -47,8 +54,8 @@ pub fn Register.taken_since(self, merge: Size) -> Taken? {
   claim if result is some(taken) { would_take(@merges[merge], @encounters, taken) }
 
   made = @merges[merge]
-  if not made.is_exact { return none }  // It only gives back what the merged turtle still has.
-  for index, original in made.originals {
+  for index, _ in made.originals {
+    original = made.given_back(index, @encounters[index]) else continue
     if @encounters[index].status is :filed(turtle) and not made.involves(turtle) {
       return :encounter(index, turtle)
     }
@@ -87,39 +94,6 @@ pub fn Register.can_undo(self, merge: Size) -> Bool {
     and not @merges[merge].is_undone
     and @merge_in_the_way(merge) is none
     and @taken_since(merge) is none
-}
-
-// What undoing this merge gives back in place of the encounter that's now at that position. If the
-// values at the merge aren't known, the encounter keeps its own, and only goes back if it's still
-// with the merged turtle and has the same tags.
-fn Merge.given_back(self, index: Size, now: Encounter) -> Encounter? {
-  original = try @originals.get(index)
-  if @is_exact { return original }
-  if now.status != :filed(@kept) or not now.has_same_tags(original.sighting.readings) {
-    return none
-  }
-
-  Encounter { ..now, status: original.status }
-}
-
-// The encounters that a merge joined, but that undoing it wouldn't give back.
-pub fn Register.left_out_of_undo(self, merge: Size) -> List<Size> {
-  require merge < @merges.size
-
-  claim every i, encounter in @encounters {
-    made = @merges[merge]
-    was_joined = made.originals.has(i) or made.forgotten.has(i)
-    result.has(i) == (was_joined and made.given_back(i, encounter) is none)
-  }
-
-  made = @merges[merge]
-  var left_out = List<Size>()
-  for index, encounter in @encounters {
-    was_joined = made.originals.has(index) or made.forgotten.has(index)
-    if was_joined and made.given_back(index, encounter) is none { left_out.push(index) }
-  }
-
-  left_out
 }
 
 // An encounter that an undo would change back, and what it would become.

@@ -1,4 +1,5 @@
-// The file's first version, in which a merge kept no copy of the histories that it joined.
+// The file's first version, in which a merge kept no copy of the histories that it joined. This
+// reads such a file, and has all that's different about undoing one of its merges.
 part of register
 
 data SavedV1 { last_turtle: Size, encounters: List<EncounterV1>, merges: List<MergeV1> = [] }
@@ -49,4 +50,36 @@ fn MergeV1.upgraded(self, originals: Map<Size, Encounter>) -> Merge {
     forgotten: @joined.filter(index => not originals.has(index)),
     is_undone: @is_undone,
   }
+}
+
+// What undoing such a merge gives back. The values at the merge aren't known, so the encounter
+// keeps its own, and only goes back if it's still with the merged turtle and has the same tags.
+fn Merge.recovered(self, index: Size, now: Encounter) -> Encounter? {
+  original = try @originals.get(index)
+  if now.status != :filed(@kept) or not now.has_same_tags(original.sighting.readings) {
+    return none
+  }
+
+  Encounter { ..now, status: original.status }
+}
+
+// The encounters that a merge joined, but that undoing it wouldn't give back. Only a merge from
+// the first version has any.
+pub fn Register.left_out_of_undo(self, merge: Size) -> List<Size> {
+  require merge < @merges.size
+
+  claim every i, encounter in @encounters {
+    made = @merges[merge]
+    was_joined = made.originals.has(i) or made.forgotten.has(i)
+    result.has(i) == (was_joined and made.given_back(i, encounter) is none)
+  }
+
+  made = @merges[merge]
+  var left_out = List<Size>()
+  for index, encounter in @encounters {
+    was_joined = made.originals.has(index) or made.forgotten.has(index)
+    if was_joined and made.given_back(index, encounter) is none { left_out.push(index) }
+  }
+
+  left_out
 }
