@@ -2,11 +2,11 @@
 import io
 import time { Date }
 import ./assessment { Assessment, assess, suits }
+import ./conflicts { is_implausible }
 import ./draft { Draft, Mistake }
 import ./misreadings { Suggestion }
 import ./outlook { Outlook, outlook }
 import ./place { Place, Screen }
-import ./questions { is_implausible }
 import ./records { Records }
 import ./register {
   Encounter, Filings, Register, Status, TurtleId, is_stranger, is_surely, keeps_turtle,

@@ -1,8 +1,9 @@
 // What the records have to say about the form, as it's typed.
 import time { Date }
+import ./conflicts { is_implausible }
 import ./draft { Draft }
 import ./misreadings { Suggestion, has_only_known_tags }
-import ./questions { accounts_for_her_tags, is_implausible, is_ordinary, questions }
+import ./questions { accounts_for_her_tags, is_ordinary, questions }
 import ./register {
   Doubt, Encounter, Identity, Register, TurtleId, is_history_of, is_stranger, is_surely,
 }

@@ -1,6 +1,6 @@
 // Takes the rows of a sheet into the register, and says what became of them.
 import ./assessment { assess_sighting }
-import ./questions { is_implausible }
+import ./conflicts { is_implausible }
 import ./register { Encounter, Origin, Register, is_filed_by_tags }
 import ./repeats { has_lookalike, imported, repeated }
 import ./sheet { Row }

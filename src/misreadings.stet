@@ -1,8 +1,9 @@
 // Suggests what a patroller may really have seen. Nothing here changes a sighting by itself.
-import ./questions {
-  Conflict, days_apart, is_conflict, is_implausible, is_ordinary, is_usual, largest_small_shrink,
-  measuring_error, possible_conflicts, shrinks_by_over,
+import ./conflicts {
+  Conflict, days_apart, is_conflict, is_implausible, largest_small_shrink, measuring_error,
+  possible_conflicts, shrinks_by_over,
 }
+import ./questions { is_ordinary, is_usual }
 import ./register { Owners, Register, TurtleId }
 import ./sighting { Centimeters, ShellLength, Sighting }
 import ./slips { Slip }

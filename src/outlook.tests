@@ -1,4 +1,4 @@
-import ./questions { Conflict }
+import ./conflicts { Conflict }
 import ./samples { night, seen }
 import ./sighting { Nesting }
 

@@ -1,4 +1,6 @@
-import ./samples { night, readings, seen }
+import ./samples { seen }
+import ./sighting { Centimeters, Nesting }
+import ./tag { Tag }
 
 fn asked(history: [Sighting], sighting: Sighting) -> List<Text> {
   questions(history, sighting).map(question => question.wording(sighting))
@@ -60,7 +62,7 @@ test "each species needs its own time between nests" {
 }
 
 test "only two certain nests are too close" {
-  other = each(sighting.Nesting.no, :unsure)
+  other = each(Nesting.no, :unsure)
   expect asked([seen(0, "A1", nested: other)], seen(1, "A1", nested: :yes)).is_empty()
   expect asked([seen(0, "A1", nested: :yes)], seen(1, "A1", nested: other)).is_empty()
 }

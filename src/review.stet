@@ -1,8 +1,8 @@
 // What a reviewer needs to know about an encounter that isn't filed yet.
+import ./conflicts { Conflict, is_conflict }
+import ./merge_questions { merge_questions }
 import ./misreadings { Suggestion }
-import ./questions {
-  Conflict, conflicts_among, is_conflict, is_worded, questions, raises, tag_gone_among,
-}
+import ./questions { is_worded, questions, raises }
 import ./register { Register, TurtleId, arrived_with_tag_of, is_history_of, points_to }
 import ./repeats
 import ./sighting { Sighting }
@@ -69,8 +69,7 @@ pub fn Review.of(register: Register, index: Size) -> Review {
     .map(candidate => new_tag_question(candidate.turtle))
 
   spec about_new_tags = asked
-  asked.append(conflicts_among(histories))
-  if tag_gone_among(histories, sighting) is some(line) { asked.push(line) }
+  asked.append(merge_questions(histories, sighting).map(question => question.wording()))
   if repeats.question_about(register, index) is some(line) { asked.push(line) }
   raised = questions(together, sighting)
   for at, question in raised {

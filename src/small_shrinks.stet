@@ -1,6 +1,7 @@
 // Finds the encounters in review whose only question is a shell that shrank a little.
+import ./conflicts { is_conflict, largest_small_shrink, shrinks_by_over }
 import ./misreadings
-import ./questions { is_conflict, largest_small_shrink, questions, shrinks_by_over }
+import ./questions { questions }
 import ./register {
   Encounter, Filings, Owners, Register, TurtleId, can_be_filed, is_noted, is_surely, promise_tags,
 }
