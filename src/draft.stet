@@ -4,7 +4,7 @@ import ./sighting { Centimeters, Nesting, Night, Reading, ShellLength, Side, Sig
 import ./species { Species }
 import ./tag
 
-pub data Flipper { found: Text = "", added: Text = "", has_scar: Bool = false }
+pub data Flipper { found: Text = "", new: Text = "", has_scar: Bool = false }
 
 // The species and the nesting have no default, so that neither is recorded without being chosen.
 pub data Draft {
@@ -16,7 +16,7 @@ pub data Draft {
   nested: Nesting? = none,
 }
 
-pub type Field = night | species | found(Side) | added(Side) | shell | nested
+pub type Field = night | species | found(Side) | new(Side) | shell | nested
 
 // Why a draft can't be saved, and where to mend it.
 pub data Mistake { field: Field, message: Text }
@@ -36,7 +36,7 @@ pub fn Draft.of(sighting: Sighting) -> Draft {
 fn Flipper.of(sighting: Sighting, side: Side) -> Flipper {
   Flipper {
     found: sighting.tags_on(side, is_new: false).join(", "),
-    added: sighting.tags_on(side, is_new: true).join(", "),
+    new: sighting.tags_on(side, is_new: true).join(", "),
     has_scar: sighting.scars.has(side),
   }
 }
@@ -55,14 +55,14 @@ pub fn Draft.readings(self) -> List<Reading> {
   var readings = List<Reading>()
   for side in Side.all {
     add_readings(edit readings, @flipper(side).found, side, is_new: false)
-    add_readings(edit readings, @flipper(side).added, side, is_new: true)
+    add_readings(edit readings, @flipper(side).new, side, is_new: true)
   }
 
   readings
 }
 
 fn add_readings(edit readings: List<Reading>, typed: Str, side: Side, is_new: Bool) {
-  field: Field = if is_new { :added(side) } else { :found(side) }
+  field: Field = if is_new { :new(side) } else { :found(side) }
   tags = tag.parse_list(typed) catch e {
     message = match e {
       tag.NotATag(wrong) => "\"{wrong.typed}\" isn't a tag number. Leave it out if there was none, or it was unreadable."

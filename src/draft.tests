@@ -10,8 +10,8 @@ fn mistaken_field(draft: Draft) -> Field? {
 test "a full form becomes a sighting" {
   draft = Draft {
     ..filled(),
-    left: Flipper { found: "a1, a2", added: "b 2" },
-    right: Flipper { added: "c3", has_scar: true },
+    left: Flipper { found: "a1, a2", new: "b 2" },
+    right: Flipper { new: "c3", has_scar: true },
     shell: each("104.5", " 104,5 "),
   }
 
@@ -38,8 +38,8 @@ test "an impossible length is refused, and none is rounded" {
 
 test "a bad or repeated tag is refused where it was typed" {
   left = Flipper { found: "A1" }
-  right = Flipper { added: each("a-1", "none") }
-  expect mistaken_field(Draft { ..filled(), left, right }) == :added(:right)
+  right = Flipper { new: each("a-1", "none") }
+  expect mistaken_field(Draft { ..filled(), left, right }) == :new(:right)
 }
 
 // Otherwise a correction or a suggestion would change more than it was meant to.

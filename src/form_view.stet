@@ -16,10 +16,10 @@ const controls: List<Text> = [
   "night",
   "species",
   "left found",
-  "left added",
+  "left new",
   "left scar",
   "right found",
-  "right added",
+  "right new",
   "right scar",
   "shell",
   "nested",
@@ -31,7 +31,7 @@ fn control_name(field: Field) -> Text {
     :night => "night"
     :species => "species"
     :found(side) => "{side.name} found"
-    :added(side) => "{side.name} added"
+    :new(side) => "{side.name} new"
     :shell => "shell"
     :nested => "nested"
   }
@@ -123,7 +123,7 @@ fn fields(edit form: Draft, latest_night: Date) {
       ui.label("tag found")
       input(:found(side), edit flipper.found, 15)
       ui.label("new tag")
-      input(:added(side), edit flipper.added, 10)
+      input(:new(side), edit flipper.new, 10)
       ui.checkbox("{side.name} scar", "tag scar", edit flipper.has_scar)
     })
   }

@@ -47,9 +47,9 @@ test "two tags with only a space between them are refused, in each tag field" {
   typed = each("VA1003 VA1004", "VA 1003 VA 1004", "1003 1004")
   (field, control) = each(
     (Column.left_found, "left found"),
-    (:left_new, "left added"),
+    (:left_new, "left new"),
     (:right_found, "right found"),
-    (:right_new, "right added"),
+    (:right_new, "right new"),
   )
 
   screen = user.press("g{retype(field, typed)}{go_to(:nested)}n{save}")

@@ -45,7 +45,7 @@ pub fn entry_of(sighting: Sighting) -> Text {
   var keys = "{retype(:night, form.night)}{sighting.species.key}{enter}"
   for flipper in [form.left, form.right] {
     scar = if flipper.has_scar { " " } else { "" }
-    keys.add("{flipper.found}{enter}{flipper.added}{enter}{scar}{enter}")
+    keys.add("{flipper.found}{enter}{flipper.new}{enter}{scar}{enter}")
   }
 
   "{keys}{form.shell}{enter}{sighting.nested.name[..1]}{save}"

@@ -165,12 +165,8 @@ fn read_sighting(values: [Str], latest_night: Date) -> Sighting {
   form = Draft {
     night,
     species: Species.all.first_where(kind => species.equals_no_case_ascii(kind.title)),
-    left: Flipper { found: left_found, added: left_new, has_scar: read_scar(left_scar) == true },
-    right: Flipper {
-      found: right_found,
-      added: right_new,
-      has_scar: read_scar(right_scar) == true,
-    },
+    left: Flipper { found: left_found, new: left_new, has_scar: read_scar(left_scar) == true },
+    right: Flipper { found: right_found, new: right_new, has_scar: read_scar(right_scar) == true },
     shell,
     nested: Nesting.from_name(nested.lower_ascii()),
   }
@@ -206,9 +202,9 @@ fn BadCell.of(field: Field, message: Str) -> BadCell {
       reason: "Write one of {Species.all.map(kind => kind.title).join(", ")}.",
     }
     :found(:left) => BadCell { column: :left_found, reason: message }
-    :added(:left) => BadCell { column: :left_new, reason: message }
+    :new(:left) => BadCell { column: :left_new, reason: message }
     :found(:right) => BadCell { column: :right_found, reason: message }
-    :added(:right) => BadCell { column: :right_new, reason: message }
+    :new(:right) => BadCell { column: :right_new, reason: message }
     :shell => BadCell { column: :shell, reason: message }
     :nested => BadCell { column: :nested, reason: "Write yes, no or unsure." }
   }
@@ -242,10 +238,10 @@ fn Column.written(self, form: Draft) -> Text {
     :night => form.night
     :species => form.species?.title else ""
     :left_found => form.left.found
-    :left_new => form.left.added
+    :left_new => form.left.new
     :left_scar => if form.left.has_scar { "yes" } else { "no" }
     :right_found => form.right.found
-    :right_new => form.right.added
+    :right_new => form.right.new
     :right_scar => if form.right.has_scar { "yes" } else { "no" }
     :shell => form.shell
     :nested => form.nested?.name else ""
