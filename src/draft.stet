@@ -16,7 +16,7 @@ pub data Draft {
   nested: Nesting? = none,
 }
 
-pub type Field = night | species | found(Side) | new(Side) | shell | nested
+pub type Field = night | species | found(Side) | new(Side) | scar(Side) | shell | nested
 
 // Why a draft can't be saved, and where to mend it.
 pub data Mistake { field: Field, message: Text }

@@ -32,6 +32,7 @@ fn control_name(field: Field) -> Text {
     :species => "species"
     :found(side) => "{side.name} found"
     :new(side) => "{side.name} new"
+    :scar(side) => "{side.name} scar"
     :shell => "shell"
     :nested => "nested"
   }
@@ -124,7 +125,7 @@ fn fields(edit form: Draft, latest_night: Date) {
       input(:found(side), edit flipper.found, 15)
       ui.label("new tag")
       input(:new(side), edit flipper.new, 10)
-      ui.checkbox("{side.name} scar", "tag scar", edit flipper.has_scar)
+      ui.checkbox(control_name(:scar(side)), "tag scar", edit flipper.has_scar)
     })
   }
 

@@ -1,11 +1,11 @@
 import system { FakeDisk }
+import ./column { Column }
 import ./driver { Driver, dialog_in }
 import ./keys {
   down, enter, entry, entry_of, escape, go_to, left_arrow, retype, right_arrow, save, up,
 }
 import ./register
 import ./samples { night, seen, turtle }
-import ./sheet { Column }
 import ./sighting { Sighting }
 
 with Fs, Disk, FileInfo, FileControl = FakeDisk.new()

@@ -1,6 +1,6 @@
 // The keys that tests type, by name.
+import ./column { Column }
 import ./draft { Draft }
-import ./sheet { Column }
 import ./sighting { Sighting }
 
 pub const enter = "\r"

@@ -1,23 +1,10 @@
 // Encounters as the rows of a spreadsheet, in CSV.
 import csv
 import time { Date }
-import ./draft { Draft, Field, Flipper }
+import ./column { Column, read_sighting }
+import ./draft { Draft }
 import ./register { Register }
-import ./sighting { Nesting, Sighting }
-import ./species { Species }
-
-// These are in the form's order.
-pub type Column =
-  | night
-  | species
-  | left_found
-  | left_new
-  | left_scar
-  | right_found
-  | right_new
-  | right_scar
-  | shell
-  | nested
+import ./sighting { Sighting }
 
 // `number` is the one that a spreadsheet shows beside it.
 pub data Row { number: Size, sighting: Sighting }
@@ -70,8 +57,8 @@ pub fn Sheet.parse(contents: [u8], latest_night: Date) -> Sheet {
 
     values = positions.map(position => cells[position].trim())
     if values.all(value => value.is_empty()) { continue }
-    sighting = read_sighting(values, latest_night) catch bad {
-      mistakes.push("row {number}, {bad.column.name}: {bad.reason}")
+    sighting = read_sighting(values, latest_night) catch mistake {
+      mistakes.push("row {number}, {Column.of(mistake.field).name}: {mistake.message}")
       continue
     }
 
@@ -146,70 +133,6 @@ fn other_columns(names: [Text]) -> List<Text> {
   others
 }
 
-data BadCell { column: Column, reason: Text }
-
-// `values` has a cell for each of the ten. They're put on a form, so that its rules apply.
-fn read_sighting(values: [Str], latest_night: Date) -> Sighting {
-  [
-    night,
-    species,
-    left_found,
-    left_new,
-    left_scar,
-    right_found,
-    right_new,
-    right_scar,
-    shell,
-    nested,
-  ] = values else panic("there are ten columns")
-  form = Draft {
-    night,
-    species: Species.all.first_where(kind => species.equals_no_case_ascii(kind.title)),
-    left: Flipper { found: left_found, new: left_new, has_scar: read_scar(left_scar) == true },
-    right: Flipper { found: right_found, new: right_new, has_scar: read_scar(right_scar) == true },
-    shell,
-    nested: Nesting.from_name(nested.lower_ascii()),
-  }
-
-  // The form has no way to get a scar wrong.
-  bad_scar = [Column.left_scar, :right_scar]
-    .first_where(column => read_scar(values[Int(column)]) is none)
-    .map(column => BadCell { column, reason: "Write yes or no, or leave it blank." })
-
-  sighting = form.sighting(latest_night) catch mistake {
-    bad = BadCell.of(mistake.field, mistake.message)
-    fail if bad_scar is some(scar) and Int(scar.column) < Int(bad.column) { scar } else { bad }
-  }
-
-  if bad_scar is some(scar) { fail scar }
-  sighting
-}
-
-fn read_scar(value: Str) -> Bool? {
-  match value.lower_ascii() {
-    "yes" => true
-    "no" | "" => false
-    else => none
-  }
-}
-
-// The form's own message will do, except where it offers a choice.
-fn BadCell.of(field: Field, message: Str) -> BadCell {
-  match field {
-    :night => BadCell { column: :night, reason: message }
-    :species => BadCell {
-      column: :species,
-      reason: "Write one of {Species.all.map(kind => kind.title).join(", ")}.",
-    }
-    :found(:left) => BadCell { column: :left_found, reason: message }
-    :new(:left) => BadCell { column: :left_new, reason: message }
-    :found(:right) => BadCell { column: :right_found, reason: message }
-    :new(:right) => BadCell { column: :right_new, reason: message }
-    :shell => BadCell { column: :shell, reason: message }
-    :nested => BadCell { column: :nested, reason: "Write yes, no or unsure." }
-  }
-}
-
 // Every encounter that isn't discarded, by night and then in order of entry.
 pub fn export(register: Register) -> Text {
   // No cell can begin as a formula does, so a spreadsheet needs none of them marked.
@@ -231,19 +154,4 @@ pub fn export(register: Register) -> Text {
   }
 
   out.take_text()
-}
-
-fn Column.written(self, form: Draft) -> Text {
-  match self {
-    :night => form.night
-    :species => form.species?.title else ""
-    :left_found => form.left.found
-    :left_new => form.left.new
-    :left_scar => if form.left.has_scar { "yes" } else { "no" }
-    :right_found => form.right.found
-    :right_new => form.right.new
-    :right_scar => if form.right.has_scar { "yes" } else { "no" }
-    :shell => form.shell
-    :nested => form.nested?.name else ""
-  }
 }
