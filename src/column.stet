@@ -18,6 +18,9 @@ pub table Column | field: Field {
   nested         | :nested
 }
 
+// Case, and spaces around the name, don't count.
+pub fn Column.named(name: Str) -> Column? { Column.from_name(name.trim().lower_ascii()) }
+
 pub fn Column.of(field: Field) -> Column {
   Column.all.first_where(column => column.field == field) else panic("each field has a column")
 }
@@ -44,13 +47,10 @@ fn Column.fill_in(self, edit form: Draft, cell: Str) {
   field = @field
   match field {
     :night => form.night = cell
-    :species => form.species = Species.all.first_where(
-      kind => cell.equals_no_case_ascii(kind.title)
-    )
-      else fail Mistake {
-        field,
-        message: "Write one of {Species.all.map(kind => kind.title).join(", ")}.",
-      }
+    :species => form.species = species_titled(cell) else fail Mistake {
+      field,
+      message: "Write one of {Species.all.map(kind => kind.title).join(", ")}.",
+    }
     :found(side) => form.flipper(side).found = cell
     :new(side) => form.flipper(side).new = cell
     :scar(side) => form.flipper(side).has_scar = match cell.lower_ascii() {
@@ -62,6 +62,10 @@ fn Column.fill_in(self, edit form: Draft, cell: Str) {
     :nested => form.nested = Nesting.from_name(cell.lower_ascii())
       else fail Mistake { field, message: "Write yes, no or unsure." }
   }
+}
+
+fn species_titled(title: Str) -> Species? {
+  Species.all.first_where(kind => title.equals_no_case_ascii(kind.title))
 }
 
 // The cell that would fill in this column of the form.
