@@ -22,12 +22,12 @@ pub fn Grid.read(contents: [u8]) -> Grid {
 
 // How many of the ten row 1 names, if this is the separator.
 fn columns_named(text: Str, separator: csv.Separator) -> Int {
-  grid = split(text, separator)
+  grid = split(text, separator, only_row_1: true)
   names = grid.rows.first() else return 0
   names.count(name => Column.named(name) is not none)
 }
 
-fn split(text: Str, separator: csv.Separator) -> Grid {
+fn split(text: Str, separator: csv.Separator, only_row_1: Bool = false) -> Grid {
   repaired = csv.repair(text, separator, leniency)
   var reader = csv.reader_with_blank_lines(repaired, separator), rows = List<List<Text>>()
   loop {
@@ -36,8 +36,8 @@ fn split(text: Str, separator: csv.Separator) -> Grid {
       return Grid { separator, rows, broken }
     }
 
-    if not has_row { return Grid { separator, rows } }
-    rows.push(reader.row)
+    if has_row { rows.push(reader.row) }
+    if only_row_1 or not has_row { return Grid { separator, rows } }
   }
 }
 
