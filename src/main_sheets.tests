@@ -5,6 +5,17 @@ import ./main { after_the_season }
 import ./samples { columns, merged_in_version_1 }
 
 const two_rows = "2026-07-02,green,,BB2,,,,,,yes\n2026-07-02,green,,,,,,,,no"
+const sample_sheet: Str = embed "../docs/july.csv"
+
+test "the sample sheet gives the report that README.md shows" with scenarios {
+  after_the_season(() => {
+    write_file("july.csv", sample_sheet)
+    expect import_file("july.csv") == [
+      "row 5: Nests 3 days apart, on 2026-07-15 and 2026-07-18. She needs 12 or more.",
+      "filed 3, for review 1, repeats 0, new turtles 2",
+    ]
+  })
+}
 
 // What a sheet may be like
 
